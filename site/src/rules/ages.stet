@@ -1,0 +1,75 @@
+// Geological ages, and the ranges that stand for uncertain ones. Everything is counted in whole
+// years, so no sum is ever rounded.
+import json { Json }
+
+pub const million = 1_000_000
+pub const age_of_the_earth = 4_600_000_000
+
+// Years before the present, so a larger age is an older one.
+pub type Age = Int where 0 <= it <= age_of_the_earth
+
+// When something may have happened.
+pub data Span { oldest: Age, youngest: Age } where youngest <= oldest
+pub Span is Json
+
+// How many years something may have lasted.
+pub data Length { least: Int = 0, most: Int = 0 }
+
+pub spec fn Span.has(self, age: Int) -> Bool { @youngest <= age <= @oldest }
+
+pub spec fn Length.has(self, years: Int) -> Bool { @least <= years <= @most }
+
+// Neither end of this range is younger than the same end of the other.
+pub spec fn Span.is_as_old_as(self, other: Span) -> Bool {
+  @oldest >= other.oldest and @youngest >= other.youngest
+}
+
+// Each end of a first appearance is the oldest that any of the spans has. The two ends may come
+// from different spans, when one is old but vague and another is a little younger but precise.
+pub spec fn is_first_of(first: Span, spans: [Span]) -> Bool {
+  (every span in spans { first.is_as_old_as(span) })
+    and (any span in spans { span.oldest == first.oldest })
+    and (any span in spans { span.youngest == first.youngest })
+}
+
+// When the earlier of two events happened, if the other happened at all.
+pub fn Span.or_earlier(self, other: Span?) -> Span {
+  span = other else return self
+  Span { oldest: max(@oldest, span.oldest), youngest: max(@youngest, span.youngest) }
+}
+
+// When the earliest of some events happened.
+pub fn first_of(spans: [Span]) -> Span? {
+  claim (result is none) == spans.is_empty()
+  claim if result is some(first) { is_first_of(first, spans) }
+
+  var first: Span? = none
+  for at, span in spans {
+    invariant if first is some(so_far) { is_first_of(so_far, spans[..at]) } else { at == 0 }
+
+    first = span.or_earlier(first)
+  }
+
+  first
+}
+
+type Millions = Decimal(6)
+
+// Reads a number of millions of years, such as "372.2" or "0.0117".
+pub fn read_age(text: Str) -> Age? { Age.of((try Millions.read(text)).units) }
+
+// Writes years as millions, with only the decimal places that they need.
+pub fn in_millions(years: Int) -> Text {
+  var text = Millions.units(years).text()
+  while text.ends_with("0") { text.truncate(text.size - 1) }
+  text.strip_suffix(".") else text
+}
+
+// A range is written with its oldest end first, as geologists do.
+pub fn Span.text(self) -> Text { range_text(@oldest, @youngest) }
+
+pub fn Length.text(self) -> Text { range_text(@least, @most) }
+
+fn range_text(from: Int, to: Int) -> Text {
+  if from == to { in_millions(from) } else { "{in_millions(from)}–{in_millions(to)}" }
+}
