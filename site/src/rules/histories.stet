@@ -1,0 +1,38 @@
+// What really happened, had we known every find's exact age. Nothing here runs. It's the plain
+// definition of a gap, against which the ranges that the page shows are proved.
+import ./clades { Clade }
+import ./finds { Find }
+
+// One way that things might have been: an exact age for each find.
+pub type History = Map<Find, Int>
+
+// An age outside the find's range is pulled into it, so every History is a possible one.
+pub spec fn true_age(find: Find, history: History) -> Int {
+  claim find.age.has(result)
+
+  max(find.age.youngest, min(find.age.oldest, history.get(find) else 0))
+}
+
+// The age of the oldest find that's identified no more closely than this clade.
+pub spec fn own_age(clade: Clade, history: History) -> Int {
+  clade.finds.map(find => true_age(find, history)).max() else 0
+}
+
+// The age of the oldest find anywhere in the clade.
+pub spec fn appeared(clade: Clade, history: History) -> Int {
+  max(own_age(clade, history), clade.members.map(member => appeared(member, history)).max() else 0)
+}
+
+// Sister branches have split by the time that any of them appears.
+pub spec fn split_by(clade: Clade, history: History) -> Int {
+  clade.members.map(member => appeared(member, history)).max() else 0
+}
+
+// A clade's date is a range that holds its true first appearance.
+pub proof fn appears_within_its_date(clade: Clade, history: History) {
+  claim clade.first.has(appeared(clade, history))
+
+  prove every member in clade.members { member.first.has(appeared(member, history)) } by {
+    appears_within_its_date(member, history)
+  }
+}
