@@ -1,4 +1,5 @@
 // Short ways to write finds and trees in tests, and a generator of small, crowded ones.
+import random
 import ./ages { Age, Span }
 import ./branches { Branch }
 import ./clades { Clade, date }
@@ -20,4 +21,33 @@ pub fn find(name: Str, oldest: Age, youngest: Age) -> Find {
 
 pub fn dated(branch: Branch, finds: List<Find>) -> Clade {
   date(branch, Evidence(finds)) else panic("the branch has fossils")
+}
+
+pub data Sample { tree: Branch, finds: List<Find> }
+
+// A tree of up to a dozen taxa, with seven finds whose ages often tie and overlap. It may have
+// broad finds, taxa with none, and groups of one member or of several.
+pub fn sample(seed: u32) -> Sample {
+  var rng = random.new(seed), loose = List<Branch>(), names = List<Text>()
+  for number in 0..2 + rng.below(5) {
+    loose.push(species("s{number}"))
+    names.extend(["s{number}", "s{number}"])
+  }
+
+  for number in 0..rng.below(6) {
+    rng.shuffle(edit loose)
+    var members = List<Branch>()
+    for _ in 0..1 + rng.below(3) { members.push(loose.pop() else break) }
+    loose.push(group("G{number}", members))
+    names.push("G{number}")
+  }
+
+  var finds = List<Find>()
+  for number in 0..7 {
+    youngest = rng.below(6)
+    drawn = find(names[rng.below(names.size)], youngest + rng.below(4), youngest)
+    finds.push(Find { ..drawn, label: "F{number}" })
+  }
+
+  Sample { tree: group("Root", loose), finds }
 }
