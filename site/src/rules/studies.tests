@@ -1,0 +1,103 @@
+import ./branches { max_levels }
+import ./samples { find, group, species }
+
+// The first tree has a and b unplaced, and the second is G(a b).
+fn two_trees() -> Study {
+  var study = Study {}
+  study.add_finds([find("a", 100, 90), find("b", 70, 60)])
+  study.add_tree(Tree { name: "Paired", tops: [group("G", [species("a"), species("b")])] })
+  study
+}
+
+fn names(study: Study) -> List<Text> {
+  study.trees.map(tree => tree.taxa().map(taxon => taxon.name).join(" "))
+}
+
+test "a new find's taxon is listed in every tree" {
+  var study = two_trees()
+  study.add_finds([find("c", 5, 4), find("G", 9, 8)])
+  expect names(study) == ["a b c G", "G a b c"]
+}
+
+test "a find that's added again is corrected, and stays set aside" {
+  var study = two_trees()
+  study.set_aside("a100-90", true)
+  study.add_finds([Find { ..find("a", 99, 98), label: "A100-90" }])
+  expect study.finds.map(it => (it.age.oldest, it.is_set_aside)) == [(99, true), (70, false)]
+}
+
+test "a species keeps its finds when it's renamed" {
+  var study = two_trees()
+  expect study.rename_taxon("a", "  new   name ") == "new name"
+  expect names(study) == ["new name b", "G new name b"]
+  expect study.finds_of("new name").size == 1
+  expect study.rename_taxon("b", "B") == "B"
+}
+
+test "a name can't be blank, taken or a placeholder's" {
+  var study = two_trees()
+  expect study.rename_taxon("a", " ") fails NameError.blank
+  expect study.rename_taxon("a", "g") fails NameError.taken("G")
+  expect study.add_group("node 7") fails NameError.reserved
+  expect study.rename_tree("First tree") fails NameError.taken("First tree")
+  expect study == two_trees()
+}
+
+test "a deleted species takes its finds, and a deleted group leaves its members" {
+  var study = two_trees()
+  study.remove_taxon("a")
+  expect names(study) == ["b", "G b"] and study.finds.size == 1
+  study.remove_taxon("G")
+  expect names(study) == ["b", "b"]
+}
+
+test "the deepest tree is saved and read back" {
+  var deep = species("a"), study = Study {}
+  for level in 1..max_levels { deep = group("G{level}", [deep]) }
+  study.add_tree(Tree { name: "Deep", tops: [deep] })
+  expect read_study(write_study(study)) == study
+}
+
+test "a damaged study isn't read" {
+  text = write_study(two_trees())
+  damage =
+    each((`"oldest":100`, `"oldest":1`), (`"shown":1`, `"shown":2`), (`"G"`, `"a"`), ("}", ""))
+  expect read_study(text.replace(damage.0, damage.1)) is none
+}
+
+type Name = a | b | c | g | h
+
+type Edit =
+  | add(Name)
+  | name_group(Name)
+  | rename(u8, Name)
+  | pair(u8, u8)
+  | remove(u8)
+  | fork
+  | drop
+  | show(u8)
+
+fn Study.apply(edit self, change: Edit) {
+  listed = @tree().taxa().map(taxon => taxon.name) + ["gone"]
+  match change {
+    :add(name) => {
+      taxon = @known_taxa().get(name.name) else Taxon { name: name.name, rank: :species }
+      @add_finds([Find { ..find("a", 2, 1), label: name.name, taxon }])
+    }
+    :name_group(name) => _ = @add_group(name.name.upper_ascii())
+    :rename(at, name) => _ = @rename_taxon(listed[at % listed.size], name.name)
+    :pair(at, to) => @move_branch(listed[at % listed.size], :beside(listed[to % listed.size]))
+    :remove(at) => @remove_taxon(listed[at % listed.size])
+    :fork => @add_tree(copy @tree())
+    :drop => @remove_tree()
+    :show(at) => @shown = at % @trees.size
+  }
+}
+
+test "a study can be saved and read back after any edits" (changes: List<Edit>) {
+  var study = two_trees()
+  for change in changes {
+    study.apply(change) catch _ { continue }
+    expect read_study(write_study(study)) == study
+  }
+}
