@@ -1,0 +1,115 @@
+// Reads one find, as a curator writes it.
+import unicode
+import ./ages { Span, in_millions, read_age }
+import ./branches { is_placeholder }
+import ./finds { Find, Taxon }
+import ./studies { tidy_name }
+import ./timescale { span_named }
+
+pub data Entry {
+  label: Text = "",
+  identification: Text = "",
+  oldest: Text = "",
+  youngest: Text = "",
+  locality: Text = "",
+}
+
+// Says what's wrong, in a sentence for the curator.
+pub data Mistake { message: Text }
+
+// Taxa, by `unicode.name_key`.
+pub type Known = Map<Text, Taxon>
+
+pub fn Entry.of(find: Find) -> Entry {
+  Entry {
+    label: find.label,
+    identification: find.taxon.identification(),
+    oldest: in_millions(find.age.oldest),
+    youngest: in_millions(find.age.youngest),
+    locality: find.locality,
+  }
+}
+
+pub fn Entry.read(self, known: Known) -> Find {
+  taxon = identify(@identification, known)
+  oldest = read_time(@oldest, "oldest").oldest
+  youngest = read_time(@youngest, "youngest").youngest
+  if youngest > oldest {
+    fail Mistake {
+      message: "The oldest age, {in_millions(oldest)} Ma, is younger than the youngest, {in_millions(youngest)} Ma.",
+    }
+  }
+
+  Find {
+    label: tidy_name(@label),
+    taxon,
+    age: Span { oldest, youngest },
+    locality: tidy_name(@locality),
+  }
+}
+
+fn read_time(cell: Str, end: Str) -> Span {
+  if cell.is_blank() { fail Mistake { message: "The {end} age is missing." } }
+  time_in(cell) else fail Mistake {
+    message: "“{cell.trim()}” isn’t an age from 0 to 4600 million years, or a stage such as Frasnian.",
+  }
+}
+
+// Reads "372.2", "372,2 Ma" or "Frasnian". It refuses "1,200", which could mean two things.
+pub fn time_in(cell: Str) -> Span? {
+  text = tidy_name(cell).lower_ascii()
+  number = (text.strip_suffix("ma") else text).trim()
+  if number.cut(',').1?.size == 3 { return none }
+  age = read_age(number.replace(",", ".")) else return span_named(text)
+  Span { oldest: age, youngest: age }
+}
+
+// Each of these says that the identification is certain only as far as the words before it.
+const hedges: List<Text> = [
+  "indet", "indeterminate", "undetermined", "unidentified", "incertae", "gen", "sp", "spp", "cf",
+  "aff",
+]
+
+fn is_hedge(word: Str) -> Bool {
+  word.has('?') or hedges.has((word.strip_suffix(".") else word).lower_ascii())
+}
+
+// "Tetrapoda indet.", "Eusthenopteron sp." and "Eusthenopteron cf. foordi" are all of a group.
+pub fn identify(written: Str, known: Known) -> Taxon {
+  text = tidy_name(written)
+  if text.is_empty() { fail Mistake { message: "The identification is missing." } }
+  words = text.words().list()
+  hedge = words.find_where(word => is_hedge(word)) else return taxon_named(text, known)
+  if hedge == 0 {
+    fail Mistake {
+      message: "“{text}” is doubtful. Name a group that it surely belongs to, as in “Tetrapoda indet.”",
+    }
+  }
+
+  group_named(words[..hedge].join(" "), known)
+}
+
+// A new name of two words or more is a species', and one of a single word is a group's.
+pub fn taxon_named(name: Str, known: Known) -> Taxon {
+  check_name(name)
+  known.get(unicode.name_key(name))
+    else Taxon { name, rank: if name.has(' ') { :species } else { :group } }
+}
+
+pub fn group_named(name: Str, known: Known) -> Taxon {
+  claim if succeeds { result.rank == :group }
+
+  check_name(name)
+  taxon = known.get(unicode.name_key(name)) else return Taxon { name, rank: :group }
+  if taxon.rank == :species {
+    fail Mistake { message: "{taxon.name} is a species, not a group." }
+  }
+
+  taxon
+}
+
+fn check_name(name: Str) {
+  if is_placeholder(name) {
+    fail Mistake { message: "“{name}” only stands in for a name. Give that group a real one." }
+  }
+}

@@ -1,0 +1,50 @@
+const tiktaalik = Taxon { name: "Tiktaalik roseae", rank: :species }
+
+fn known() -> Known {
+  Map.of([tiktaalik], taxon => (unicode.name_key(taxon.name), taxon))
+}
+
+fn ages(oldest: Str, youngest: Str) -> Text {
+  entry = Entry { identification: "Tiktaalik roseae", oldest, youngest }
+  entry.read(known()).age.text() catch e { e.message }
+}
+
+expect identify(" tiktaalik\u{a0}ROSEAE ", known()) == tiktaalik
+expect identify("Hyneria lindae", known()).rank == :species
+
+test "a hedged or one-word identification is of a group" {
+  written = each(
+    "Tiktaalik",
+    "Tiktaalik sp.",
+    "Tiktaalik SP A",
+    "Tiktaalik indet.",
+    "Tiktaalik cf. roseae",
+    "Tiktaalik roseae?",
+  )
+  expect identify(written, known()) == Taxon { name: "Tiktaalik", rank: :group }
+}
+
+test "a broad or doubtful find is never given to a species" {
+  written = each(
+    "cf. Tiktaalik roseae",
+    "?Tiktaalik roseae",
+    "Tiktaalik roseae indet.",
+    "Unidentified fish",
+  )
+  expect identify(written, known()) fails Mistake { .. }
+}
+
+expect identify(each("", "Node 2", "Node 2 indet."), known()) fails Mistake { .. }
+
+expect ages("381", "375.5 Ma") == "381–375.5"
+expect ages("381,25", "381.25") == "381.25"
+expect ages("Givetian", "Frasnian") == "387.7–372.2"
+expect ages("375", "381") == "The oldest age, 375 Ma, is younger than the youngest, 381 Ma."
+expect ages("375", " ") == "The youngest age is missing."
+expect ages("1,200", "1").starts_with("“1,200” isn’t an age")
+
+test "a find reads back from its entry" (age: Span, is_broad: Bool) {
+  taxon = if is_broad { Taxon { name: "Crown birds", rank: :group } } else { tiktaalik }
+  find = Find { label: "A 1", taxon, age, locality: "Here" }
+  expect Entry.of(find).read(known()) == find
+}

@@ -1,0 +1,158 @@
+// Reads a list of finds that's pasted from a spreadsheet or a CSV file.
+import csv
+import unicode
+import ./entries { Entry, Known, Mistake, time_in }
+import ./finds { Find }
+import ./studies { Study }
+
+pub type Outcome = added(Find) | corrected(Find) | unchanged(Find) | refused(Text)
+
+// What a pasted line would do to the study.
+pub data Line { key number: Int, outcome: Outcome }
+
+fn Line.find(self) -> Find? {
+  match @outcome {
+    :added(find) | :corrected(find) => find
+    :unchanged(_) | :refused(_) => none
+  }
+}
+
+pub fn read_pasted(text: Str, study: Study) -> List<Line> {
+  var intake = Intake(study), header: Columns? = none, lines = List<Line>()
+  separator = csv.guess_separator(text)
+  leniency = csv.Leniency { quotes: :allow_bare, trim_around_quotes: true }
+  repaired = csv.repair(text, separator, leniency)
+  var reader = csv.reader(repaired, separator)
+  loop {
+    has_row = reader.next() catch e {
+      message = "Nothing from here on can be read, because {e.kind.message()}."
+      lines.push(Line { number: e.line, outcome: :refused(message) })
+      break
+    }
+
+    if not has_row { break }
+    if reader.row.all(cell => cell.is_blank()) { continue }
+    if columns_named(reader.row) is some(columns) {
+      header = columns
+      continue
+    }
+
+    outcome = intake.admit(entry_in(reader.row, header)) catch e { Outcome.refused(e.message) }
+    lines.push(Line { number: reader.line, outcome })
+  }
+
+  intake.label_the_rest(edit lines)
+  lines
+}
+
+// Where each part of an entry is in a row.
+data Columns { label: Int?, identification: Int, oldest: Int, youngest: Int, locality: Int? }
+
+fn entry_in(row: [Text], header: Columns?) -> Entry {
+  if header is some(columns) { return columns.entry(row) }
+
+  // Without a header, the label is optional, so the place of the first age says if there is one.
+  has_label = row.size > 3 and time_in(row[1]) is none
+  first = if has_label { 1 } else { 0 }
+  rest = row[min(first + 3, row.size)..].filter(cell => not cell.is_blank())
+  if rest.first()?.trim().to_float() is not none {
+    fail Mistake { message: "There are more than two ages. Write decimals with a point." }
+  }
+
+  Entry {
+    label: if has_label { row[0] } else { "" },
+    identification: cell(row, first),
+    oldest: cell(row, first + 1),
+    youngest: cell(row, first + 2),
+    locality: rest.join(", "),
+  }
+}
+
+// Returns none unless the row is a header. The Paleobiology Database's names are among these.
+fn columns_named(row: [Text]) -> Columns? {
+  names: List<Text> =
+    row.map(cell => cell.lower_ascii().replace("_", " ").replace("(ma)", "").trim())
+  Columns {
+    label: column(names, [
+      "find", "label", "specimen", "catalog", "catalogue", "id", "occurrence no",
+    ]),
+    identification: try column(names, [
+      "identified as", "identification", "accepted name", "taxon", "species", "name",
+    ]),
+    oldest: try column(names, ["oldest", "oldest age", "max ma", "max age", "max"]),
+    youngest: try column(names, ["youngest", "youngest age", "min ma", "min age", "min"]),
+    locality: column(names, ["locality", "site", "formation", "place", "notes", "note"]),
+  }
+}
+
+fn column(names: [Text], choices: [Str]) -> Int? {
+  for choice in choices {
+    if names.find_where(name => name == choice) is some(at) { return at }
+  }
+
+  none
+}
+
+fn Columns.entry(self, row: [Text]) -> Entry {
+  Entry {
+    label: cell(row, @label),
+    identification: cell(row, @identification),
+    oldest: cell(row, @oldest),
+    youngest: cell(row, @youngest),
+    locality: cell(row, @locality),
+  }
+}
+
+fn cell(row: [Text], at: Int?) -> Text { row.get(at else return "") else "" }
+
+// What's known while a list is read, which grows with each line.
+type Intake {
+  known: Known,
+  // The study's finds, by the key of their labels.
+  held: Map<Text, Find>,
+  // How many of the study's finds could be the one that a line with no label means.
+  unmatched: Map<Find, Int>,
+  pasted_labels: Set<Text> = Set(),
+}
+
+fn Intake.new(study: Study) -> Intake {
+  var unmatched = Map<Find, Int>()
+  for find in study.finds {
+    unmatched.get_or_insert(Find { ..find, label: "", is_set_aside: false }, 0) += 1
+  }
+
+  held = Map.of(study.finds, find => (unicode.name_key(find.label), find))
+  Intake { known: study.known_taxa(), held, unmatched }
+}
+
+fn Intake.admit(edit self, entry: Entry) -> Outcome {
+  find = entry.read(@known)
+  label = unicode.name_key(find.label)
+  if not label.is_empty() and not @pasted_labels.add(label) {
+    fail Mistake { message: "An earlier line has the label “{find.label}” too." }
+  }
+
+  @known[unicode.name_key(find.taxon.name)] = find.taxon
+  if edit @unmatched.get(find) is some(count) and count > 0 {
+    count -= 1
+    return :unchanged(find)
+  }
+
+  held = @held.get(label) else return :added(find)
+  if find == (Find { ..held, is_set_aside: false }) { :unchanged(find) } else { :corrected(find) }
+}
+
+// This comes last, so that a made-up label is never one that a later line has.
+fn Intake.label_the_rest(self, edit lines: List<Line>) {
+  var number = 1
+  for edit line in lines {
+    :added(find) = edit line.outcome else continue
+    if not find.label.is_empty() { continue }
+    while @held.has("find {number}") or @pasted_labels.has("find {number}") { number += 1 }
+    find.label = "Find {number}"
+    number += 1
+  }
+}
+
+// The finds that are new or corrected.
+pub fn finds_in(lines: [Line]) -> List<Find> { lines.filter_map(line => line.find()) }

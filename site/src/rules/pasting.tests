@@ -1,0 +1,79 @@
+fn described(text: Str, study: Study = Study {}) -> List<Text> {
+  read_pasted(text, study).map(line => match line.outcome {
+    :added(it) => "{it.label}|{it.taxon.identification()}|{it.age.text()}|{it.locality}"
+    :corrected(it) => "corrected {it.label}"
+    :unchanged(_) => "unchanged"
+    :refused(why) => "{line.number}: {why}"
+  })
+}
+
+fn study_of(text: Str) -> Study {
+  var study = Study {}
+  study.add_finds(finds_in(read_pasted(text, study)))
+  study
+}
+
+test "a row can be separated by commas, tabs or semicolons, with or without a header" {
+  text = each(
+    `M 1, Aus bus, 100.5, 90, "Quarry, north"`,
+    "M 1\tAus bus\t100.5\t90\tQuarry, north\r\n\t\t\t\r\n",
+    "M 1, Aus bus, 100.5, 90, Quarry, north",
+    "M 1;Aus bus;100,5;90;Quarry, north",
+    "Site\tYoungest (Ma)\tOldest (Ma)\tSpecies\tSpecimen\nQuarry, north\t90\t100.5\tAus bus\tM 1",
+    "occurrence_no,accepted_name,max_ma,min_ma,formation\nM 1,Aus bus,100.5,90,\"Quarry, north\"",
+  )
+  expect described(text) == ["M 1|Aus bus|100.5–90|Quarry, north"]
+}
+
+test "a line with no label gets one that's free" {
+  text = "Aus bus, 100, 90, Quarry\nFind 1, Aus sp., 80, 70"
+  expect described(text) == ["Find 2|Aus bus|100–90|Quarry", "Find 1|Aus indet.|80–70|"]
+}
+
+test "each bad line is named, and the good ones are still read" {
+  expect described("A, Aus bus, 90, 100\n\nB, Aus bus, 9, 8\nb, Aus bus, 7, 6\nAus bus") == [
+    "1: The oldest age, 90 Ma, is younger than the youngest, 100 Ma.",
+    "B|Aus bus|9–8|",
+    "4: An earlier line has the label “b” too.",
+    "5: The oldest age is missing.",
+  ]
+}
+
+test "a decimal comma among commas isn't taken for the next age" {
+  expect described("Aus bus, 372,2, 359")
+    == ["1: There are more than two ages. Write decimals with a point."]
+}
+
+test "pasting a list again adds nothing" {
+  text = "A, Aus bus, 9, 8\nCus dus, 5, 4\nCus dus, 5, 4"
+  study = study_of(text)
+  expect study.finds.size == 3
+  expect described(text, study: study) == ["unchanged", "unchanged", "unchanged"]
+  expect described("a, Aus bus, 9, 7\nCus dus, 5, 3", study: study)
+    == ["corrected a", "Find 3|Cus dus|5–3|"]
+}
+
+test "a name has one spelling and one rank throughout a list" {
+  study = study_of("Aus bus, 9, 8\naus BUS, 7, 6\nAus bus indet., 20, 10")
+  expect study.finds.map(it => it.taxon.name) == ["Aus bus", "Aus bus"]
+}
+
+test "whatever is pasted, the study stays sound" (cells: List<u8>, stray: Text) {
+  pieces = [
+    "Aus bus",
+    "aus",
+    "Aus sp.",
+    "Node 1",
+    "9",
+    "8",
+    "A",
+    "",
+    ",",
+    ",",
+    ",",
+    "\n",
+    "\"",
+    stray,
+  ]
+  expect study_of(cells.map(at => "{pieces[at % pieces.size]}").join("")).is_sound()
+}
