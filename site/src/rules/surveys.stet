@@ -1,0 +1,89 @@
+// Puts the rules together, to say all that the page shows about one tree.
+import ./ages { Length, Span }
+import ./branches { Branch, Tree }
+import ./clades { Clade, date }
+import ./finds { Evidence, Find }
+import ./ghosts { Ghost, ghost_of }
+import ./key_finds { KeyFind, key_finds }
+import ./totals { total }
+
+// What the finds say about a taxon that has any, in itself or in its members.
+pub data Reading {
+  first: Span,
+  // When its members had split by, if any of them has fossils.
+  split: Span?,
+  ghost: Ghost?,
+  // The sisters whose first appearances bound the ghost lineage. There are two if each sets one
+  // end.
+  rivals: List<Text>,
+}
+
+pub data Survey {
+  // By the taxon's name, in the outline's order.
+  readings: Map<Text, Reading>,
+  total: Length,
+  key_finds: List<KeyFind>,
+  // How many taxa have fossils, but stand alone at the top with no relatives.
+  unplaced: Int,
+}
+
+pub fn survey(tree: Tree, evidence: Evidence) -> Survey {
+  clades = tree.tops.filter_map(top => date(top, evidence))
+  var readings = Map<Text, Reading>()
+  for clade in clades {
+    readings[clade.taxon.name] = Reading {
+      first: clade.first,
+      split: clade.split(),
+      ghost: none,
+      rivals: [],
+    }
+
+    read_members(clade, edit readings)
+  }
+
+  unplaced = clades.count(clade => clade.members.is_empty())
+  Survey { readings, total: total_of(clades), key_finds: key_finds(clades), unplaced }
+}
+
+fn read_members(group: Clade, edit readings: Map<Text, Reading>) {
+  for at, member in group.members {
+    ghost = ghost_of(group, at)
+    rivals = if ghost is some(it) { rivals_of(group, at, it.sister) } else { [] }
+    readings[member.taxon.name] = Reading {
+      first: member.first,
+      split: member.split(),
+      ghost,
+      rivals,
+    }
+
+    read_members(member, edit readings)
+  }
+}
+
+fn rivals_of(group: Clade, at: Size, sister: Span) -> List<Text> {
+  var by_oldest = "", by_youngest = ""
+  for other, member in group.members {
+    if other == at { continue }
+    if member.first == sister { return [member.taxon.name] }
+    if member.first.oldest == sister.oldest { by_oldest = member.taxon.name }
+    if member.first.youngest == sister.youngest { by_youngest = member.taxon.name }
+  }
+
+  [by_oldest, by_youngest]
+}
+
+// The missing history inside these branches, which aren't taken to be sisters.
+pub fn missing_in(branches: [Branch], evidence: Evidence) -> Length {
+  total_of(branches.filter_map(branch => date(branch, evidence)))
+}
+
+// Separate clades have no find in common, so their ranges do simply add up.
+fn total_of(clades: [Clade]) -> Length {
+  totals = clades.map(clade => total(clade))
+  Length { least: totals.sum(it => it.least), most: totals.sum(it => it.most) }
+}
+
+// What the total would be if one more find were set aside.
+pub fn missing_without(tree: Tree, finds: [Find], label: Str) -> Length {
+  missing_in(tree.tops, Evidence(finds.filter(find => find.label != label)))
+}
