@@ -1,0 +1,73 @@
+/* The head, the bands and every row share these three columns. */
+.figure {
+  --name-width: clamp(17rem, 35cqw, 26rem);
+  --gap-width: 5.5rem;
+  --row-height: 26px;
+  container-type: inline-size;
+  font-size: 0.84rem;
+  print-color-adjust: exact;
+}
+
+.figure-head {
+  position: sticky;
+  top: 0;
+  z-index: 2;
+  display: grid;
+  grid-template-columns: var(--name-width) 1fr var(--gap-width);
+  align-items: end;
+  padding-top: 0.75rem;
+  background: var(--plate);
+  border-bottom: 1px solid var(--hairline);
+  border-radius: 10px 10px 0 0;
+}
+
+.caption {
+  display: flex;
+  justify-content: space-between;
+  align-items: baseline;
+  padding: 0 0.9rem 0.2rem;
+  font-weight: 600;
+}
+
+.caption small { font-weight: 400; color: var(--muted-foreground) }
+.gap-caption { justify-content: end; gap: 0.3rem; padding-left: 0 }
+
+.figure-body { position: relative; padding-block: 0.4rem }
+
+.outline { border: 0; padding: 0; background: none; overflow: visible; font-size: inherit }
+
+.outline :global(.tree-row) {
+  position: relative;
+  box-sizing: border-box;
+  height: var(--row-height);
+  min-height: 0;
+  padding-block: 0;
+  padding-left: min(0.4rem + var(--depth) * 0.9rem, var(--name-width) - 9rem);
+  padding-right: calc(100% - var(--name-width));
+  border-radius: 0;
+  color: inherit;
+  background: none;
+}
+
+.outline :global(.tree-arrow) { margin-inline-start: 0 }
+
+.outline :global(.tree-row:hover) { background: color-mix(in srgb, var(--ink) 5%, transparent) }
+
+.outline :global(.tree-row[aria-selected="true"]) {
+  background: color-mix(in srgb, var(--primary) 13%, transparent);
+}
+
+.folded { margin-left: 0.5rem; color: var(--ghost) }
+
+.row-gap {
+  position: absolute;
+  inset: 0 0.9rem 0 auto;
+  max-width: calc(var(--gap-width) - 0.9rem);
+  overflow: hidden;
+  text-overflow: ellipsis;
+  line-height: var(--row-height);
+  font-variant-numeric: tabular-nums;
+  color: var(--muted-foreground);
+}
+
+.row-gap .sure { color: var(--ghost); font-weight: 600 }

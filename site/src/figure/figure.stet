@@ -1,0 +1,99 @@
+// The outline, with each of its rows drawn against geological time.
+import extra/tree_view
+import extra/tree_view/movable
+import extra/viewers/trees
+import ../names { TaxonName }
+import ../rules/branches { Branch }
+import ../rules/finds { Find, Taxon }
+import ../rules/surveys { missing_in }
+import ../state
+import ./axis { Axis, Bands }
+import ./frames { frame_around }
+import ./joints { Joints, joints_of }
+import ./track { Track }
+
+live frame = frame_around(state.study.finds.map(find => find.age))
+live outline = trees.from_items(state.tree.tops.map(top => item_of(top)))
+live taxa = Map.of(state.tree.taxa(), taxon => (taxon.name, taxon))
+live all_joints = joints_of(state.tree.tops, state.survey.readings)
+live finds_by_name = by_name(state.study.finds)
+
+// Nearly every species' date rests on one find, so only those that also date a group stand out.
+live key_labels = Set.of(
+  state.survey.key_finds
+    .filter(it => it.reliances.any(reliance => reliance.taxon.rank == :group))
+    .map(it => copy it.find.label)
+)
+
+fn item_of(branch: Branch) -> trees.Item {
+  trees.Item {
+    id: branch.taxon.name,
+    label: branch.taxon.name,
+    children: branch.members.map(member => item_of(member)),
+    is_branch: branch.taxon.rank == :group,
+    starts_open: true,
+  }
+}
+
+fn by_name(finds: [Find]) -> Map<Text, List<Find>> {
+  var filed = Map<Text, List<Find>>()
+  for find in finds { filed.get_or_insert(find.taxon.name, []).push(find) }
+  filed
+}
+
+pub view Figure() {
+  live rows = tree_view.tree(
+    @outline,
+    selected: state.selected?.taxon.name,
+    selects_branches: true,
+    on.select: state.select(value),
+  )
+
+  <div class="figure plate">
+    <div class="figure-head">
+      <span class="caption">"Outline" <small>"Million years ago"</small></span>
+      <Axis frame={@frame}/>
+      <span class="caption gap-caption">"Gap" <small>"Myr"</small></span>
+    </div>
+    <div class="figure-body">
+      <Bands frame={@frame}/>
+      <movable.Movable tree={@rows} label="Family tree" class="outline" into_leaves>
+        view text(row) {
+          taxon = @taxa.get(row.id) else return
+          <Row taxon={taxon} is_folded={row.is_open == false}/>
+        }
+      </movable.Movable>
+    </div>
+  </div>
+}
+
+view Row(taxon: Taxon, is_folded: Bool) {
+  live reading = copy state.survey.readings.get(taxon.name)
+
+  <span class="row-name" data-taxon={taxon.name}>
+    <TaxonName taxon={taxon}/>
+    if is_folded { <Folded name={taxon.name}/> }
+  </span>
+  <Track
+    frame={@frame}
+    reading={@reading}
+    joints={@all_joints.get(taxon.name) else Joints {}}
+    finds={@finds_by_name.get(taxon.name) else []}
+    key_labels={@key_labels}
+    is_open={not is_folded}
+  />
+  <span class="row-gap">
+    if @reading is none {
+      <span class="muted">"undated"</span>
+    } else if @reading?.ghost?.length() is some(length) and length.most > 0 {
+      <span class.sure={length.least > 0}>{length.text()}</span>
+    }
+  </span>
+}
+
+// The gaps that a folded group hides still count, so its row says what they come to.
+view Folded(name: Str) {
+  inside = missing_in([state.tree.branch(name) else return], state.evidence)
+
+  if inside.most > 0 { <small class="folded">"{inside.text()} inside"</small> }
+}

@@ -1,0 +1,35 @@
+import test_tabs { css, open_tab }
+import ../reading { drawn, gap, row }
+
+with test_tabs
+
+test "each row gives the gap between its sister's first appearance and its own" {
+  tab = open_tab("/")
+  expect gap(tab, "Hyneria lindae") == "12–20"  // 377 to 365 at least, and 381 to 361 at most.
+  expect gap(tab, "Tristichopteridae") == "8–14"
+  expect gap(tab, "Tiktaalik roseae") == "0–6"
+  expect gap(tab, "Eusthenopteron foordi") == ""
+
+  // The trackways are older, but they're of no particular species.
+  expect gap(tab, "Elginerpeton pancheni") == ""
+}
+
+test "finds and gaps are drawn at their ages" {
+  tab = open_tab("/")
+  expect drawn(tab, "Hyneria lindae", "find") == ["365–361"]
+  expect drawn(tab, "Hyneria lindae", "certain") == ["377–365"]
+  expect drawn(tab, "Hyneria lindae", "possible") == ["381–361"]
+  expect drawn(tab, "Hyneria lindae", "elbow") == ["381–381"]
+  expect drawn(tab, "Tiktaalik roseae", "certain") == []
+  expect drawn(tab, "Tetrapoda", "broad") == ["391–389", "386–384"]
+  expect drawn(tab, "Tetrapoda", "key") == ["391–389"]
+  expect drawn(tab, "Tetrapoda", "descent") == ["376–376"]
+  expect drawn(tab, "Elpistostegalia", "date") == ["391–389"]
+}
+
+test "a folded group says what it hides" {
+  tab = open_tab("/")
+  tab.click(css("{row("Tristichopteridae")} .tree-arrow"))
+  expect tab.count(css(row("Hyneria lindae"))) == 0
+  expect tab.texts(css(".folded")) == ["12–20 inside"]
+}

@@ -1,0 +1,40 @@
+.track {
+  position: absolute;
+  inset: auto var(--gap-width) 0 var(--name-width);
+  height: var(--row-height);
+}
+
+.mark { position: absolute; top: 50%; translate: 0 -50%; box-sizing: border-box }
+
+.possible { height: 12px; background: var(--ghost-wash) }
+.certain { height: 12px; min-width: 1px; background: var(--ghost-hatch) }
+.line { height: 1.5px; background: var(--line); pointer-events: none }
+.date { height: 8px; min-width: 1.5px; border-inline: 1.5px solid var(--line) }
+
+.find {
+  height: 7px;
+  min-width: 5px;
+  border-radius: 4px;
+  background: var(--ink);
+  box-shadow: 0 0 0 1px var(--plate);
+}
+
+.find.broad { height: 8px; background: var(--plate); border: 1.5px solid var(--ink) }
+.find.aside { height: 8px; background: none; border: 1.5px dotted var(--line); box-shadow: none }
+
+.find.key::after {
+  content: "";
+  position: absolute;
+  top: 50%;
+  left: 50%;
+  width: 8px;
+  height: 8px;
+  translate: -50% -50%;
+  rotate: 45deg;
+  background: var(--gold);
+  border: 1px solid light-dark(#6b4d00, #211e1a);
+}
+
+.upright { position: absolute; inset-block: 0; width: 1.5px; background: var(--line) }
+.elbow { bottom: calc(50% - 1px) }
+.descent { top: 50% }
