@@ -1,16 +1,66 @@
+import icons { Icon }
+import widgets/shortcuts
+import widgets/toasts
 import widgets/tooltips
 import ./figure/figure { Figure }
 import ./state
+import ./total { Total }
+
+type Shortcut = undo | redo
+
+live commands = [
+  shortcuts.Command { id: Shortcut.undo, label: "Undo", keys: "mod+z" },
+  shortcuts.Command { id: Shortcut.redo, label: "Redo", keys: "mod+shift+z" },
+  shortcuts.Command { id: Shortcut.redo, label: "Redo", keys: "mod+y" },
+]
 
 view Page() {
-  <div class="page">
-    <header class="masthead">
-      <h1>"Gaps in the Fossil Record"</h1>
-    </header>
+  var listener = shortcuts.Listener()
+
+  <div
+    class="page"
+    on.keydown={match @listener.press(event, @commands) else return {
+      :undo => state.undo_change()
+      :redo => state.redo_change()
+    }}
+  >
+    <Masthead/>
     <main>
-      <p class="total"><strong>{state.survey.total.text()}</strong>" million years missing"</p>
-      <Figure/>
+      <aside><Total/></aside>
+      <div class="work"><Figure/></div>
     </main>
+    <toasts.ToastList/>
     <tooltips.Tooltips/>
   </div>
+}
+
+view Masthead() {
+  <header class="masthead">
+    <hgroup>
+      <h1>"Gaps in the Fossil Record"</h1>
+      <p>
+        "Every family tree implies history that left no fossils. Move a branch, and see how much."
+      </p>
+    </hgroup>
+    <div class="tools">
+      <button
+        class="ghost icon"
+        aria-label="Undo"
+        data-tip="Undo"
+        disabled={not state.history.can_undo()}
+        on.click={state.undo_change()}
+      >
+        <Icon name={icons.undo_2}/>
+      </button>
+      <button
+        class="ghost icon"
+        aria-label="Redo"
+        data-tip="Redo"
+        disabled={not state.history.can_redo()}
+        on.click={state.redo_change()}
+      >
+        <Icon name={icons.redo_2}/>
+      </button>
+    </div>
+  </header>
 }

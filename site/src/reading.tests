@@ -1,5 +1,43 @@
-// Reads the page back, as a person would.
-import test_tabs { BrowserTab, css }
+// Opens the page and reads it back, as a person would.
+import test_tabs { BrowserTab, css, open_blank_tab }
+import ./rules/branches { Tree }
+import ./rules/newick { read_newick }
+import ./rules/pasting { finds_in, read_pasted }
+import ./rules/studies { Study, write_study }
+
+const specimens = """
+  A1, Aus one, 100, 96, North cliff
+  A2, Aus one, 85, 82, South cliff
+  B1, Bus two, 80, 75
+  C1, Cus three, 62, 60
+  """
+
+// Opens the page on a study that's small enough to work out by hand. Pair waits 16 to 25 for Aus,
+// and Cus waits 13 to 20 for Bus. Bus's own age cancels out, so the total is 34 to 40.
+pub fn open_small_study(more_finds: Str = "") -> BrowserTab {
+  tops = read_newick("(Aus one, (Bus two, Cus three) Pair) Root;", Map()) catch _ {
+    panic("it's Newick")
+  }
+
+  var study = Study { title: "Small", trees: [Tree { name: "First tree", tops }] }
+  study.add_finds(finds_in(read_pasted("{specimens}\n{more_finds}", study)))
+  tab = open_blank_tab()
+  tab.store(:local, "study", write_study(study))
+  tab.visit("/")
+  tab
+}
+
+// The outline's names, each after a dot for every group that it's in.
+pub fn outline(tab: BrowserTab) -> Text {
+  tab.texts(css(".row-name > span"))
+    .map(taxon => {
+      level = tab.attribute(css(row(taxon)), "aria-level")?.to_int() else 1
+      "{".".repeat(level - 1)}{taxon}"
+    })
+    .join(" ")
+}
+
+pub fn name_of(taxon: Str) -> Text { css("[data-taxon='{taxon}'] > span") }
 
 pub fn total(tab: BrowserTab) -> Text { tab.texts(css(".total strong")).join("") }
 

@@ -1,12 +1,31 @@
-// The study that's open, and all that follows from it.
+// The study that's open, and all that follows from it. Every edit goes through `change`.
+import storage
+import extra/undo
+import widgets/toasts
 import ./examples
+import ./rules/ages { Length }
+import ./rules/branches { MoveError, Place, max_levels }
 import ./rules/finds { Evidence }
+import ./rules/studies { Study, read_study, write_study }
 import ./rules/surveys
 
-pub var study = examples.tetrapods()
+live saved = storage.slot(
+  "study",
+  examples.tetrapods(),
+  from_text: read_study,
+  to_text: write_study,
+  on.outside_change: forget_history(),
+)
+
+pub live study = copy @saved.value
 pub live tree = copy @study.tree()
 pub live evidence = Evidence(@study.finds)
 pub live survey = surveys.survey(@tree, @evidence)
+
+pub var history = undo.History<Study>.new(max_steps: 100)
+
+// The total from before the latest edit of the tree that's on show.
+pub var earlier_total: Length? = none
 
 var chosen_name: Text? = none
 
@@ -14,3 +33,47 @@ var chosen_name: Text? = none
 pub live selected = @tree.branch(try @chosen_name)
 
 pub fn select(name: Str?) { @chosen_name = name }
+
+// Makes an edit as one step that can be undone. One that fails changes nothing.
+pub fn change<E>(make_change: fn(edit Study) fails E) fails E {
+  var next = copy @study
+  make_change(edit next)
+  if next == @study { return }
+  @history.record(@study)
+  keep(next)
+}
+
+pub fn undo_change() {
+  var next = copy @study
+  if @history.undo(edit next) { keep(next) }
+}
+
+pub fn redo_change() {
+  var next = copy @study
+  if @history.redo(edit next) { keep(next) }
+}
+
+fn keep(next: Study) {
+  is_same_tree = next.title == @study.title and next.tree().name == @tree.name
+  @earlier_total = if is_same_tree { @survey.total } else { none }
+  @saved.set(next)
+}
+
+// Otherwise Undo would erase what another tab has done.
+fn forget_history() {
+  @history.clear()
+  @earlier_total = none
+}
+
+pub fn move_branch(name: Str, place: Place) {
+  change(study => study.move_branch(name, place)) catch e { toasts.show(refusal(e), kind: :error) }
+}
+
+fn refusal(error: MoveError) -> Text {
+  match error {
+    :no_such_branch => "That branch is no longer in the tree."
+    :into_itself => "A branch can’t go inside itself."
+    :into_species => "A species can’t have members."
+    :too_deep => "A tree can be at most {max_levels} levels deep."
+  }
+}

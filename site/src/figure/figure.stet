@@ -3,7 +3,7 @@ import extra/tree_view
 import extra/tree_view/movable
 import extra/viewers/trees
 import ../names { TaxonName }
-import ../rules/branches { Branch }
+import ../rules/branches { Branch, Place }
 import ../rules/finds { Find, Taxon }
 import ../rules/surveys { missing_in }
 import ../state
@@ -41,6 +41,13 @@ fn by_name(finds: [Find]) -> Map<Text, List<Find>> {
   filed
 }
 
+// A species has no members, so a branch that's dropped on one becomes its sister.
+fn place_of(move: movable.Move) -> Place {
+  if move.before is some(sister) { return :before(sister) }
+  parent = move.parent else return :top
+  if @taxa.get(parent)?.rank == :species { :beside(parent) } else { :inside(parent) }
+}
+
 pub view Figure() {
   live rows = tree_view.tree(
     @outline,
@@ -57,7 +64,13 @@ pub view Figure() {
     </div>
     <div class="figure-body">
       <Bands frame={@frame}/>
-      <movable.Movable tree={@rows} label="Family tree" class="outline" into_leaves>
+      <movable.Movable
+        tree={@rows}
+        label="Family tree"
+        class="outline"
+        into_leaves
+        on.move={state.move_branch(value.id, place_of(value))}
+      >
         view text(row) {
           taxon = @taxa.get(row.id) else return
           <Row taxon={taxon} is_folded={row.is_open == false}/>

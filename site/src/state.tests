@@ -1,0 +1,74 @@
+import test_tabs { css, open_blank_tab, open_tab }
+import ./reading { gap, name_of, open_small_study, outline, total }
+
+with test_tabs
+
+const at_first = "Root .Aus one .Pair ..Bus two ..Cus three"
+
+test "the total is tighter than the sum of the rows" {
+  tab = open_small_study()
+  expect (gap(tab, "Pair"), gap(tab, "Cus three"), total(tab)) == ("16–25", "13–20", "34–40")
+}
+
+test "a branch that's dropped on a species becomes its sister, and the total follows" {
+  tab = open_small_study()
+  tab.drag(name_of("Cus three"), name_of("Aus one"))
+  expect outline(tab) == "Root .Node 1 ..Aus one ..Cus three .Pair ..Bus two"
+  expect (gap(tab, "Pair"), gap(tab, "Cus three"), total(tab)) == ("16–25", "34–40", "50–65")
+  expect tab.is_visible("It was 34–40 before the last change.")
+}
+
+test "a branch that's dropped on a group joins it" {
+  tab = open_small_study(more_finds: "D1, Dus four, 70, 70")
+  expect total(tab) == "34–40" and tab.is_visible("This leaves out 1 taxon with no relatives yet.")
+  tab.drag(name_of("Dus four"), name_of("Pair"))
+  expect outline(tab) == "{at_first} ..Dus four"
+  expect total(tab) == "39–50" and tab.count(css(".unplaced")) == 0
+}
+
+test "a branch can be moved by the keys" {
+  tab = open_small_study()
+  tab.click(name_of("Cus three"))
+  tab.press("alt+shift+left")
+  expect outline(tab) == "Root .Aus one .Pair ..Bus two .Cus three"
+  expect total(tab) == "50–65"
+}
+
+test "a drag that's canceled, or that ends inside the branch itself, changes nothing" {
+  tab = open_small_study()
+  tab.drag(name_of("Pair"), name_of("Bus two"))
+  tab.hover(name_of("Cus three"))
+  tab.pointer_down()
+  tab.point_at(name_of("Bus two"), 5.0, 5.0)
+  tab.point_at(name_of("Aus one"), 5.0, 8.0)
+  tab.press("escape")
+  tab.pointer_up()
+  expect outline(tab) == at_first and tab.is_disabled("Undo")
+}
+
+test "a move can be undone and redone, and outlasts a reload" {
+  tab = open_small_study()
+  tab.drag(name_of("Cus three"), name_of("Aus one"))
+  tab.press("ctrl+z")
+  expect outline(tab) == at_first and total(tab) == "34–40"
+  tab.click("Redo")
+  tab.reload()
+  expect total(tab) == "50–65"
+}
+
+test "two tabs share the study, and neither undoes the other's work" {
+  first = open_small_study()
+  second = open_tab("/")
+  first.drag(name_of("Cus three"), name_of("Aus one"))
+  expect total(second) == "50–65" and first.is_enabled("Undo")
+  second.drag(name_of("Bus two"), name_of("Root"))
+  expect outline(first) == "Root .Node 1 ..Aus one ..Cus three .Pair .Bus two"
+  expect first.is_disabled("Undo")
+}
+
+test "a saved study that's damaged gives way to the example" {
+  tab = open_blank_tab()
+  tab.store(:local, "study", `{"trees":[]}`)
+  tab.visit("/")
+  expect tab.is_visible("Tiktaalik roseae")
+}

@@ -1,0 +1,21 @@
+.total { padding: 0.9rem 1.1rem 1rem }
+
+h2 {
+  font: 600 0.72rem var(--font-sans);
+  letter-spacing: 0.08em;
+  text-transform: uppercase;
+  color: var(--muted-foreground);
+}
+
+p { margin: 0 }
+
+.amount strong {
+  font: 700 2.3rem / 1.25 var(--font-heading);
+  font-variant-numeric: lining-nums;
+  color: var(--ghost);
+  overflow-wrap: anywhere;
+}
+
+.amount span { white-space: nowrap }
+.change, .unplaced { font-size: 0.82rem; color: var(--muted-foreground) }
+.unplaced { margin-top: 0.4rem; color: var(--ink); font-weight: 600 }

@@ -1,0 +1,31 @@
+// The headline: how much history the tree on show says is missing.
+import ./rules/ages { Length }
+import ./state
+
+pub view Total() {
+  live total = state.survey.total
+
+  <section class="total plate" aria-label="Total">
+    <h2>"Missing history"</h2>
+    <div role="status">
+      <p class="amount"><strong>{@total.text()}</strong>" "<span>"million years"</span></p>
+      <p class="change">
+        if state.earlier_total is some(earlier) {
+          {comparison(earlier, @total)}
+        } else {
+          "The least and the most that the finds’ ages allow."
+        }
+      </p>
+      if state.survey.unplaced > 0 {
+        <p class="unplaced">
+          "This leaves out {state.survey.unplaced.with_noun("taxon", "taxa")} with no relatives yet."
+        </p>
+      }
+    </div>
+  </section>
+}
+
+fn comparison(earlier: Length, now: Length) -> Text {
+  if earlier == now { return "The last change made no difference." }
+  "It was {earlier.text()} before the last change."
+}
