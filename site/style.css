@@ -34,3 +34,23 @@ html, body { background: var(--paper); color: var(--ink) }
   border: 1px solid var(--hairline);
   border-radius: 10px;
 }
+
+dialog.wide { width: min(46rem, 100vw - 1.5rem); max-width: none }
+dialog form { grid-template-columns: minmax(0, 1fr); max-width: none }
+dialog footer .aside-button { margin-right: auto }
+
+textarea.data {
+  min-height: 7rem;
+  max-height: 11rem;
+  font: 0.82rem / 1.5 ui-monospace, Menlo, Consolas, monospace;
+}
+
+.problems {
+  margin: 0;
+  padding: 0.6rem 0.8rem;
+  list-style: none;
+  border-radius: var(--radius);
+  background: color-mix(in srgb, var(--destructive) 9%, transparent);
+  color: var(--destructive);
+  font-size: 0.85rem;
+}

@@ -2,6 +2,7 @@ import icons { Icon }
 import widgets/shortcuts
 import widgets/toasts
 import widgets/tooltips
+import ./dialogs/paste_finds { PasteFinds }
 import ./figure/figure { Figure }
 import ./state
 import ./total { Total }
@@ -23,12 +24,14 @@ view Page() {
       :undo => state.undo_change()
       :redo => state.redo_change()
     }}
+    on.paste={if not event.in_text_field and not event.text.is_blank() { paste_finds.open_with(event.text) }}
   >
     <Masthead/>
     <main>
       <aside><Total/></aside>
       <div class="work"><Figure/></div>
     </main>
+    if paste_finds.is_open { <PasteFinds/> }
     <toasts.ToastList/>
     <tooltips.Tooltips/>
   </div>
@@ -61,6 +64,7 @@ view Masthead() {
       >
         <Icon name={icons.redo_2}/>
       </button>
+      <button class="primary" on.click={paste_finds.open()}><Icon name={icons.clipboard_paste}/>"Paste finds"</button>
     </div>
   </header>
 }

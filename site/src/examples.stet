@@ -1,6 +1,7 @@
 // Studies to start from. The species and places are real, but the ages are rounded from general
 // reading and the labels are made up, so they're for trying the page and not for citing.
 import ./rules/branches { Tree }
+import ./rules/finds { Find }
 import ./rules/newick { read_newick }
 import ./rules/pasting { finds_in, read_pasted }
 import ./rules/studies { Study }
@@ -94,6 +95,12 @@ pub fn tetrapods() -> Study {
 
 pub fn dinosaurs() -> Study {
   example("The first dinosaurs", dinosaur_finds, dinosaur_trees)
+}
+
+// Whether the curator has yet to add or correct a find of their own.
+pub fn has_only_example_finds(study: Study) -> Bool {
+  finds = study.finds.map(find => Find { ..find, is_set_aside: false })
+  finds == tetrapods().finds or finds == dinosaurs().finds
 }
 
 fn example(title: Str, finds: Str, newicks: [(Str, Str)]) -> Study {

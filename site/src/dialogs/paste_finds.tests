@@ -1,0 +1,56 @@
+import test_tabs { css, open_tab, role }
+import ../reading { gap, open_small_study, outline, total }
+
+with test_tabs
+
+test "pasted finds are checked, and then change the dates" {
+  tab = open_small_study()
+  tab.click("Paste finds")
+  expect tab.is_disabled("Add 0 finds")
+  tab.paste("Finds", "C2\tCus three\t78\t77\nX\tPair sp.\t90\t88\nY\tBus two\t5\t9")
+  expect tab.texts(css(".preview tbody tr:has(td + td)"))
+    == ["C2 Cus three species 78–77 New", "X Pair group 90–88 New"]
+  expect tab.texts(css(".problems li"))
+    == ["Line 3: The oldest age, 5 Ma, is younger than the youngest, 9 Ma."]
+  tab.click("Add 2 finds, skip 1 line")
+  expect (gap(tab, "Pair"), gap(tab, "Bus two"), gap(tab, "Cus three")) == ("6–12", "0–3", "0–3")
+  expect total(tab) == "6–15"
+}
+
+test "a list that's pasted twice is added once" {
+  tab = open_small_study(more_finds: "Dus four, 70, 70")
+  tab.paste(css("h1"), "Dus four, 70, 70\nA1, Aus one, 100, 96, North cliff")
+  expect tab.count(css(".preview td", text: "Already here")) == 2
+  expect tab.is_disabled("Add 0 finds")
+}
+
+test "the text is kept when the dialog is closed, and nothing is added" {
+  tab = open_small_study()
+  tab.click("Paste finds")
+  tab.type("Finds", "Dus four, 70")
+  tab.press("escape")
+  expect tab.count(role(:dialog)) == 0 and tab.is_disabled("Undo")
+  tab.click("Paste finds")
+  expect tab.value("Finds") == "Dus four, 70"
+}
+
+test "a curator's first finds replace the example, unless they say not to" {
+  tab = open_tab("/")
+  tab.paste(css("h1"), "Aus one, 9, 8\nBus two, 5, 4")
+  tab.click("Add 2 finds")
+  expect outline(tab) == "Aus one Bus two" and total(tab) == "0"
+  tab.click("Undo")
+  tab.paste(css("h1"), "Aus one, 9, 8")
+  tab.click("Replace the example")
+  tab.click("Add 1 find")
+  expect tab.is_visible("Aus one") and tab.is_visible("Tiktaalik roseae")
+}
+
+test "finds can come from a file" {
+  tab = open_small_study()
+  tab.add_file("finds.csv", "text/csv", "taxon,min_ma,max_ma\r\nCus three,79,79\r\n".bytes)
+  tab.click("Paste finds")
+  tab.type(css("dialog input[type=file]"), "finds.csv")
+  tab.click("Add 1 find")
+  expect gap(tab, "Cus three") == "0–1"
+}
