@@ -54,3 +54,16 @@ textarea.data {
   color: var(--destructive);
   font-size: 0.85rem;
 }
+
+.panel { display: grid; gap: 0.6rem; padding: 0.9rem 1.1rem 1rem; overflow-y: auto; font-size: 0.86rem }
+
+.panel h3, .total h2 {
+  font: 600 0.72rem var(--font-sans);
+  letter-spacing: 0.08em;
+  text-transform: uppercase;
+  color: var(--muted-foreground);
+}
+
+.panel h3:not(:first-child) { padding-top: 0.75rem; margin-top: 0.15rem; border-top: 1px solid var(--hairline) }
+.panel .why { margin: 0; overflow-wrap: anywhere }
+.panel .cards { display: grid; gap: 0.6rem; margin: 0; padding: 0; list-style: none }

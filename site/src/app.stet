@@ -4,8 +4,10 @@ import widgets/toasts
 import widgets/tooltips
 import ./dialogs/paste_finds { PasteFinds }
 import ./figure/figure { Figure }
+import ./panel/guide { Guide }
+import ./panel/inspector { Inspector }
+import ./panel/total { Total }
 import ./state
-import ./total { Total }
 
 type Shortcut = undo | redo
 
@@ -28,7 +30,10 @@ view Page() {
   >
     <Masthead/>
     <main>
-      <aside><Total/></aside>
+      <aside>
+        <Total/>
+        if state.selected is some(branch) { <Inspector branch={branch}/> } else { <Guide/> }
+      </aside>
       <div class="work"><Figure/></div>
     </main>
     if paste_finds.is_open { <PasteFinds/> }

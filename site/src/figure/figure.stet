@@ -10,7 +10,7 @@ import ../state
 import ./axis { Axis, Bands }
 import ./frames { frame_around }
 import ./joints { Joints, joints_of }
-import ./track { Track }
+import ./track { Legend, Track }
 
 live frame = frame_around(state.study.finds.map(find => find.age))
 live outline = trees.from_items(state.tree.tops.map(top => item_of(top)))
@@ -77,6 +77,7 @@ pub view Figure() {
         }
       </movable.Movable>
     </div>
+    <Legend/>
   </div>
 }
 

@@ -38,3 +38,20 @@
 .upright { position: absolute; inset-block: 0; width: 1.5px; background: var(--line) }
 .elbow { bottom: calc(50% - 1px) }
 .descent { top: 50% }
+
+.legend {
+  display: flex;
+  flex-wrap: wrap;
+  gap: 0.3rem 1.1rem;
+  margin: 0;
+  padding: 0.6rem 0.9rem;
+  list-style: none;
+  border-top: 1px solid var(--hairline);
+  font-size: 0.76rem;
+  color: var(--muted-foreground);
+}
+
+.legend li { display: flex; align-items: center; gap: 0.4rem; margin: 0 }
+.swatch { position: relative; width: 1.4rem }
+.swatch .mark { width: 100% }
+.swatch .date { background: linear-gradient(var(--line), var(--line)) center / 100% 1.5px no-repeat }

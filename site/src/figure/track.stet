@@ -69,3 +69,18 @@ view Upright(frame: Frame, age: Age?, kind: Literal) {
 
   <span class="upright {kind}" style.left="{place}%"></span>
 }
+
+pub view Legend() {
+  <ul class="legend" aria-label="Legend">
+    <Key kind="find">"A find’s possible ages"</Key>
+    <Key kind="find broad">"Of a group only"</Key>
+    <Key kind="find key">"A group’s date rests on it"</Key>
+    <Key kind="date">"A group appears"</Key>
+    <Key kind="certain">"Missing"</Key>
+    <Key kind="possible">"Maybe missing"</Key>
+  </ul>
+}
+
+view Key(kind: Literal, children: view()) {
+  <li><span class="swatch"><span class="mark {kind}"></span></span>children()</li>
+}

@@ -4,7 +4,7 @@ import ./branches { Branch, Tree }
 import ./clades { Clade, date }
 import ./finds { Evidence, Find }
 import ./ghosts { Ghost, ghost_of }
-import ./key_finds { KeyFind, key_finds }
+import ./key_finds { KeyFind, Reliance, key_finds }
 import ./totals { total }
 
 // What the finds say about a taxon that has any, in itself or in its members.
@@ -43,6 +43,11 @@ pub fn survey(tree: Tree, evidence: Evidence) -> Survey {
 
   unplaced = clades.count(clade => clade.members.is_empty())
   Survey { readings, total: total_of(clades), key_finds: key_finds(clades), unplaced }
+}
+
+// The one or two finds that a taxon's date rests on, if there are any.
+pub fn Survey.supports_of(self, name: Str) -> List<(Find, Reliance)> {
+  @key_finds.filter_map(key => (copy key.find, copy (try key.reliances.first_where(it => it.taxon.name == name))))
 }
 
 fn read_members(group: Clade, edit readings: Map<Text, Reading>) {

@@ -1,6 +1,6 @@
 // The headline: how much history the tree on show says is missing.
-import ./rules/ages { Length }
-import ./state
+import ../rules/ages { Length }
+import ../state
 
 pub view Total() {
   live total = state.survey.total

@@ -1,12 +1,5 @@
 .total { padding: 0.9rem 1.1rem 1rem }
 
-h2 {
-  font: 600 0.72rem var(--font-sans);
-  letter-spacing: 0.08em;
-  text-transform: uppercase;
-  color: var(--muted-foreground);
-}
-
 p { margin: 0 }
 
 .amount strong {

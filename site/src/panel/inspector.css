@@ -1,0 +1,8 @@
+header { display: flex; justify-content: space-between; align-items: start; gap: 0.5rem }
+h2 { font-size: 1.25rem; font-weight: 400; overflow-wrap: anywhere }
+
+.facts { display: grid; gap: 0.15rem; margin: 0 }
+.facts div { display: flex; justify-content: space-between; gap: 1rem }
+.facts dt { font-size: inherit; color: var(--muted-foreground) }
+.facts dd { margin: 0; font-weight: 600; font-variant-numeric: tabular-nums }
+.facts .missing { color: var(--ghost) }

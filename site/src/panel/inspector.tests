@@ -1,0 +1,45 @@
+import test_tabs { css }
+import ../reading { drawn, gap, name_of, open_small_study, total }
+
+with test_tabs
+
+test "a selected branch says when it appears, and why it has its gap" {
+  tab = open_small_study()
+  tab.click(name_of("Pair"))
+  expect tab.texts(css(".facts dd")) == ["80–75 Ma", "16–25 Myr", "13–20 Myr"]
+  expect tab.has_text(css(".why"), "Its sister Aus one appears 100–96 Ma. It must have existed")
+  expect tab.texts(css(".supports b")) == ["B1"]
+  expect tab.is_visible("Without it, the date is 62–60 Ma.")
+  tab.click(name_of("Aus one"))
+  expect tab.is_visible("None of its sisters appears any earlier, so it has no gap.")
+  expect (tab.texts(css(".supports b")), tab.texts(css(".others b"))) == (["A1"], ["A2"])
+}
+
+test "an uncertain gap and a shared date are called so" {
+  tab = open_small_study(more_finds: "C2, Cus three, 78, 77\nC3, Cus three, 78, 77")
+  tab.click(name_of("Cus three"))
+  expect tab.has_text(css(".why"), "The ages overlap, so there may be no gap at all.")
+  expect tab.is_visible("Its date rests on more than one find.")
+}
+
+test "a species whose only find is set aside is undated, whatever its group has" {
+  tab = open_small_study(more_finds: "X, Pair indet., 90, 88")
+  tab.click(name_of("Cus three"))
+  tab.click("Set aside C1")
+  expect gap(tab, "Cus three") == "undated" and total(tab) == "6–12"
+  expect drawn(tab, "Cus three", "aside") == ["62–60"] and drawn(tab, "Cus three", "possible") == []
+  tab.click("Restore C1")
+  expect total(tab) == "19–32"
+}
+
+test "the guide foretells the total without the find that most dates rest on" {
+  tab = open_small_study()
+  expect tab.is_visible("2 dates rest on one find")
+
+  // A2 takes over, so Cus waits from 85 or 82 until 62 or 60.
+  expect tab.is_visible("Without it, 20–25 Myr are missing.")
+  tab.double_click("Set aside A1")
+  expect total(tab) == "20–25" and tab.texts(css(".doubted b")) == ["A1"]
+  tab.click("Restore A1")
+  expect total(tab) == "34–40"
+}
