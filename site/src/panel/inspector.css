@@ -6,3 +6,5 @@ h2 { font-size: 1.25rem; font-weight: 400; overflow-wrap: anywhere }
 .facts dt { font-size: inherit; color: var(--muted-foreground) }
 .facts dd { margin: 0; font-weight: 600; font-variant-numeric: tabular-nums }
 .facts .missing { color: var(--ghost) }
+
+.actions { display: flex; flex-wrap: wrap; gap: 0.3rem }

@@ -1,5 +1,6 @@
 // All about the branch that's selected.
 import icons { Icon }
+import ../dialogs/move_branch { MoveBranch }
 import ../names { TaxonName }
 import ../rules/branches { Branch }
 import ../rules/surveys { Reading, missing_in }
@@ -17,6 +18,7 @@ pub view Inspector(branch: Branch) {
         <Icon name={icons.x}/>
       </button>
     </header>
+    <Actions branch={branch} key={branch.taxon.name}/>
     if state.survey.readings.get(branch.taxon.name) is some(reading) {
       <Dates branch={branch} reading={reading}/>
       <Supports name={branch.taxon.name}/>
@@ -27,6 +29,15 @@ pub view Inspector(branch: Branch) {
     }
     <OtherFinds name={branch.taxon.name}/>
   </section>
+}
+
+view Actions(branch: Branch) {
+  var is_moving = false
+
+  <div class="actions">
+    <button class="small" on.click={@is_moving = true}>"Move…"</button>
+  </div>
+  if @is_moving { <MoveBranch branch={branch} on.close={@is_moving = false}/> }
 }
 
 view Dates(branch: Branch, reading: Reading) {
