@@ -1,7 +1,9 @@
 import icons { Icon }
+import widgets/dialog
 import widgets/shortcuts
 import widgets/toasts
 import widgets/tooltips
+import ./dialogs/naming { Naming }
 import ./dialogs/paste_finds { PasteFinds }
 import ./figure/figure { Figure }
 import ./panel/guide { Guide }
@@ -37,6 +39,8 @@ view Page() {
       <div class="work"><Figure/></div>
     </main>
     if paste_finds.is_open { <PasteFinds/> }
+    if naming.subject is some(subject) { <Naming about={subject}/> }
+    <dialog.ConfirmDialog/>
     <toasts.ToastList/>
     <tooltips.Tooltips/>
   </div>

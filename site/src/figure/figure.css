@@ -21,6 +21,8 @@
   border-radius: 10px 10px 0 0;
 }
 
+.figure-tools { display: flex; gap: 0.2rem; padding: 0 0.4rem 0.6rem }
+
 .caption {
   display: flex;
   justify-content: space-between;

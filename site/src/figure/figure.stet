@@ -1,7 +1,9 @@
 // The outline, with each of its rows drawn against geological time.
+import icons { Icon }
 import extra/tree_view
 import extra/tree_view/movable
 import extra/viewers/trees
+import ../dialogs/naming
 import ../names { TaxonName }
 import ../rules/branches { Branch, Place }
 import ../rules/finds { Find, Taxon }
@@ -58,7 +60,12 @@ pub view Figure() {
 
   <div class="figure plate">
     <div class="figure-head">
-      <span class="caption">"Outline" <small>"Million years ago"</small></span>
+      <div>
+        <div class="figure-tools">
+          <button class="ghost small" on.click={naming.ask(:new_group)}><Icon name={icons.plus}/>"New group"</button>
+        </div>
+        <span class="caption">"Outline" <small>"Million years ago (Ma)"</small></span>
+      </div>
       <Axis frame={@frame}/>
       <span class="caption gap-caption">"Gap" <small>"Myr"</small></span>
     </div>

@@ -1,6 +1,8 @@
 // All about the branch that's selected.
 import icons { Icon }
+import widgets/dialog
 import ../dialogs/move_branch { MoveBranch }
+import ../dialogs/naming
 import ../names { TaxonName }
 import ../rules/branches { Branch }
 import ../rules/surveys { Reading, missing_in }
@@ -36,8 +38,29 @@ view Actions(branch: Branch) {
 
   <div class="actions">
     <button class="small" on.click={@is_moving = true}>"Move…"</button>
+    <button class="small" on.click={naming.ask(:taxon(branch.taxon.name))}>"Rename"</button>
+    <button class="small" on.click={remove(branch.taxon.name)}>
+      if branch.members.is_empty() { "Delete" } else { "Ungroup" }
+    </button>
   </div>
   if @is_moving { <MoveBranch branch={branch} on.close={@is_moving = false}/> }
+}
+
+action remove(name: Text) {
+  skip if running
+
+  count = state.study.finds_of(name).size
+  if count > 0 {
+    is_sure = await dialog.confirm(
+      "Delete {name} and its {count.with_noun("find", "finds")}?",
+      detail: "They’ll go from every tree in the study. Any members will stay.",
+      accept: "Delete them",
+      is_destructive: true,
+    )
+    if not is_sure { return }
+  }
+
+  state.change(study => study.remove_taxon(name))
 }
 
 view Dates(branch: Branch, reading: Reading) {

@@ -151,6 +151,12 @@ pub fn Study.rename_tree(edit self, typed: Str) {
   @trees[@shown].name = name
 }
 
+pub fn Study.retitle(edit self, typed: Str) {
+  title = tidy_name(typed)
+  if title.is_empty() { fail NameError.blank }
+  @title = title
+}
+
 // The last tree stays.
 pub fn Study.remove_tree(edit self) {
   if @trees.size == 1 { return }
