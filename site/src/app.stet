@@ -1,14 +1,17 @@
 import icons { Icon }
 import widgets/dialog
 import widgets/shortcuts
+import widgets/tabs
 import widgets/toasts
 import widgets/tooltips
 import ./dialogs/naming { Naming }
 import ./dialogs/paste_finds { PasteFinds }
+import ./dialogs/paste_tree { PasteTree }
 import ./figure/figure { Figure }
 import ./panel/guide { Guide }
 import ./panel/inspector { Inspector }
 import ./panel/total { Total }
+import ./rivals { Rivals }
 import ./state
 
 type Shortcut = undo | redo
@@ -36,9 +39,13 @@ view Page() {
         <Total/>
         if state.selected is some(branch) { <Inspector branch={branch}/> } else { <Guide/> }
       </aside>
-      <div class="work"><Figure/></div>
+      <div class="work">
+        <Rivals/>
+        <tabs.Panel id="trees"><Figure/></tabs.Panel>
+      </div>
     </main>
     if paste_finds.is_open { <PasteFinds/> }
+    if paste_tree.is_open { <PasteTree/> }
     if naming.subject is some(subject) { <Naming about={subject}/> }
     <dialog.ConfirmDialog/>
     <toasts.ToastList/>

@@ -53,6 +53,11 @@ pub fn redo_change() {
   if @history.redo(edit next) { keep(next) }
 }
 
+// Looking at another tree isn't a step to undo.
+pub fn show_tree(at: Int) {
+  if at != @study.shown { keep(Study { ..@study, shown: at }) }
+}
+
 fn keep(next: Study) {
   is_same_tree = next.title == @study.title and next.tree().name == @tree.name
   @earlier_total = if is_same_tree { @survey.total } else { none }
