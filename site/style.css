@@ -9,7 +9,7 @@
   --paper: light-dark(#f6f2ea, #191714);
   --plate: light-dark(#fffdf9, #211e1a);
   --ink: light-dark(#2b2620, #ece5d8);
-  --line: light-dark(#7d7466, #968c7c);
+  --line: light-dark(#665e52, #a39988);
   --hairline: light-dark(#e3dccd, #39342c);
 
   /* Rust always means missing history, and gold a find that a date rests on. */

@@ -39,19 +39,26 @@
 .outline { border: 0; padding: 0; background: none; overflow: visible; font-size: inherit }
 
 .outline :global(.tree-row) {
+  --level: calc(var(--depth) * var(--squeeze));
   position: relative;
   box-sizing: border-box;
   height: var(--row-height);
   min-height: 0;
   padding-block: 0;
-  padding-left: min(0.4rem + var(--depth) * 0.9rem, var(--name-width) - 9rem);
+  padding-left: 0.4rem;
   padding-right: calc(100% - var(--name-width));
   border-radius: 0;
   color: inherit;
   background: none;
 }
 
-.outline :global(.tree-arrow) { margin-inline-start: 0 }
+/* The tree indents its rows by --depth, which a deep tree scales down. */
+.outline :global(.tree-row > *),
+.outline :global(.tree-row)::before,
+.outline :global(.tree-row)::after { --depth: var(--level) }
+
+.outline :global(.tree-text) { min-width: 0 }
+.row-name { display: block; overflow: hidden; text-overflow: ellipsis; white-space: nowrap }
 
 .outline :global(.tree-row:hover) { background: color-mix(in srgb, var(--ink) 5%, transparent) }
 

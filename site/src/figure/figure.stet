@@ -5,7 +5,7 @@ import extra/tree_view/movable
 import extra/viewers/trees
 import ../dialogs/naming
 import ../names { TaxonName }
-import ../rules/branches { Branch, Place }
+import ../rules/branches { Branch, Place, levels }
 import ../rules/finds { Find, Taxon }
 import ../rules/surveys { missing_in }
 import ../state
@@ -19,6 +19,9 @@ live outline = trees.from_items(state.tree.tops.map(top => item_of(top)))
 live taxa = Map.of(state.tree.taxa(), taxon => (taxon.name, taxon))
 live all_joints = joints_of(state.tree.tops, state.survey.readings)
 live finds_by_name = by_name(state.study.finds)
+
+// A deep tree is indented by less, so that its innermost names still have room.
+live squeeze = min(1.0, 8.0 / F64(max(1, levels(state.tree.tops))))
 
 // Nearly every species' date rests on one find, so only those that also date a group stand out.
 live key_labels = Set.of(
@@ -58,7 +61,7 @@ pub view Figure() {
     on.select: state.select(value),
   )
 
-  <div class="figure plate">
+  <div class="figure plate" style.--squeeze={@squeeze}>
     <div class="figure-head">
       <div>
         <div class="figure-tools">

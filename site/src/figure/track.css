@@ -8,8 +8,8 @@
 
 .possible { height: 12px; background: var(--ghost-wash) }
 .certain { height: 12px; min-width: 1px; background: var(--ghost-hatch) }
-.line { height: 1.5px; background: var(--line); pointer-events: none }
-.date { height: 8px; min-width: 1.5px; border-inline: 1.5px solid var(--line) }
+.line { height: 1px; background: var(--line); pointer-events: none }
+.date { height: 8px; min-width: 1px; border-inline: 1px solid var(--line) }
 
 .find {
   height: 7px;
@@ -35,7 +35,7 @@
   border: 1px solid light-dark(#6b4d00, #211e1a);
 }
 
-.upright { position: absolute; inset-block: 0; width: 1.5px; background: var(--line) }
+.upright { position: absolute; inset-block: 0; width: 1px; background: var(--line) }
 .elbow { bottom: calc(50% - 1px) }
 .descent { top: 50% }
 
@@ -54,4 +54,4 @@
 .legend li { display: flex; align-items: center; gap: 0.4rem; margin: 0 }
 .swatch { position: relative; width: 1.4rem }
 .swatch .mark { width: 100% }
-.swatch .date { background: linear-gradient(var(--line), var(--line)) center / 100% 1.5px no-repeat }
+.swatch .date { background: linear-gradient(var(--line), var(--line)) center / 100% 1px no-repeat }

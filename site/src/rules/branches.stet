@@ -47,7 +47,7 @@ fn find_in(branches: [Branch], name: Str) -> Branch? {
   none
 }
 
-fn levels(branches: [Branch]) -> Int {
+pub fn levels(branches: [Branch]) -> Int {
   branches.map(branch => 1 + levels(branch.members)).max() else 0
 }
 
