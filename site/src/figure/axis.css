@@ -4,6 +4,12 @@
   position: absolute;
   top: 0;
   bottom: 1px;
+  display: block;
+  min-width: 0;
+  min-height: 0;
+  padding: 0;
+  border-radius: 0;
+  cursor: zoom-in;
   container-type: inline-size;
   background: color-mix(in srgb, var(--tint) 24%, var(--plate));
   box-shadow: inset -1px 0 var(--plate);
@@ -18,6 +24,7 @@
   font-weight: 600;
 }
 
+.interval:hover { filter: brightness(0.95) }
 .interval span { display: block; overflow: hidden; padding-inline: 2px; text-overflow: ellipsis; white-space: nowrap }
 
 @container (width < 26px) {

@@ -1,12 +1,12 @@
 // The time scale above the figure, and its bands behind the rows.
-import ../rules/ages { in_millions }
+import ../rules/ages { Span, in_millions }
 import ../rules/timescale { Interval, epochs, periods, stages }
 import ./frames { Frame }
 
-pub view Axis(frame: Frame) {
+pub view Axis(frame: Frame, on.pick: Span) {
   <div class="axis">
-    <Ribbon frame={frame} intervals={periods} level="periods"/>
-    <Ribbon frame={frame} intervals={finest(frame)} level="stages"/>
+    <Ribbon frame={frame} intervals={periods} level="periods" on.pick={on.pick(value)}/>
+    <Ribbon frame={frame} intervals={finest(frame)} level="stages" on.pick={on.pick(value)}/>
     <div class="ticks">
       for age in frame.ticks() {
         place = frame.place(age) else continue
@@ -16,19 +16,21 @@ pub view Axis(frame: Frame) {
   </div>
 }
 
-view Ribbon(frame: Frame, intervals: [Interval], level: Literal) {
+view Ribbon(frame: Frame, intervals: [Interval], level: Literal, on.pick: Span) {
   <div class="ribbon {level}">
     for interval in intervals {
       extent = frame.extent(interval.span) else continue
-      <span
-        class="interval"
+      <button
+        class="plain interval"
+        aria-label="Zoom to the {interval.name}"
         style.left="{extent.left}%"
         style.width="{extent.width}%"
         style.--tint={interval.period.color}
         data-tip="{interval.name}, {interval.span.text()} Ma"
+        on.click={on.pick(interval.span)}
       >
         <span>{interval.name}</span>
-      </span>
+      </button>
     }
   </div>
 }

@@ -10,11 +10,10 @@ import ../rules/finds { Find, Taxon }
 import ../rules/surveys { missing_in }
 import ../state
 import ./axis { Axis, Bands }
-import ./frames { frame_around }
 import ./joints { Joints, joints_of }
 import ./track { Legend, Track }
+import ./zoom
 
-live frame = frame_around(state.study.finds.map(find => find.age))
 live outline = trees.from_items(state.tree.tops.map(top => item_of(top)))
 live taxa = Map.of(state.tree.taxa(), taxon => (taxon.name, taxon))
 live all_joints = joints_of(state.tree.tops, state.survey.readings)
@@ -66,14 +65,17 @@ pub view Figure() {
       <div>
         <div class="figure-tools">
           <button class="ghost small" on.click={naming.ask(:new_group)}><Icon name={icons.plus}/>"New group"</button>
+          if zoom.is_zoomed {
+            <button class="small" on.click={zoom.show_all()}><Icon name={icons.zoom_out}/>"Zoom out"</button>
+          }
         </div>
         <span class="caption">"Outline" <small>"Million years ago (Ma)"</small></span>
       </div>
-      <Axis frame={@frame}/>
+      <Axis frame={zoom.frame} on.pick={zoom.show_span(value)}/>
       <span class="caption gap-caption">"Gap" <small>"Myr"</small></span>
     </div>
     <div class="figure-body">
-      <Bands frame={@frame}/>
+      <Bands frame={zoom.frame}/>
       <movable.Movable
         tree={@rows}
         label="Family tree"
@@ -99,7 +101,7 @@ view Row(taxon: Taxon, is_folded: Bool) {
     if is_folded { <Folded name={taxon.name}/> }
   </span>
   <Track
-    frame={@frame}
+    frame={zoom.frame}
     reading={@reading}
     joints={@all_joints.get(taxon.name) else Joints {}}
     finds={@finds_by_name.get(taxon.name) else []}

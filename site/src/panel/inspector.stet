@@ -3,6 +3,7 @@ import icons { Icon }
 import widgets/dialog
 import ../dialogs/move_branch { MoveBranch }
 import ../dialogs/naming
+import ../figure/zoom
 import ../names { TaxonName }
 import ../rules/branches { Branch }
 import ../rules/surveys { Reading, missing_in }
@@ -39,6 +40,9 @@ view Actions(branch: Branch) {
   <div class="actions">
     <button class="small" on.click={@is_moving = true}>"Move…"</button>
     <button class="small" on.click={naming.ask(:taxon(branch.taxon.name))}>"Rename"</button>
+    if state.survey.readings.has(branch.taxon.name) {
+      <button class="small" on.click={zoom.show_branch(branch)}>"Zoom"</button>
+    }
     <button class="small" on.click={remove(branch.taxon.name)}>
       if branch.members.is_empty() { "Delete" } else { "Ungroup" }
     </button>
