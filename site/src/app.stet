@@ -13,6 +13,7 @@ import ./panel/inspector { Inspector }
 import ./panel/total { Total }
 import ./rivals { Rivals }
 import ./state
+import ./tables/tables { Tables }
 
 type Shortcut = undo | redo
 
@@ -42,6 +43,7 @@ view Page() {
       <div class="work">
         <Rivals/>
         <tabs.Panel id="trees"><Figure/></tabs.Panel>
+        <Tables/>
       </div>
     </main>
     if paste_finds.is_open { <PasteFinds/> }

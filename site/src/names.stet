@@ -7,3 +7,8 @@ pub view TaxonName(taxon: Taxon) {
     {taxon.name}
   </span>
 }
+
+// What a find is identified as.
+pub view Identification(taxon: Taxon) {
+  <span class.taxon-species={taxon.rank == :species}>{taxon.identification()}</span>
+}

@@ -61,3 +61,6 @@ fn age_at(tab: BrowserTab, x: F64) -> F64 {
   last = ages.size - 1
   ages[0] + (ages[last] - ages[0]) * (x - places[0]) / (places[last] - places[0])
 }
+
+// A button in the side panel. The tables below may have the same one.
+pub fn in_panel(label: Str) -> Text { css("aside [aria-label='{label}']") }

@@ -1,5 +1,5 @@
 import test_tabs { css }
-import ./reading { name_of, open_small_study, outline, total }
+import ./reading { in_panel, name_of, open_small_study, outline, total }
 
 with test_tabs
 
@@ -14,7 +14,7 @@ test "a duplicate is changed on its own, and both trees follow the same finds" {
 
   tab.click(css(".rival-name", text: "First tree"))
   expect total(tab) == "34–40" and not tab.has_text(css(".total"), "last change")
-  tab.click("Set aside A1")
+  tab.click(in_panel("Set aside A1"))
   expect tab.has_text(css(".total"), "last change")
   expect tab.texts(css(".rival-total")) == ["20–25 Myr", "22–35 Myr"]
 }

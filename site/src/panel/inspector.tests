@@ -1,5 +1,5 @@
 import test_tabs { css }
-import ../reading { drawn, gap, name_of, open_small_study, total }
+import ../reading { drawn, gap, in_panel, name_of, open_small_study, total }
 
 with test_tabs
 
@@ -25,7 +25,7 @@ test "an uncertain gap and a shared date are called so" {
 test "a species whose only find is set aside is undated, whatever its group has" {
   tab = open_small_study(more_finds: "X, Pair indet., 90, 88")
   tab.click(name_of("Cus three"))
-  tab.click("Set aside C1")
+  tab.click(in_panel("Set aside C1"))
   expect gap(tab, "Cus three") == "undated" and total(tab) == "6–12"
   expect drawn(tab, "Cus three", "aside") == ["62–60"] and drawn(tab, "Cus three", "possible") == []
   tab.click("Restore C1")
@@ -38,7 +38,7 @@ test "the guide foretells the total without the find that most dates rest on" {
 
   // A2 takes over, so Cus waits from 85 or 82 until 62 or 60.
   expect tab.is_visible("Without it, 20–25 Myr are missing.")
-  tab.double_click("Set aside A1")
+  tab.double_click(in_panel("Set aside A1"))
   expect total(tab) == "20–25" and tab.texts(css(".doubted b")) == ["A1"]
   tab.click("Restore A1")
   expect total(tab) == "34–40"
