@@ -1,0 +1,1 @@
+.ages { display: grid; grid-template-columns: repeat(2, minmax(0, 1fr)); gap: 0.75rem }

@@ -1,0 +1,49 @@
+import test_tabs { BrowserTab, becomes_true, css }
+import ../reading { gap, open_small_study, total }
+
+with test_tabs
+
+fn open_table() -> BrowserTab {
+  tab = open_small_study()
+  tab.click("All finds (4)")
+  tab
+}
+
+fn listed(tab: BrowserTab) -> List<Text> { tab.texts(css(".finds-table tbody tr:has(td + td)")) }
+
+test "the finds can be searched, and one that's set aside is still listed" {
+  tab = open_table()
+  tab.click("Set aside A2")
+  tab.type("Search the finds", "cliff")
+  expect becomes_true(2s, () => listed(tab).size == 2)
+  expect listed(tab)
+    == ["A1 Aus one 100–96 North cliff Set aside", "A2 Aus one 85–82 South cliff Restore"]
+}
+
+test "a find that's identified more broadly stops dating its species" {
+  tab = open_table()
+  tab.click("Edit B1")
+  tab.type("Identification", "Pair indet.")
+  tab.click("Save")
+  expect (gap(tab, "Bus two"), gap(tab, "Cus three"), total(tab)) == ("undated", "", "16–25")
+}
+
+test "ages in the wrong order are refused, and a canceled correction is forgotten" {
+  tab = open_table()
+  tab.click("Edit C1")
+  tab.type("Oldest age", "50")
+  tab.click("Save")
+  expect tab.is_visible("The oldest age, 50 Ma, is younger than the youngest, 60 Ma.")
+  tab.click("Cancel")
+  tab.click("Edit C1")
+  expect tab.value("Oldest age") == "62" and total(tab) == "34–40"
+}
+
+test "a deleted find can be brought back" {
+  tab = open_table()
+  tab.click("Edit A1")
+  tab.click("Delete the find")
+  expect listed(tab).size == 3 and total(tab) == "20–25"
+  tab.click("Undo")
+  expect listed(tab).size == 4 and total(tab) == "34–40"
+}
