@@ -13,6 +13,7 @@ import ./panel/inspector { Inspector }
 import ./panel/total { Total }
 import ./rivals { Rivals }
 import ./state
+import ./study_menu { StudyMenu }
 import ./tables/tables { Tables }
 
 type Shortcut = undo | redo
@@ -32,7 +33,9 @@ view Page() {
       :undo => state.undo_change()
       :redo => state.redo_change()
     }}
-    on.paste={if not event.in_text_field and not event.text.is_blank() { paste_finds.open_with(event.text) }}
+    on.paste={
+      if not event.in_text_field and not event.text.is_blank() { paste_finds.open_with(event.text) }
+    }
   >
     <Masthead/>
     <main>
@@ -82,7 +85,10 @@ view Masthead() {
       >
         <Icon name={icons.redo_2}/>
       </button>
-      <button class="primary" on.click={paste_finds.open()}><Icon name={icons.clipboard_paste}/>"Paste finds"</button>
+      <StudyMenu/>
+      <button class="primary" on.click={paste_finds.open()}>
+        <Icon name={icons.clipboard_paste}/>"Paste finds"
+      </button>
     </div>
   </header>
 }

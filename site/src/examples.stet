@@ -4,7 +4,7 @@ import ./rules/branches { Tree }
 import ./rules/finds { Find }
 import ./rules/newick { read_newick }
 import ./rules/pasting { finds_in, read_pasted }
-import ./rules/studies { Study }
+import ./rules/studies { Study, empty_study }
 
 const tetrapod_finds = """
   T-01, Kenichthys campbelli, 398, 393.3, Chuandong Formation, Yunnan
@@ -109,7 +109,7 @@ fn example(title: Str, finds: Str, newicks: [(Str, Str)]) -> Study {
     tops: read_newick(newick, Map()) catch e { panic("{name}: {e.message}") },
   })
 
-  var study = Study { title, trees }
+  var study = Study { ..empty_study, title, trees }
   study.add_finds(finds_in(read_pasted(finds, study)))
   study
 }

@@ -3,7 +3,7 @@ import test_tabs { BrowserTab, css, open_blank_tab }
 import ./rules/branches { Tree }
 import ./rules/newick { read_newick }
 import ./rules/pasting { finds_in, read_pasted }
-import ./rules/studies { Study, write_study }
+import ./rules/studies { Study, empty_study, write_study }
 
 const specimens = """
   A1, Aus one, 100, 96, North cliff
@@ -19,7 +19,7 @@ pub fn open_small_study(more_finds: Str = "") -> BrowserTab {
     panic("it's Newick")
   }
 
-  var study = Study { title: "Small", trees: [Tree { name: "First tree", tops }] }
+  var study = Study { ..empty_study, title: "Small", trees: [Tree { name: "First tree", tops }] }
   study.add_finds(finds_in(read_pasted("{specimens}\n{more_finds}", study)))
   tab = open_blank_tab()
   tab.store(:local, "study", write_study(study))

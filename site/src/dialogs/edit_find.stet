@@ -35,7 +35,9 @@ pub view EditFind(find: Find, on.close) {
       <label>"Where it was found" <input value={edit @entry.locality}/></label>
       if not @problem.is_empty() { <p class="problems" role="alert">{@problem}</p> }
       <footer>
-        <button type="button" class="ghost danger aside-button" on.click={delete()}>"Delete the find"</button>
+        <button type="button" class="ghost danger aside-button" on.click={delete()}>
+          "Delete the find"
+        </button>
         <button type="button" on.click={on.close()}>"Cancel"</button>
         <button class="primary">"Save"</button>
       </footer>

@@ -6,7 +6,7 @@ import widgets/dialog
 import widgets/toasts
 import ../examples
 import ../rules/pasting { Line, finds_in, read_pasted }
-import ../rules/studies { Study }
+import ../rules/studies { Study, empty_study }
 import ../state
 
 const max_problems_listed = 5
@@ -25,7 +25,7 @@ var replaces_example = true
 
 live is_example = examples.has_only_example_finds(state.study)
 live starts_afresh = @is_example and @replaces_example
-live lines = read_pasted(@text, if @starts_afresh { Study {} } else { state.study })
+live lines = read_pasted(@text, if @starts_afresh { empty_study } else { state.study })
 live finds = finds_in(@lines)
 
 live problems = @lines.filter_map(line => {
@@ -53,7 +53,7 @@ fn add() {
   (added, is_fresh) = (copy @finds, @starts_afresh)
   if added.is_empty() { return }
   state.change(study => {
-    if is_fresh { study = Study {} }
+    if is_fresh { study = empty_study }
     study.add_finds(added)
   })
 

@@ -9,7 +9,10 @@ var text = ""
 
 type Parsed = tops(List<Branch>) | mistake(Text)
 
-live parsed = Parsed.tops(read_newick(@text, state.study.known_taxa())) catch e { Parsed.mistake(e.message) }
+live parsed = Parsed.tops(read_newick(@text, state.study.known_taxa())) catch e {
+  Parsed.mistake(e.message)
+}
+
 live tops = if @parsed is :tops(branches) { copy branches } else { [] }
 
 pub fn open() { @is_open = true }
@@ -36,7 +39,9 @@ pub view PasteTree() {
           placeholder="(Tiktaalik_roseae, (Acanthostega_gunnari, Ichthyostega_stensioei) Tetrapoda);"
           value={edit @text}
         ></textarea>
-        <small>"It’s added beside the study’s other trees. Branch lengths are ignored, since the finds give the dates."</small>
+        <small>
+          "It’s added beside the study’s other trees. Branch lengths are ignored, since the finds give the dates."
+        </small>
       </label>
       if @parsed is :mistake(message) { <p class="problems" role="alert">{message}</p> }
       <Unmatched/>
@@ -51,8 +56,11 @@ pub view PasteTree() {
 // A misspelled name would leave its finds out of the tree.
 view Unmatched() {
   live named = Set.of(taxa_in(@tops))
-  live unmatched = state.tree.taxa().filter(taxon => not @named.has(taxon) and not state.evidence.of(taxon).is_empty())
+  live unmatched = state.tree.taxa()
+    .filter(taxon => not @named.has(taxon) and not state.evidence.of(taxon).is_empty())
 
   if @tops.is_empty() or @unmatched.is_empty() { return }
-  <p class="unmatched">"These have finds but aren’t in it, so they’ll wait to be placed: {@unmatched.map(taxon => copy taxon.name).join(", ")}."</p>
+  <p class="unmatched">
+    "These have finds but aren’t in it, so they’ll wait to be placed: {@unmatched.map(taxon => copy taxon.name).join(", ")}."
+  </p>
 }

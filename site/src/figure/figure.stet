@@ -4,6 +4,7 @@ import extra/tree_view
 import extra/tree_view/movable
 import extra/viewers/trees
 import ../dialogs/naming
+import ../dialogs/paste_finds
 import ../names { TaxonName }
 import ../rules/branches { Branch, Place, levels }
 import ../rules/finds { Find, Taxon }
@@ -64,9 +65,13 @@ pub view Figure() {
     <div class="figure-head">
       <div>
         <div class="figure-tools">
-          <button class="ghost small" on.click={naming.ask(:new_group)}><Icon name={icons.plus}/>"New group"</button>
+          <button class="ghost small" on.click={naming.ask(:new_group)}>
+            <Icon name={icons.plus}/>"New group"
+          </button>
           if zoom.is_zoomed {
-            <button class="small" on.click={zoom.show_all()}><Icon name={icons.zoom_out}/>"Zoom out"</button>
+            <button class="small" on.click={zoom.show_all()}>
+              <Icon name={icons.zoom_out}/>"Zoom out"
+            </button>
           }
         </div>
         <span class="caption">"Outline" <small>"Million years ago (Ma)"</small></span>
@@ -89,7 +94,18 @@ pub view Figure() {
         }
       </movable.Movable>
     </div>
+    if state.tree.tops.is_empty() { <Empty/> }
     <Legend/>
+  </div>
+}
+
+view Empty() {
+  <div class="nothing">
+    <h2>"No finds yet"</h2>
+    <p>
+      "Paste some with their oldest and youngest possible ages. Then drag their species into a tree."
+    </p>
+    <button on.click={paste_finds.open()}>"Paste the first finds"</button>
   </div>
 }
 

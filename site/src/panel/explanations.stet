@@ -3,10 +3,16 @@ import ../rules/key_finds { Reliance }
 import ../rules/surveys { Reading }
 
 pub fn explain_gap(reading: Reading, is_at_top: Bool) -> Text {
-  if is_at_top { return "It’s at the top of the outline, so it has no sister to be measured against." }
+  if is_at_top {
+    return "It’s at the top of the outline, so it has no sister to be measured against."
+  }
+
   ghost = reading.ghost else return "None of its sisters has fossils, so they imply no gap."
   length = ghost.length()
-  if length.most == 0 { return "None of its sisters appears any earlier, so it has no gap." }
+  if length.most == 0 {
+    return "None of its sisters appears any earlier, so it has no gap."
+  }
+
   sisters = match reading.rivals {
     [one] => "Its sister {one} appears"
     else => "The first of its sisters {reading.rivals.join(" and ")} appears"

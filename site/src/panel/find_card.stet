@@ -20,7 +20,11 @@ pub view SetAside(label: Str, is_set_aside: Bool) {
   <button
     class="small"
     aria-label="{@verb} {label}"
-    on.click={if event.click_count < 2 { state.change(study => study.set_aside(label, not is_set_aside)) }}
+    on.click={
+      if event.click_count < 2 {
+        state.change(study => study.set_aside(label, not is_set_aside))
+      }
+    }
   >
     {@verb}
   </button>

@@ -9,7 +9,8 @@ pub view Guide() {
     <FindsSetAside/>
     <h3>"Try another tree"</h3>
     <p class="why">
-      "Sisters must have split by the time that either appears, so the later one has a "<b>"ghost lineage"</b>"."
+      "Sisters must have split by the time that either appears, so the later one has a "
+      <b>"ghost lineage"</b>"."
     </p>
     <p class="why">
       "Drag a name onto a group to put it inside, or onto a species to make the two sisters. "
@@ -20,11 +21,16 @@ pub view Guide() {
 
 view WeakestLink() {
   key = state.survey.key_finds.first() else return
+
   if key.reliances.size < 2 { return }
+
   without = missing_without(state.tree, state.study.finds, key.find.label)
+
   <h3>"{key.reliances.size} dates rest on one find"</h3>
   <ul class="cards weakest">
-    <FindCard find={key.find}><small>"Without it, {without.text()} Myr are missing."</small></FindCard>
+    <FindCard find={key.find}>
+      <small>"Without it, {without.text()} Myr are missing."</small>
+    </FindCard>
   </ul>
 }
 
@@ -33,5 +39,7 @@ view FindsSetAside() {
 
   if @finds.is_empty() { return }
   <h3>"Set aside"</h3>
-  <ul class="cards doubted">for find in @finds { <FindCard find={find}></FindCard> }</ul>
+  <ul class="cards doubted">
+    for find in @finds { <FindCard find={find}></FindCard> }
+  </ul>
 }

@@ -47,7 +47,9 @@ view Actions(branch: Branch) {
       if branch.members.is_empty() { "Delete" } else { "Ungroup" }
     </button>
   </div>
-  if @is_moving { <MoveBranch branch={branch} on.close={@is_moving = false}/> }
+  if @is_moving {
+    <MoveBranch branch={branch} on.close={@is_moving = false}/>
+  }
 }
 
 action remove(name: Text) {

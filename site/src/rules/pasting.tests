@@ -1,4 +1,6 @@
-fn described(text: Str, study: Study = Study {}) -> List<Text> {
+import ./studies { empty_study }
+
+fn described(text: Str, study: Study = empty_study) -> List<Text> {
   read_pasted(text, study).map(line => match line.outcome {
     :added(it) => "{it.label}|{it.taxon.identification()}|{it.age.text()}|{it.locality}"
     :corrected(it) => "corrected {it.label}"
@@ -8,7 +10,7 @@ fn described(text: Str, study: Study = Study {}) -> List<Text> {
 }
 
 fn study_of(text: Str) -> Study {
-  var study = Study {}
+  var study = empty_study
   study.add_finds(finds_in(read_pasted(text, study)))
   study
 }

@@ -4,15 +4,23 @@ import unicode
 import ./branches { Branch, Place, Tree, is_placeholder }
 import ./finds { Find, Taxon }
 
+// The fields have no defaults, or any JSON file at all would open as an empty study.
 pub data Study {
-  title: Text = "Untitled study",
-  finds: List<Find> = [],
-  trees: List<Tree> = [Tree { name: "First tree" }],
+  title: Text,
+  finds: List<Find>,
+  trees: List<Tree>,
   // The position of the tree that's on show.
-  shown: Int = 0,
+  shown: Int,
 } where 0 <= shown < trees.size
 
 pub Study is Json
+
+pub const empty_study = Study {
+  title: "Untitled study",
+  finds: [],
+  trees: [Tree { name: "First tree" }],
+  shown: 0,
+}
 
 pub type NameError = blank | reserved | taken(Text)
 

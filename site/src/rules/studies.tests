@@ -3,7 +3,7 @@ import ./samples { find, group, species }
 
 // The first tree has a and b unplaced, and the second is G(a b).
 fn two_trees() -> Study {
-  var study = Study {}
+  var study = empty_study
   study.add_finds([find("a", 100, 90), find("b", 70, 60)])
   study.add_tree(Tree { name: "Paired", tops: [group("G", [species("a"), species("b")])] })
   study
@@ -52,7 +52,7 @@ test "a deleted species takes its finds, and a deleted group leaves its members"
 }
 
 test "the deepest tree is saved and read back" {
-  var deep = species("a"), study = Study {}
+  var deep = species("a"), study = empty_study
   for level in 1..max_levels { deep = group("G{level}", [deep]) }
   study.add_tree(Tree { name: "Deep", tops: [deep] })
   expect read_study(write_study(study)) == study

@@ -47,7 +47,9 @@ pub fn survey(tree: Tree, evidence: Evidence) -> Survey {
 
 // The one or two finds that a taxon's date rests on, if there are any.
 pub fn Survey.supports_of(self, name: Str) -> List<(Find, Reliance)> {
-  @key_finds.filter_map(key => (copy key.find, copy (try key.reliances.first_where(it => it.taxon.name == name))))
+  @key_finds.filter_map(
+    key => (copy key.find, copy (try key.reliances.first_where(it => it.taxon.name == name)))
+  )
 }
 
 fn read_members(group: Clade, edit readings: Map<Text, Reading>) {

@@ -9,7 +9,13 @@ pub view Tables() {
   var listing = Listing.key_finds
 
   <section class="tables plate" aria-label="Lists of finds">
-    <tabs.Tabs id="listings" aria-label="Lists" items={Listing.all} selected={@listing} on.select={@listing = value}>
+    <tabs.Tabs
+      id="listings"
+      aria-label="Lists"
+      items={Listing.all}
+      selected={@listing}
+      on.select={@listing = value}
+    >
       view label(it) {
         match it {
           :key_finds => "Key finds ({state.survey.key_finds.size})"

@@ -1,0 +1,49 @@
+import test_tabs { BrowserTab, css, open_tab }
+import ./reading { gap, open_small_study, total }
+
+with test_tabs
+
+fn choose(tab: BrowserTab, item: Str) {
+  tab.click(css(".study-menu"))
+  tab.click(item)
+}
+
+test "a saved copy opens in another browser, and any other file is refused" {
+  tab = open_small_study()
+  choose(tab, "Save a copy")
+  other = open_tab("/", browser: "laptop")
+  other.add_file("notes.json", "application/json", `{"name":"Notes"}`.bytes)
+  other.type(css("#study-file"), "notes.json")
+  expect other.is_visible("That file isn’t a study that this page saved.")
+  other.add_file("Small.json", "application/json", tab.downloads()[0].body)
+  other.type(css("#study-file"), "Small.json")
+  expect total(other) == "34–40" and other.texts(css(".study-menu")) == ["Small"]
+}
+
+test "the gaps are downloaded with their total" {
+  tab = open_small_study()
+  choose(tab, "Download the gaps as CSV")
+  expect tab.downloads()[0].text().lines()[1..] == [
+    "Root,group,100,96,0,0,A1",
+    "Aus one,species,100,96,0,0,A1",
+    "Pair,group,80,75,16,25,B1",
+    "Bus two,species,80,75,0,0,B1",
+    "Cus three,species,62,60,13,20,C1",
+    "Whole tree,,,,34,40,",
+  ]
+}
+
+test "a curator's own study isn't replaced without asking" {
+  tab = open_small_study()
+  choose(tab, "Example: The first dinosaurs")
+  tab.click("Cancel")
+  expect total(tab) == "34–40"
+  choose(tab, "Example: The first dinosaurs")
+  tab.click("Replace it")
+  expect gap(tab, "Ornithischia") == "32.5–43"
+  choose(tab, "Start an empty study")
+  expect total(tab) == "0" and tab.is_visible("No finds yet")
+  tab.click("Undo")
+  tab.click("Undo")
+  expect total(tab) == "34–40"
+}
