@@ -23,6 +23,13 @@
   --gold: light-dark(#e9b024, #f2c24b);
 }
 
+/* A row that's scrolled to stays clear of the figure's head, and of a phone's bottom sheet. */
+html { scroll-padding-top: 7.5rem }
+
+@media (width < 62rem) {
+  html:has(.inspector) { scroll-padding-bottom: 42dvh }
+}
+
 html, body { background: var(--paper); color: var(--ink) }
 
 .taxon-species { font-style: italic }

@@ -31,3 +31,25 @@ aside {
   gap: 0.75rem;
   max-height: calc(100dvh - 1.5rem);
 }
+
+/* With no room at the side, the total goes on top and a selected branch opens along the bottom. */
+@media (width < 62rem) {
+  .page { padding-inline: 0.6rem }
+  main { display: flex; flex-direction: column; align-items: stretch; gap: 0.75rem }
+  aside, .work { display: contents }
+  aside > :global(.guide) { order: 1 }
+  .work > :global(.tables) { order: 2 }
+  .page:has(:global(.inspector)) { padding-bottom: 42dvh }
+}
+
+@media (width < 40rem) {
+  .masthead h1 { font-size: 1.4rem }
+  .tools { flex: 1; min-width: 0 }
+  .tools > :global(.study-menu) { flex: 1; min-width: 0 }
+}
+
+@media print {
+  .tools, aside > :global(.panel) { display: none }
+  main, .work { display: block }
+  aside { position: static; margin-bottom: 1rem }
+}

@@ -3,6 +3,7 @@
   --name-width: clamp(17rem, 35cqw, 26rem);
   --gap-width: 5.5rem;
   --row-height: 26px;
+  --track-height: var(--row-height);
   container-type: inline-size;
   font-size: 0.84rem;
   print-color-adjust: exact;
@@ -80,3 +81,21 @@
 }
 
 .row-gap .sure { color: var(--ghost); font-weight: 600 }
+
+/* On a phone, each row has its name on one line and its drawing across the whole of the next. */
+@media (width < 40rem) {
+  .figure { --name-width: 0.75rem; --gap-width: 0.75rem; --row-height: 42px; --track-height: 20px }
+  .figure-head { grid-template-columns: var(--name-width) minmax(0, 1fr) var(--gap-width); padding-top: 0.4rem }
+  .figure-head > :first-child { grid-column: 1 / -1 }
+  .figure-head > :global(.axis) { grid-column: 2 }
+  .figure-tools { padding-bottom: 0 }
+  .gap-caption { display: none }
+  .outline :global(.tree-row) { padding: 0 5.5rem var(--track-height) 0.2rem }
+  .row-gap { max-width: 5rem; line-height: 22px }
+
+  .row-name {
+    position: relative;
+    z-index: 1;
+    text-shadow: 0 0 3px var(--plate), 0 0 3px var(--plate), 0 0 3px var(--plate);
+  }
+}

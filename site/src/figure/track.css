@@ -1,7 +1,7 @@
 .track {
   position: absolute;
   inset: auto var(--gap-width) 0 var(--name-width);
-  height: var(--row-height);
+  height: var(--track-height);
 }
 
 .mark { position: absolute; top: 50%; translate: 0 -50%; box-sizing: border-box }
@@ -35,7 +35,7 @@
   border: 1px solid light-dark(#6b4d00, #211e1a);
 }
 
-.upright { position: absolute; inset-block: 0; width: 1px; background: var(--line) }
+.upright { position: absolute; top: calc(100% - var(--row-height)); bottom: 0; width: 1px; background: var(--line) }
 .elbow { bottom: calc(50% - 1px) }
 .descent { top: 50% }
 

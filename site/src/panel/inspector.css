@@ -8,3 +8,14 @@ h2 { font-size: 1.25rem; font-weight: 400; overflow-wrap: anywhere }
 .facts .missing { color: var(--ghost) }
 
 .actions { display: flex; flex-wrap: wrap; gap: 0.3rem }
+
+@media (width < 62rem) {
+  .inspector {
+    position: fixed;
+    inset: auto 0 0;
+    z-index: 3;
+    max-height: 40dvh;
+    border-radius: 14px 14px 0 0;
+    box-shadow: 0 -4px 24px rgb(0 0 0 / 0.2);
+  }
+}
