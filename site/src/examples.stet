@@ -23,7 +23,7 @@ const tetrapod_finds = """
 
 const tetrapod_trees = [
   (
-    "Elpistostegids as a group",
+    "Tiktaalik in a pair",
     """
       (Kenichthys campbelli, ((Eusthenopteron foordi, Hyneria lindae) Tristichopteridae,
       (Panderichthys rhombolepis, ((Elpistostege watsoni, Tiktaalik roseae) Elpistostegidae,
@@ -32,7 +32,7 @@ const tetrapod_trees = [
       """,
   ),
   (
-    "Elpistostegids as a ladder",
+    "Tiktaalik alone",
     """
       (Kenichthys campbelli, ((Eusthenopteron foordi, Hyneria lindae) Tristichopteridae,
       (Panderichthys rhombolepis, (Tiktaalik roseae, (Elpistostege watsoni,

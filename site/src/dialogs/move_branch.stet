@@ -42,7 +42,9 @@ pub view MoveBranch(branch: Branch, on.close) {
   <dialog.Dialog aria-label="Move {branch.taxon.name}" class="mover" on.close={on.close()}>
     <h2>"Move "<TaxonName taxon={branch.taxon}/></h2>
     <p class="muted">
-      "Each place has the total that it would give. Now it’s {state.survey.total.text()} Myr."
+      "Beside each place is the total that it would give."
+      <br/>
+      "The total now is {state.survey.total.text()} Myr."
     </p>
     <combobox.Combobox
       aria-label="Find a place"

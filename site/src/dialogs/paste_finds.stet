@@ -124,7 +124,7 @@ PreviewRow is fields.Fields
 fn preview_row(line: Line) -> PreviewRow? {
   (find, outcome) = match line.outcome {
     :added(find) => (find, "New")
-    :corrected(find) => (find, "Replaces the find with this label")
+    :corrected(find) => (find, "Correction")
     :unchanged(find) => (find, "Already here")
     :refused(_) => return none
   }
@@ -141,11 +141,11 @@ fn preview_row(line: Line) -> PreviewRow? {
 
 view Preview() {
   live columns = [
-    data_table.column("label", "Find"),
-    data_table.column("taxon", "Identified as"),
-    data_table.column("rank", "Rank"),
-    data_table.column("age", "Age, Ma", sortable: false),
-    data_table.column("outcome", "Status"),
+    data_table.column("label", "Find", width: 130),
+    data_table.column("taxon", "Identified as", width: 240),
+    data_table.column("rank", "Rank", width: 80),
+    data_table.column("age", "Age, Ma", sortable: false, width: 120),
+    data_table.column("outcome", "Status", width: 110),
   ]
   live table =
     data_table.table(@lines.filter_map(preview_row), row => "{row.line}", @columns, is_paged: false)

@@ -1,7 +1,7 @@
 /* The head, the bands and every row share these three columns. */
 .figure {
   --name-width: clamp(17rem, 35cqw, 26rem);
-  --gap-width: 5.5rem;
+  --gap-width: max(5.5rem, 1.4rem + var(--gap-characters) * 0.5rem);
   --row-height: 26px;
   --track-height: var(--row-height);
   container-type: inline-size;
@@ -64,7 +64,7 @@
 .outline :global(.tree-row:hover) { background: color-mix(in srgb, var(--ink) 5%, transparent) }
 
 .outline :global(.tree-row[aria-selected="true"]) {
-  background: color-mix(in srgb, var(--primary) 13%, transparent);
+  background: color-mix(in srgb, var(--primary-text) 15%, transparent);
 }
 
 .folded { margin-left: 0.5rem; color: var(--ghost) }
@@ -72,9 +72,7 @@
 .row-gap {
   position: absolute;
   inset: 0 0.9rem 0 auto;
-  max-width: calc(var(--gap-width) - 0.9rem);
-  overflow: hidden;
-  text-overflow: ellipsis;
+  white-space: nowrap;
   line-height: var(--row-height);
   font-variant-numeric: tabular-nums;
   color: var(--muted-foreground);
@@ -90,8 +88,8 @@
   .figure-head > :global(.axis) { grid-column: 2 }
   .figure-tools { padding-bottom: 0 }
   .gap-caption { display: none }
-  .outline :global(.tree-row) { padding: 0 5.5rem var(--track-height) 0.2rem }
-  .row-gap { max-width: 5rem; line-height: 22px }
+  .outline :global(.tree-row) { padding: 0 calc(1.4rem + var(--gap-characters) * 0.5rem) var(--track-height) 0.2rem }
+  .row-gap { line-height: 22px }
 
   .row-name {
     position: relative;

@@ -23,6 +23,12 @@ live finds_by_name = by_name(state.study.finds)
 // A deep tree is indented by less, so that its innermost names still have room.
 live squeeze = min(1.0, 8.0 / F64(max(1, levels(state.tree.tops))))
 
+// Precise ages make long figures, and their column widens to fit.
+live gap_characters = state.survey.readings.values()
+    .map(it => it.ghost?.length().text().char_count() else 0)
+    .max()
+  else 0
+
 // Nearly every species' date rests on one find, so only those that also date a group stand out.
 live key_labels = Set.of(
   state.survey.key_finds
@@ -61,7 +67,7 @@ pub view Figure() {
     on.select: state.select(value),
   )
 
-  <div class="figure plate" style.--squeeze={@squeeze}>
+  <div class="figure plate" style.--squeeze={@squeeze} style.--gap-characters={@gap_characters}>
     <div class="figure-head">
       <div>
         <div class="figure-tools">

@@ -19,7 +19,7 @@ pub fn explain_gap(reading: Reading, is_at_top: Bool) -> Text {
   }
 
   consequence = if length.least > 0 {
-    "It must have existed by then too, but has left no fossils from that time."
+    "This branch must have existed by then too, but no find records it until later."
   } else {
     "The ages overlap, so there may be no gap at all."
   }

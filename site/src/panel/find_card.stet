@@ -7,9 +7,9 @@ pub view FindCard(find: Find, children: view()) {
     <div>
       <b>{find.label}</b>" {find.age.text()} Ma"
       if not find.locality.is_empty() { <small>{find.locality}</small> }
-      children()
     </div>
     <SetAside label={find.label} is_set_aside={find.is_set_aside}/>
+    children()
   </li>
 }
 

@@ -1,4 +1,5 @@
 // What the panel shows while nothing is selected.
+import ../examples
 import ../rules/surveys { missing_without }
 import ../state
 import ./find_card { FindCard }
@@ -16,6 +17,14 @@ pub view Guide() {
       "Drag a name onto a group to put it inside, or onto a species to make the two sisters. "
       "Select a row to see why it has its gap."
     </p>
+    <h3>"About the total"</h3>
+    <p class="why">
+      "A gap that a whole group shares is counted once. "
+      "The total can be narrower than the sum of the rows, since no find can be old for one gap and young for another."
+    </p>
+    if examples.has_only_example_finds(state.study) {
+      <p class="why muted">"This example’s ages are approximate, so don’t cite them."</p>
+    }
   </section>
 }
 
@@ -29,7 +38,7 @@ view WeakestLink() {
   <h3>"{key.reliances.size} dates rest on one find"</h3>
   <ul class="cards weakest">
     <FindCard find={key.find}>
-      <small>"Without it, {without.text()} Myr are missing."</small>
+      <p>"Without it, {without.text()} Myr are missing."</p>
     </FindCard>
   </ul>
 }

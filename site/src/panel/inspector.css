@@ -7,7 +7,8 @@ h2 { font-size: 1.25rem; font-weight: 400; overflow-wrap: anywhere }
 .facts dd { margin: 0; font-weight: 600; font-variant-numeric: tabular-nums }
 .facts .missing { color: var(--ghost) }
 
-.actions { display: flex; flex-wrap: wrap; gap: 0.3rem }
+.actions { display: flex; flex-wrap: wrap; gap: 0.25rem }
+.actions > button { flex: 1; padding-inline: 0.4rem }
 
 @media (width < 62rem) {
   .inspector {

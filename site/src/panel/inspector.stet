@@ -93,7 +93,7 @@ view Supports(name: Str) {
     <h3>"Its date rests on"</h3>
     <ul class="cards supports">
       for (find, reliance) in @supports key find.label {
-        <FindCard find={find}><small>{explain_loss(reliance)}</small></FindCard>
+        <FindCard find={find}><p>{explain_loss(reliance)}</p></FindCard>
       }
     </ul>
   }

@@ -7,7 +7,10 @@ test "a selected branch says when it appears, and why it has its gap" {
   tab = open_small_study()
   tab.click(name_of("Pair"))
   expect tab.texts(css(".facts dd")) == ["80–75 Ma", "16–25 Myr", "13–20 Myr"]
-  expect tab.has_text(css(".why"), "Its sister Aus one appears 100–96 Ma. It must have existed")
+  expect tab.has_text(
+    css(".why"),
+    "Its sister Aus one appears 100–96 Ma. This branch must have existed",
+  )
   expect tab.texts(css(".supports b")) == ["B1"]
   expect tab.is_visible("Without it, the date is 62–60 Ma.")
   tab.click(name_of("Aus one"))

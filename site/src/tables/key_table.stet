@@ -6,18 +6,13 @@ import ../panel/find_card { SetAside }
 import ../rules/surveys { missing_without }
 import ../state
 
-data KeyRow { position: Int, label: Text, oldest: Int, dates: Int }
+data KeyRow { position: Int, label: Text, oldest: Int }
 KeyRow is fields.Fields
 
 fn rows() -> List<KeyRow> {
   var found = List<KeyRow>()
   for position, key in state.survey.key_finds {
-    found.push(KeyRow {
-      position,
-      label: key.find.label,
-      oldest: key.find.age.oldest,
-      dates: key.reliances.size,
-    })
+    found.push(KeyRow { position, label: key.find.label, oldest: key.find.age.oldest })
   }
 
   found
@@ -27,7 +22,12 @@ pub view KeyTable() {
   live columns = [
     data_table.column("label", "Find", cell_class: "wrap"),
     data_table.column("oldest", "Age, Ma"),
-    data_table.column("dates", "Dates that rest on it, and each without it", cell_class: "wrap"),
+    data_table.column(
+      "dates",
+      "Dates that rest on it, and each without it",
+      cell_class: "wrap",
+      has_data: false,
+    ),
     data_table.column("total", "Total without it", numeric: true, has_data: false),
     data_table.actions_column("Set aside", width: 104),
   ]
