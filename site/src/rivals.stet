@@ -10,12 +10,12 @@ import ./rules/newick { write_newick }
 import ./rules/surveys { survey }
 import ./state
 
-// A tree's total can only be compared with the others' if it leaves nothing out.
-data Score { name: Text, total: Length, unplaced: Int }
+// A tree's total can only be compared with the others' if it's all in one piece.
+data Score { name: Text, total: Length, pieces: Int }
 
 live scores = state.study.trees.map(tree => {
   found = survey(tree, state.evidence)
-  Score { name: tree.name, total: found.total, unplaced: found.unplaced }
+  Score { name: tree.name, total: found.total, pieces: found.pieces }
 })
 
 live longest = max(1, @scores.map(score => score.total.most).max() else 0)
@@ -44,7 +44,7 @@ view Rival(score: Score) {
     " "
     <span class="rival-total">
       "{score.total.text()} Myr"
-      if score.unplaced > 0 { ", {score.unplaced} left out" }
+      if score.pieces > 1 { ", in {score.pieces} pieces" }
     </span>
     <span class="meter" aria-hidden="true">
       <span class="most" style.width="{percent(score.total.most)}%"></span>

@@ -37,7 +37,7 @@ test "a tree is pasted as Newick, copied back, renamed and deleted" {
   tab.click("Rename this tree…")
   tab.type("Name", "Without Bus")
   tab.click("Save")
-  expect tab.texts(css(".rival")) == ["First tree 34–40 Myr", "Without Bus 34–40 Myr, 1 left out"]
+  expect tab.texts(css(".rival")) == ["First tree 34–40 Myr", "Without Bus 34–40 Myr, in 2 pieces"]
 
   tab.click("Trees")
   tab.click("Delete this tree")

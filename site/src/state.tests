@@ -20,10 +20,10 @@ test "a branch that's dropped on a species becomes its sister, and the total fol
 
 test "a branch that's dropped on a group joins it" {
   tab = open_small_study(more_finds: "D1, Dus four, 70, 70")
-  expect total(tab) == "34–40" and tab.is_visible("This leaves out 1 taxon with no relatives yet.")
+  expect total(tab) == "34–40" and tab.has_text(css(".pieces"), "is in 2 pieces")
   tab.drag(name_of("Dus four"), name_of("Pair"))
   expect outline(tab) == "{at_first} ..Dus four"
-  expect total(tab) == "39–50" and tab.count(css(".unplaced")) == 0
+  expect total(tab) == "39–50" and tab.count(css(".pieces")) == 0
 }
 
 test "a branch can be moved by the keys" {

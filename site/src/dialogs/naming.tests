@@ -26,7 +26,7 @@ test "a new group needs a name, and then takes members" {
   tab.click("Save")
   tab.drag(name_of("Pair"), name_of("Others"))
   expect outline(tab) == "Root .Aus one Others .Pair ..Bus two ..Cus three"
-  expect total(tab) == "13–20"
+  expect total(tab) == "13–20" and tab.has_text(css(".pieces"), "is in 2 pieces")
 }
 
 test "a group is undone at once, but deleting finds is asked about" {

@@ -22,6 +22,8 @@
 .find.broad { height: 8px; background: var(--plate); border: 1.5px solid var(--ink) }
 .find.aside { height: 8px; background: none; border: 1.5px dotted var(--line); box-shadow: none }
 
+.find.key { z-index: 1 }
+
 .find.key::after {
   content: "";
   position: absolute;

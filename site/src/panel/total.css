@@ -10,5 +10,5 @@ p { margin: 0 }
 }
 
 .amount span { white-space: nowrap }
-.change, .unplaced { font-size: 0.82rem; color: var(--muted-foreground) }
-.unplaced { margin-top: 0.4rem; color: var(--ink); font-weight: 600 }
+.change, .pieces { font-size: 0.82rem; color: var(--muted-foreground) }
+.pieces { margin-top: 0.4rem; color: var(--ink); font-weight: 600 }

@@ -16,9 +16,10 @@ pub view Total() {
           "The least and the most that the finds’ ages allow."
         }
       </p>
-      if state.survey.unplaced > 0 {
-        <p class="unplaced">
-          "This leaves out {state.survey.unplaced.with_noun("taxon", "taxa")} with no relatives yet."
+      if state.survey.pieces > 1 {
+        <p class="pieces">
+          "The outline is in {state.survey.pieces} pieces, with no gaps counted between them. "
+          "Drag one onto another to join them."
         </p>
       }
     </div>

@@ -23,8 +23,8 @@ pub data Survey {
   readings: Map<Text, Reading>,
   total: Length,
   key_finds: List<KeyFind>,
-  // How many taxa have fossils, but stand alone at the top with no relatives.
-  unplaced: Int,
+  // How many branches at the top have fossils. The total has no gaps between them.
+  pieces: Int,
 }
 
 pub fn survey(tree: Tree, evidence: Evidence) -> Survey {
@@ -41,8 +41,7 @@ pub fn survey(tree: Tree, evidence: Evidence) -> Survey {
     read_members(clade, edit readings)
   }
 
-  unplaced = clades.count(clade => clade.members.is_empty())
-  Survey { readings, total: total_of(clades), key_finds: key_finds(clades), unplaced }
+  Survey { readings, total: total_of(clades), key_finds: key_finds(clades), pieces: clades.size }
 }
 
 // The one or two finds that a taxon's date rests on, if there are any.

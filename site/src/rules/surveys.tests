@@ -18,7 +18,7 @@ test "branches at the top imply no gaps for each other" {
   found = survey(tree, Evidence(specimens))
   expect found.readings.keys() == ["T", "a", "b", "c", "P", "d", "e", "loose"]
   expect found.readings.get(each("T", "P", "loose"))?.ghost is none
-  expect found.unplaced == 1
+  expect found.pieces == 3
 
   // At best a and b are both 85, and c waits 35. At worst b is 90, a waits 30 and c waits 40.
   expect found.total == Length { least: 35 + 2, most: 70 + 2 }
