@@ -44,16 +44,31 @@ pub fn date_of(finds: [Find]) -> Span? {
   first_of(finds.map(find => find.age))
 }
 
+// The clade has the branch's own finds, and one member for each of the branch's that has fossils.
+spec fn mirrors(clade: Clade, branch: Branch, evidence: Evidence) -> Bool {
+  clade.taxon == branch.taxon
+    and clade.finds == evidence.of(branch.taxon)
+    and clade.members.size == branch.members.count(it => not fossils(it, evidence).is_empty())
+    and (every it in branch.members {
+      fossils(it, evidence).is_empty()
+        or (any member in clade.members { mirrors(member, it, evidence) })
+    })
+}
+
 // Returns none for a branch that has no fossils.
 pub fn date(branch: Branch, evidence: Evidence) -> Clade? {
   claim is_date_of(result?.first, fossils(branch, evidence))
-  claim if result is some(clade) { clade.taxon == branch.taxon }
+  claim if result is some(clade) { mirrors(clade, branch, evidence) }
 
   finds = evidence.of(branch.taxon)
   var members = List<Clade>(), first = date_of(finds)
   for at, member in branch.members {
     invariant is_date_of(first, finds + branch.members[..at].flat_map(it => fossils(it, evidence)))
     invariant every done in members { first is some(span) and span.is_as_old_as(done.first) }
+    invariant members.size == branch.members[..at].count(it => not fossils(it, evidence).is_empty())
+    invariant every it in branch.members[..at] {
+      fossils(it, evidence).is_empty() or (any done in members { mirrors(done, it, evidence) })
+    }
 
     clade = date(member, evidence) else continue
     first = clade.first.or_earlier(first)
