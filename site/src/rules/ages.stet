@@ -44,11 +44,7 @@ pub fn first_of(spans: [Span]) -> Span? {
   claim if result is some(first) { is_first_of(first, spans) }
 
   var first: Span? = none
-  for at, span in spans {
-    invariant if first is some(so_far) { is_first_of(so_far, spans[..at]) } else { at == 0 }
-
-    first = span.or_earlier(first)
-  }
+  for span in spans { first = span.or_earlier(first) }
 
   first
 }

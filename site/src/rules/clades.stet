@@ -66,9 +66,6 @@ pub fn date(branch: Branch, evidence: Evidence) -> Clade? {
     invariant is_date_of(first, finds + branch.members[..at].flat_map(it => fossils(it, evidence)))
     invariant every done in members { first is some(span) and span.is_as_old_as(done.first) }
     invariant members.size == branch.members[..at].count(it => not fossils(it, evidence).is_empty())
-    invariant every it in branch.members[..at] {
-      fossils(it, evidence).is_empty() or (any done in members { mirrors(done, it, evidence) })
-    }
 
     clade = date(member, evidence) else continue
     first = clade.first.or_earlier(first)

@@ -65,7 +65,5 @@ pub proof fn splits_within_its_date(clade: Clade, history: History) {
   claim is_within_its_dates(clade, history)
 
   appears_within_its_date(clade, history)
-  prove every member in clade.members { member.first.has(appeared(member, history)) } by {
-    appears_within_its_date(member, history)
-  }
+  prove every member in clade.members { member.first.has(appeared(member, history)) }
 }

@@ -72,10 +72,6 @@ fn worst_cases(clade: Clade) -> List<WorstCase> {
     any case in result { case.bounds(clade, history) }
   }
 
-  prove every history: History { is_within_its_dates(clade, history) } by {
-    splits_within_its_date(clade, history)
-  }
-
   if clade.members.is_empty() { return [WorstCase { years: 0, first: clade.first }] }
   var inner = List<List<WorstCase>>(), lags = List<Int>()
   for at, member in clade.members {
@@ -156,10 +152,4 @@ proof fn sisters_lag_at_most(lags: [Int], members: [Clade], at: Int, split: Int,
     appeared(members[at], history) == split
   claim missing_from(members, split, history)
     <= missing(members[at], history) + (members.size - 1) * split + lags.sum() - lags[at]
-
-  spec spare = lags[at] + split - missing(members[at], history)
-  prove every n in 0..=members.size {
-    missing_from(members[..n], split, history)
-      <= n * split + lags[..n].sum() - (if n > at { spare } else { 0 })
-  }
 }
