@@ -72,3 +72,20 @@ test "a saved study that's damaged gives way to the example" {
   tab.visit("/")
   expect tab.is_visible("Tiktaalik roseae")
 }
+
+test "a tree is built from loose species, one drag at a time" {
+  tab = open_tab("/")
+  tab.paste(css("h1"), "Aus one, 100, 96\nBus two, 80, 75\nCus three, 62, 60")
+  tab.click("Add 3 finds")
+  tab.drag(name_of("Cus three"), name_of("Bus two"))
+  expect total(tab) == "13–20"
+  tab.drag(name_of("Node 1"), name_of("Aus one"))
+  expect outline(tab) == "Node 2 .Aus one .Node 1 ..Bus two ..Cus three" and total(tab) == "34–40"
+}
+
+test "the page says so when a change can't be saved" {
+  tab = open_small_study()
+  tab.set_storage_full(true)
+  tab.drag(name_of("Cus three"), name_of("Aus one"))
+  expect total(tab) == "50–65" and tab.screen().contains("saved")
+}

@@ -13,6 +13,7 @@ test "a saved copy opens in another browser, and any other file is refused" {
   choose(tab, "Save a copy")
   other = open_tab("/", browser: "laptop")
   other.add_file("notes.json", "application/json", `{"name":"Notes"}`.bytes)
+  choose(other, "Open a saved copy…")
   other.type(css("#study-file"), "notes.json")
   expect other.is_visible("That file isn’t a study that this page saved.")
   other.add_file("Small.json", "application/json", tab.downloads()[0].body)
