@@ -4,7 +4,8 @@
 
 :root {
   --radius: 6px;
-  --font-heading: "Iowan Old Style", "Palatino Linotype", Palatino, Charter, Georgia, "Liberation Serif", serif;
+  --font-heading: "Iowan Old Style", "Palatino Linotype", Palatino, Charter, Georgia,
+    "Liberation Serif", serif;
 
   --paper: light-dark(#f6f2ea, #191714);
   --plate: light-dark(#fffdf9, #211e1a);
@@ -62,7 +63,13 @@ textarea.data {
   font-size: 0.85rem;
 }
 
-.panel { display: grid; gap: 0.6rem; padding: 0.9rem 1.1rem 1rem; overflow-y: auto; font-size: 0.86rem }
+.panel {
+  display: grid;
+  gap: 0.6rem;
+  padding: 0.9rem 1.1rem 1rem;
+  overflow-y: auto;
+  font-size: 0.86rem;
+}
 
 .panel h3, .total h2 {
   font: 600 0.72rem var(--font-sans);
@@ -71,6 +78,11 @@ textarea.data {
   color: var(--muted-foreground);
 }
 
-.panel h3:not(:first-child) { padding-top: 0.75rem; margin-top: 0.15rem; border-top: 1px solid var(--hairline) }
+.panel h3:not(:first-child) {
+  padding-top: 0.75rem;
+  margin-top: 0.15rem;
+  border-top: 1px solid var(--hairline);
+}
+
 .panel .why { margin: 0; overflow-wrap: anywhere }
 .panel .cards { display: grid; gap: 0.6rem; margin: 0; padding: 0; list-style: none }

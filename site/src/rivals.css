@@ -22,7 +22,10 @@
   box-shadow: none;
 }
 
-.rivals :global([role="tab"][aria-selected="true"]) { background: var(--plate); border-color: var(--ink) }
+.rivals :global([role="tab"][aria-selected="true"]) {
+  background: var(--plate);
+  border-color: var(--ink);
+}
 
 .rival { display: grid; flex: 1; gap: 0.1rem; min-width: 0; text-align: left; line-height: 1.3 }
 .rival-name { overflow: hidden; text-overflow: ellipsis; white-space: nowrap; font-weight: 600 }

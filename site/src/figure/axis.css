@@ -25,7 +25,14 @@
 }
 
 .interval:hover { filter: brightness(0.95) }
-.interval span { display: block; overflow: hidden; padding-inline: 2px; text-overflow: ellipsis; white-space: nowrap }
+
+.interval span {
+  display: block;
+  overflow: hidden;
+  padding-inline: 2px;
+  text-overflow: ellipsis;
+  white-space: nowrap;
+}
 
 @container (width < 26px) {
   .interval span { visibility: hidden }

@@ -83,12 +83,21 @@
 /* On a phone, each row has its name on one line and its drawing across the whole of the next. */
 @media (width < 40rem) {
   .figure { --name-width: 0.75rem; --gap-width: 0.75rem; --row-height: 42px; --track-height: 20px }
-  .figure-head { grid-template-columns: var(--name-width) minmax(0, 1fr) var(--gap-width); padding-top: 0.4rem }
+
+  .figure-head {
+    grid-template-columns: var(--name-width) minmax(0, 1fr) var(--gap-width);
+    padding-top: 0.4rem;
+  }
+
   .figure-head > :first-child { grid-column: 1 / -1 }
   .figure-head > :global(.axis) { grid-column: 2 }
   .figure-tools { padding-bottom: 0 }
   .gap-caption { display: none }
-  .outline :global(.tree-row) { padding: 0 calc(1.4rem + var(--gap-characters) * 0.5rem) var(--track-height) 0.2rem }
+
+  .outline :global(.tree-row) {
+    padding: 0 calc(1.4rem + var(--gap-characters) * 0.5rem) var(--track-height) 0.2rem;
+  }
+
   .row-gap { line-height: 22px }
 
   .row-name {

@@ -24,10 +24,8 @@ live finds_by_name = by_name(state.study.finds)
 live squeeze = min(1.0, 8.0 / F64(max(1, levels(state.tree.tops))))
 
 // Precise ages make long figures, and their column widens to fit.
-live gap_characters = state.survey.readings.values()
-    .map(it => it.ghost?.length().text().char_count() else 0)
-    .max()
-  else 0
+live gap_texts = state.survey.readings.values().filter_map(it => it.ghost?.length().text())
+live gap_characters = @gap_texts.map(text => text.char_count()).max() else 0
 
 // Nearly every species' date rests on one find, so only those that also date a group stand out.
 live key_labels = Set.of(

@@ -37,7 +37,14 @@
   border: 1px solid light-dark(#6b4d00, #211e1a);
 }
 
-.upright { position: absolute; top: calc(100% - var(--row-height)); bottom: 0; width: 1px; background: var(--line) }
+.upright {
+  position: absolute;
+  top: calc(100% - var(--row-height));
+  bottom: 0;
+  width: 1px;
+  background: var(--line);
+}
+
 .elbow { bottom: calc(50% - 1px) }
 .descent { top: 50% }
 

@@ -146,6 +146,7 @@ fn WorstCase.beside(self, sisters: Size, sisters_lag: Int, own: Span?) -> WorstC
   WorstCase { years: @years + sisters * split + sisters_lag, first: first.or_earlier(own) }
 }
 
+// The oldest member has no gap of its own, and each sister adds at most the split and its lag.
 proof fn sisters_lag_at_most(lags: [Int], members: [Clade], at: Int, split: Int, history: History) {
   require 0 <= at < members.size,
     are_lags(lags, members, history),
