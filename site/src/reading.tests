@@ -46,9 +46,13 @@ pub fn row(name: Str) -> Text { "[role=treeitem]:has([data-taxon='{name}'])" }
 
 pub fn gap(tab: BrowserTab, name: Str) -> Text { tab.texts(css("{row(name)} .row-gap")).join("") }
 
-// The ages that a row's marks of one kind span, measured against the axis' first and last ticks.
+// The ages that a row's marks of one kind span.
 pub fn drawn(tab: BrowserTab, name: Str, kind: Str) -> List<Text> {
-  marks = css("{row(name)} .{kind}")
+  measured(tab, css("{row(name)} .{kind}"))
+}
+
+// Measures against the axis' first and last ticks, to the nearest million years.
+pub fn measured(tab: BrowserTab, marks: Str) -> List<Text> {
   if tab.count(marks) == 0 { return [] }
   tab.bounding_boxes(marks).map(box => {
     "{age_at(tab, box.x).to_fixed(0)}–{age_at(tab, box.x + box.width).to_fixed(0)}"

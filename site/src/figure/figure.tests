@@ -1,5 +1,5 @@
 import test_tabs { css, open_tab }
-import ../reading { drawn, gap, row }
+import ../reading { drawn, gap, measured, open_small_study, row }
 
 with test_tabs
 
@@ -32,4 +32,24 @@ test "a folded group says what it hides" {
   tab.click(css("{row("Tristichopteridae")} .tree-arrow"))
   expect tab.count(css(row("Hyneria lindae"))) == 0
   expect tab.texts(css(".folded")) == ["12–20 inside"]
+}
+
+test "a line runs from a taxon's first find to its last, and a group's passes the rows between" {
+  tab = open_small_study()
+  expect drawn(tab, "Aus one", "line") == ["100–82"]
+  expect drawn(tab, "Aus one", "passing") == ["100–100"]
+  expect drawn(tab, "Bus two", "passing") == ["80–80"]
+  expect drawn(tab, "Cus three", "passing") == []
+}
+
+test "only a gap that's certain stands out" {
+  tab = open_small_study(more_finds: "C2, Cus three, 78, 77")
+  expect gap(tab, "Cus three") == "0–3" and tab.texts(css(".row-gap .sure")) == ["16–23"]
+}
+
+test "the periods and stages meet at their ages" {
+  tab = open_tab("/")
+  expect tab.texts(css(".periods .interval")) == ["Carboniferous", "Devonian"]
+  expect measured(tab, "Zoom to the Frasnian") == ["383–372"]
+  expect measured(tab, "Zoom to the Devonian") == ["400–359"]
 }
