@@ -98,6 +98,8 @@
     padding: 0 calc(1.4rem + var(--gap-characters) * 0.5rem) var(--track-height) 0.2rem;
   }
 
+  .outline :global(.tree-row) { border-top: 1px solid var(--hairline) }
+  .outline :global(.upright) { opacity: 0.45 }
   .row-gap { line-height: 22px }
 
   .row-name {

@@ -1,4 +1,4 @@
-.tables { --background: var(--plate); padding: 0.4rem 1.1rem 1rem }
+.tables { --background: var(--plate); --row-background: var(--plate); padding: 0.4rem 1.1rem 1rem }
 
 .listing {
   display: grid;
