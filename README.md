@@ -56,8 +56,9 @@ The rest is only tested.
 - All that the page shows. Page tests compare its figures and lists with answers worked out by
   hand, and measure its bars against its axis.
 
-The time scale follows the International Chronostratigraphic Chart of 2023. It was entered by hand,
-and only its consistency is tested, so check a boundary before you publish a figure that rests on it.
+The time scale follows the International Chronostratigraphic Chart of 2023. It was entered from
+memory, and only its consistency is tested, so check a boundary before you publish a figure that
+rests on it.
 
 ## Where the brief was silent
 
