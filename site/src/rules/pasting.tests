@@ -79,3 +79,18 @@ test "whatever is pasted, the study stays sound" (cells: List<u8>, stray: Text) 
   ]
   expect study_of(cells.map(at => "{pieces[at % pieces.size]}").join("")).is_sound()
 }
+
+test "a mark of doubt counts in brackets, and with no space after it" {
+  text = """
+    B1, Theropoda (indet.), 160, 150
+    B2, Allosaurus sp.1, 155, 150
+    B3, Allosaurus cf.fragilis, 155, 150
+    B4, Mammuthus affinis, 2, 1
+    """
+  expect described(text) == [
+    "B1|Theropoda indet.|160–150|",
+    "B2|Allosaurus indet.|155–150|",
+    "B3|Allosaurus indet.|155–150|",
+    "B4|Mammuthus affinis|2–1|",
+  ]
+}
