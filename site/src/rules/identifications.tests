@@ -1,0 +1,91 @@
+// Starts from the taxon that a curator means, writes it in each form and layout that README.md
+// lists, and expects to read that taxon back.
+import ./finds { Taxon }
+import ./pasting { finds_in, read_pasted }
+import ./studies { Study, empty_study }
+
+// What's meant is none if the find can't be placed in any taxon, and has to be refused.
+data Written { genus: Text, rest: Text, meant: Taxon? }
+
+fn Written.whole(self) -> Text { "{@genus} {@rest}".trim() }
+
+fn species(name: Str) -> Taxon { Taxon { name, rank: :species } }
+
+fn group(name: Str) -> Taxon { Taxon { name, rank: :group } }
+
+// Some of these begin as a mark does, and one has the same word twice.
+const names = [
+  ("Allosaurus", "fragilis"),
+  ("Mammuthus", "affinis"),
+  ("Genyornis", "spelaeus"),
+  ("Bison", "bison"),
+]
+
+const tentative_marks = ["cf.", "aff."]
+const broad_marks = ["indet.", "sp.", "spp.", "gen. et sp. indet.", "incertae sedis"]
+
+fn spellings(marks: [Str], after: Str) -> List<Text> {
+  marks.flat_map(mark => [
+    "{mark} {after}",
+    "{mark.upper_ascii()} {after}",
+    "{mark.replace(".", "")} {after}",
+    "{mark} {after}".replace(". ", "."),
+    "({mark}) {after}",
+    "({mark}){after}",
+    "({"{mark} {after}".trim()})",
+    "( {mark} {after} )",
+    "({mark} {after})".replace(". ", "."),
+  ])
+}
+
+fn firm(genus: Str, epithet: Str) -> List<Written> {
+  [Written { genus, rest: epithet, meant: species("{genus} {epithet}") }]
+}
+
+fn broad(genus: Str) -> List<Written> {
+  rests = [""] + spellings(broad_marks, "") + spellings(broad_marks, "1")
+  rests.map(rest => Written { genus, rest, meant: group(genus) })
+}
+
+fn tentative(genus: Str, epithet: Str) -> List<Written> {
+  rests = spellings(tentative_marks, epithet)
+    + ["? {epithet}", "?{epithet}", "{epithet}?", "(?) {epithet}", "{epithet}(?)"]
+  genera = spellings(tentative_marks, genus) + ["?{genus}", "{genus}?", "{genus}(?)"]
+  rests.map(rest => Written { genus, rest, meant: group(genus) })
+    + genera.map(doubted => Written { genus: doubted, rest: epithet, meant: none })
+}
+
+fn forms(genus: Str, epithet: Str) -> List<Written> {
+  firm(genus, epithet) + broad(genus) + tentative(genus, epithet)
+}
+
+fn layouts(written: Written) -> List<Text> {
+  whole = written.whole()
+  [
+    "{whole}, 9, 8",
+    "A\t{whole}\t9\t8",
+    "Specimen,Species,Oldest,Youngest\nA,{whole},9,8",
+    "accepted_name,genus,max_ma,min_ma\n{whole},{written.genus},9,8",
+  ]
+}
+
+// A name may be new to the study, or its species may have finds already.
+fn studies(genus: Str, epithet: Str) -> List<Study> {
+  var study = empty_study
+  study.add_finds(finds_in(read_pasted("{genus} {epithet}, 2, 1", study)))
+  [empty_study, study]
+}
+
+fn is_read_as(list: Str, study: Study, meant: Taxon?) -> Bool {
+  lines = read_pasted(list, study)
+  lines.size == 1 and finds_in(lines).first()?.taxon == meant
+}
+
+test "a find is of the taxon that's meant, however it's written and laid out" {
+  (genus, epithet) = names[each(0..names.size)]
+  for study in studies(genus, epithet) {
+    misread = forms(genus, epithet)
+      .flat_map(it => layouts(it).filter(list => not is_read_as(list, study, it.meant)))
+    expect misread == []
+  }
+}
