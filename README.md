@@ -33,6 +33,25 @@ Every edit can be undone. The browser keeps one study at a time, and the menu un
 and opens copies, and downloads the gaps as CSV. The two examples have real species, but their ages
 are approximate and their labels are made up.
 
+## How an identification is read
+
+No rule can read every way of writing a name. These forms are understood, and the paste dialog shows
+each line's taxon and rank before anything is added.
+
+| Written | Read as |
+|-|-|
+| Allosaurus fragilis, Mammuthus affinis | that species |
+| Allosaurus | the group Allosaurus |
+| Allosaurus sp., Allosaurus indet., Allosaurus cf. fragilis, Allosaurus fragilis? | the group Allosaurus |
+| Allosaurus (indet.), Allosaurus sp.1, Allosaurus cf.fragilis | the group Allosaurus |
+| cf. Allosaurus fragilis, Allosaurus? fragilis | refused |
+
+- **The marks of doubt** are "cf.", "aff.", "sp.", "spp.", "gen.", "indet.", "indeterminate",
+  "undetermined", "unidentified", "incertae", and any word with a question mark. A mark counts in
+  capitals, in round brackets, without its full stop, or with no space after its full stop.
+- **Anything else is part of the name,** such as an author, a subgenus, "sp1" or "[indet.]". So it
+  can turn a genus into a species, and is best taken out.
+
 ## The rules, and what's proved
 
 These are proved for every tree and every set of finds, in `site/src/rules`.

@@ -3,6 +3,7 @@ import unicode
 import ./ages { Span, in_millions, read_age }
 import ./branches { is_placeholder }
 import ./finds { Find, Taxon }
+import ./marks { certain_part }
 import ./studies { tidy_name }
 import ./timescale { span_named }
 
@@ -64,29 +65,22 @@ pub fn time_in(cell: Str) -> Span? {
   Span { oldest: age, youngest: age }
 }
 
-// Each of these says that the identification is certain only as far as the words before it.
-const hedges: List<Text> = [
-  "indet", "indeterminate", "undetermined", "unidentified", "incertae", "gen", "sp", "spp", "cf",
-  "aff",
-]
-
-fn is_hedge(word: Str) -> Bool {
-  word.has('?') or hedges.has((word.strip_suffix(".") else word).lower_ascii())
-}
-
 // "Tetrapoda indet.", "Eusthenopteron sp." and "Eusthenopteron cf. foordi" are all of a group.
 pub fn identify(written: Str, known: Known) -> Taxon {
   text = tidy_name(written)
   if text.is_empty() { fail Mistake { message: "The identification is missing." } }
-  words = text.words().list()
-  hedge = words.find_where(word => is_hedge(word)) else return taxon_named(text, known)
-  if hedge == 0 {
+  certain = certain_part(text)
+  if certain.name.is_empty() {
     fail Mistake {
       message: "“{text}” is doubtful. Name a group that it surely belongs to, as in “Tetrapoda indet.”",
     }
   }
 
-  group_named(words[..hedge].join(" "), known)
+  if certain.is_hedged {
+    group_named(certain.name, known)
+  } else {
+    taxon_named(certain.name, known)
+  }
 }
 
 // A new name of two words or more is a species', and one of a single word is a group's.
