@@ -51,6 +51,8 @@ each line's taxon and rank before anything is added.
   capitals, in round brackets, without its full stop, or with no space after its full stop.
 - **Anything else is part of the name,** such as an author, a subgenus, "sp1" or "[indet.]". So it
   can turn a genus into a species, and is best taken out.
+- **A saved find** keeps its taxon until you change its identification or paste its label again. If
+  a species was saved as a group, delete that group first, or its name goes on meaning the group.
 
 ## The rules, and what's proved
 

@@ -9,12 +9,12 @@ pub view EditFind(find: Find, on.close) {
   var problem = ""
 
   fn save() {
-    corrected = @entry.read(state.study.known_taxa()) catch e {
+    corrected = @entry.correct(find, state.study.known_taxa()) catch e {
       @problem = e.message
       return
     }
 
-    state.change(study => study.add_finds([Find { ..corrected, label: find.label }]))
+    state.change(study => study.add_finds([corrected]))
     on.close()
   }
 

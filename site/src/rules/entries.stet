@@ -31,8 +31,20 @@ pub fn Entry.of(find: Find) -> Entry {
   }
 }
 
-pub fn Entry.read(self, known: Known) -> Find {
-  taxon = identify(@identification, known)
+pub fn Entry.read(self, known: Known) -> Find { @find_of(identify(@identification, known)) }
+
+// A saved taxon's name may not read back as that taxon, so it's only read if it has been changed.
+pub fn Entry.correct(self, find: Find, known: Known) -> Find {
+  claim if succeeds and @identification == find.taxon.identification() {
+    result.taxon == find.taxon
+  }
+
+  is_unchanged = @identification == find.taxon.identification()
+  corrected = if is_unchanged { @find_of(find.taxon) } else { @read(known) }
+  Find { ..corrected, label: find.label }
+}
+
+fn Entry.find_of(self, taxon: Taxon) -> Find {
   oldest = read_time(@oldest, "oldest").oldest
   youngest = read_time(@youngest, "youngest").youngest
   if youngest > oldest {

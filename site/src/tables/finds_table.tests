@@ -28,6 +28,22 @@ test "a find that's identified more broadly stops dating its species" {
   expect (gap(tab, "Bus two"), gap(tab, "Cus three"), total(tab)) == ("undated", "", "16–25")
 }
 
+test "a saved find keeps its taxon until its identification is changed" {
+  tab = open_table()
+  saved = tab.stored(:local, "study") else panic("the study is saved")
+  tab.store(:local, "study", saved.replace("Cus three", "Cus sp.1"))
+  tab.reload()
+  tab.click("All finds (4)")
+  tab.click("Edit C1")
+  tab.type("Oldest age", "63")
+  tab.click("Save")
+  expect listed(tab).last() == "C1 Cus sp.1 63–60 Set aside" and gap(tab, "Cus sp.1") == "12–20"
+  tab.click("Edit C1")
+  tab.type("Identification", "Cus sp. 1")
+  tab.click("Save")
+  expect listed(tab).last() == "C1 Cus indet. 63–60 Set aside"
+}
+
 test "ages in the wrong order are refused, and a canceled correction is forgotten" {
   tab = open_table()
   tab.click("Edit C1")
