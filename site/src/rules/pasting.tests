@@ -1,4 +1,6 @@
+import ./finds { Evidence }
 import ./studies { empty_study }
+import ./surveys { survey }
 
 fn described(text: Str, study: Study = empty_study) -> List<Text> {
   read_pasted(text, study).map(line => match line.outcome {
@@ -13,6 +15,10 @@ fn study_of(text: Str) -> Study {
   var study = empty_study
   study.add_finds(finds_in(read_pasted(text, study)))
   study
+}
+
+fn first_appearance(study: Study, name: Str) -> Text? {
+  survey(study.tree(), Evidence(study.finds)).readings.get(name)?.first.text()
 }
 
 test "a row can be separated by commas, tabs or semicolons, with or without a header" {
@@ -93,4 +99,20 @@ test "a mark of doubt counts in brackets, and with no space after it" {
     "B3|Allosaurus indet.|155–150|",
     "B4|Mammuthus affinis|2–1|",
   ]
+}
+
+test "a new species is a species, with or without the mark that says it's new" {
+  text = """
+    N1, Tiktaalik roseae gen. et sp. nov., 379, 375
+    N2, Tiktaalik roseae, 378, 376
+    N3, Tiktaalik roseae n. sp., 377, 376
+    N4, Tiktaalik n. sp., 383, 380
+    """
+  expect described(text) == [
+    "N1|Tiktaalik roseae|379–375|",
+    "N2|Tiktaalik roseae|378–376|",
+    "N3|Tiktaalik roseae|377–376|",
+    "N4|Tiktaalik indet.|383–380|",
+  ]
+  expect first_appearance(study_of(text), "Tiktaalik roseae") == "379–376"
 }
