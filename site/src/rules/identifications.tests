@@ -24,6 +24,10 @@ const names = [
 const tentative_marks = ["cf.", "aff."]
 const broad_marks = ["indet.", "sp.", "spp.", "gen. et sp. indet.", "incertae sedis"]
 
+const new_marks = [
+  "sp. nov.", "n. sp.", "gen. nov.", "n. gen.", "gen. et sp. nov.", "n. gen. n. sp.",
+]
+
 fn spellings(marks: [Str], after: Str) -> List<Text> {
   marks.flat_map(mark => [
     "{mark} {after}",
@@ -55,8 +59,15 @@ fn tentative(genus: Str, epithet: Str) -> List<Written> {
     + genera.map(doubted => Written { genus: doubted, rest: epithet, meant: none })
 }
 
+// Saying that a name is new neither adds doubt nor takes it away.
+fn called_new(forms: [Written], marks: [Text]) -> List<Written> {
+  forms.flat_map(it => marks.map(mark => Written { ..it, rest: "{it.rest} {mark}".trim() }))
+}
+
 fn forms(genus: Str, epithet: Str) -> List<Written> {
-  firm(genus, epithet) + broad(genus) + tentative(genus, epithet)
+  usual = firm(genus, epithet) + broad(genus) + tentative(genus, epithet)
+  bare = firm(genus, epithet) + [Written { genus, rest: "", meant: group(genus) }]
+  usual + called_new(usual, ["sp. nov."]) + called_new(bare, spellings(new_marks, ""))
 }
 
 fn layouts(written: Written) -> List<Text> {
