@@ -41,7 +41,8 @@ each line's taxon and rank before anything is added.
 | Written | Read as |
 |-|-|
 | Allosaurus fragilis, Mammuthus affinis | that species |
-| Allosaurus | the group Allosaurus |
+| Allosaurus fragilis sp. nov. | the species Allosaurus fragilis |
+| Allosaurus, Allosaurus n. sp. | the group Allosaurus |
 | Allosaurus sp., Allosaurus indet., Allosaurus cf. fragilis, Allosaurus fragilis? | the group Allosaurus |
 | Allosaurus (indet.), Allosaurus sp.1, Allosaurus cf.fragilis | the group Allosaurus |
 | cf. Allosaurus fragilis, Allosaurus? fragilis | refused |
@@ -49,6 +50,9 @@ each line's taxon and rank before anything is added.
 - **The marks of doubt** are "cf.", "aff.", "sp.", "spp.", "gen.", "indet.", "indeterminate",
   "undetermined", "unidentified", "incertae", and any word with a question mark. A mark counts in
   capitals, in round brackets, without its full stop, or with no space after its full stop.
+- **The marks of a new name** are "sp. nov.", "n. sp.", "gen. nov.", "n. gen.", "gen. et sp. nov."
+  and "n. gen. n. sp.", spelled in those same ways. At the end they're ignored. Anywhere else, their
+  "sp." or "gen." is a mark of doubt.
 - **Anything else is part of the name,** such as an author, a subgenus, "sp1" or "[indet.]". So it
   can turn a genus into a species, and is best taken out.
 - **A saved find** keeps its taxon until you change its identification or paste its label again. If

@@ -36,6 +36,14 @@ test "a broad or doubtful find is never given to a species" {
 
 expect identify(each("", "Node 2", "Node 2 indet."), known()) fails Mistake { .. }
 
+// A mark of a new name needs a name, and doesn't hide a doubt that's inside it or after it.
+expect identify(each("n. sp.", "gen. et sp. nov.", "Node 2 n. sp."), known()) fails Mistake { .. }
+
+expect identify(each("Aus bus sp. nov.?", "Aus (cf. n. sp.)", "Aus sp. nov. A"), known()).rank
+  == :group
+
+expect identify("Tiktaalik roseae gen. nov. sp. nov.", known()) == tiktaalik
+
 expect ages("381", "375.5 Ma") == "381–375.5"
 expect ages("381,25", "381.25") == "381.25"
 expect ages("Givetian", "Frasnian") == "387.7–372.2"

@@ -1,4 +1,4 @@
-// The marks that a curator adds to a name, such as "cf." and "indet.".
+// The marks that a curator adds to a name, such as "cf.", "indet." and "sp. nov.".
 
 // Each of these says that the identification is certain only as far as the words before it.
 const hedges: List<Text> = [
@@ -6,10 +6,19 @@ const hedges: List<Text> = [
   "aff", "?",
 ]
 
+// These say that a name is new, and not that it's in doubt, though each has a hedge's word in it.
+const novelties: List<List<Text>> = [
+  ["sp", "nov"],
+  ["n", "sp"],
+  ["gen", "nov"],
+  ["n", "gen"],
+  ["gen", "et", "sp", "nov"],
+]
+
 const punctuation = ascii_set(".()")
 
 // The text is in lower case, and `start` is where it is in the identification.
-data Word { start: Int, text: Text }
+data Word { start: Int, text: Text, is_novelty: Bool = false }
 
 fn Word.is_hedge(self) -> Bool { hedges.has(@text) }
 
@@ -30,16 +39,30 @@ fn words_in(text: Str) -> List<Word> {
     }
   }
 
+  flag_novelties(edit words)
   words
+}
+
+fn flag_novelties(edit words: List<Word>) {
+  texts: List<Text> = words.map(word => word.text)
+  var at = 0
+  while at < words.size {
+    size = novelties.first_where(mark => texts[at..].starts_with(mark))?.size else 0
+    for edit word in words[at..at + size] { word.is_novelty = true }
+    at += max(size, 1)
+  }
 }
 
 // The part of an identification that's certain, and whether a hedge follows it.
 pub data Certain { name: Text, is_hedged: Bool }
 
+// Marks of a new name are ignored at the end.
 pub fn certain_part(text: Str) -> Certain {
-  hedge = words_in(text).first_where(word => word.is_hedge())
-    else return Certain { name: text, is_hedged: false }
-  Certain { name: name_before(hedge, text), is_hedged: true }
+  words = words_in(text)
+  end = (words.find_last_where(word => not word.is_novelty) else -1) + 1
+  hedge = words[..end].find_where(word => word.is_hedge())
+  mark = words.get(hedge else end) else return Certain { name: text, is_hedged: false }
+  Certain { name: name_before(mark, text), is_hedged: hedge is not none }
 }
 
 // A bracket that's still open belongs to the mark.
