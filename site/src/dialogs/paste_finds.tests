@@ -54,3 +54,25 @@ test "finds can come from a file" {
   tab.click("Add 1 find")
   expect gap(tab, "Cus three") == "0–1"
 }
+
+test "a catalogue with Genus and Species columns gives the right taxa and gaps" {
+  tab = open_tab("/")
+  catalogue = """
+    Specimen,Genus,Species,Oldest,Youngest
+    S1,Velociraptor,mongoliensis,75,71
+    S2,Psittacosaurus,mongoliensis,125,100
+    S3,Protoceratops,sp.,75,71
+    """
+  tab.paste(css("h1"), catalogue)
+  expect tab.texts(css(".preview tbody tr:has(td + td)")) == [
+    "S1 Velociraptor mongoliensis species 75–71 New",
+    "S2 Psittacosaurus mongoliensis species 125–100 New",
+    "S3 Protoceratops group 75–71 New",
+  ]
+  tab.click("Add 3 finds")
+  tab.click("Trees")
+  tab.click("Paste a Newick tree…")
+  tab.type("Newick", "(Psittacosaurus_mongoliensis,Protoceratops);")
+  tab.click("Add the tree")
+  expect gap(tab, "Protoceratops") == "25–54" and total(tab) == "25–54"
+}

@@ -116,3 +116,28 @@ test "a new species is a species, with or without the mark that says it's new" {
   ]
   expect first_appearance(study_of(text), "Tiktaalik roseae") == "379–376"
 }
+
+test "a genus and a species in separate columns are one identification" {
+  text = """
+    Specimen,Genus,Species,Oldest,Youngest
+    S1,Velociraptor,mongoliensis,75,71
+    S2,Psittacosaurus,mongoliensis,125,100
+    S3,Protoceratops,sp.,75,71
+    S4,Velociraptor,,80,75
+    S5,Velociraptor,cf. mongoliensis,80,75
+    S6,Velociraptor,Velociraptor osmolskae,75,71
+    S7,,mongoliensis,75,71
+    """
+  expect described(text) == [
+    "S1|Velociraptor mongoliensis|75–71|",
+    "S2|Psittacosaurus mongoliensis|125–100|",
+    "S3|Protoceratops indet.|75–71|",
+    "S4|Velociraptor indet.|80–75|",
+    "S5|Velociraptor indet.|80–75|",
+    "S6|Velociraptor osmolskae|75–71|",
+    "8: The genus is missing.",
+  ]
+}
+
+expect described("Specimen,Species,Oldest,Youngest\nS8,Velociraptor mongoliensis,75,71")
+  == ["S8|Velociraptor mongoliensis|75–71|"]
