@@ -13,12 +13,13 @@ fn species(name: Str) -> Taxon { Taxon { name, rank: :species } }
 
 fn group(name: Str) -> Taxon { Taxon { name, rank: :group } }
 
-// Some of these begin as a mark does, and one has the same word twice.
+// Some of these begin as a mark does, and in two the species begins as its genus does.
 const names = [
   ("Allosaurus", "fragilis"),
   ("Mammuthus", "affinis"),
   ("Genyornis", "spelaeus"),
   ("Bison", "bison"),
+  ("Mya", "myaeformis"),
 ]
 
 const tentative_marks = ["cf.", "aff."]
@@ -71,12 +72,16 @@ fn forms(genus: Str, epithet: Str) -> List<Written> {
 }
 
 fn layouts(written: Written) -> List<Text> {
-  whole = written.whole()
+  (whole, genus, rest) = (written.whole(), written.genus, written.rest)
   [
     "{whole}, 9, 8",
     "A\t{whole}\t9\t8",
     "Specimen,Species,Oldest,Youngest\nA,{whole},9,8",
-    "accepted_name,genus,max_ma,min_ma\n{whole},{written.genus},9,8",
+    "accepted_name,genus,max_ma,min_ma\n{whole},{genus},9,8",
+    "Specimen,Genus,Species,Oldest,Youngest\nA,{genus},{rest},9,8",
+    "species\tmax\tmin\tGENUS\n{whole}\t9\t8\t{genus}",
+    "Genus,Species,Taxon,Oldest,Youngest\nAus,bus,{whole},9,8",
+    "Genus,Species,Name,Oldest,Youngest\n,,{whole},9,8",
   ]
 }
 
@@ -99,4 +104,16 @@ test "a find is of the taxon that's meant, however it's written and laid out" {
       .flat_map(it => layouts(it).filter(list => not is_read_as(list, study, it.meant)))
     expect misread == []
   }
+}
+
+test "with a blank genus, only a species' whole name is read" {
+  (genus, epithet) = names[each(0..names.size)]
+  header = "Genus,Species,Oldest,Youngest"
+  misread = forms(genus, epithet).filter(it => {
+    meant = if it.meant?.rank == :species { it.meant } else { none }
+    not is_read_as("{header}\n,{it.whole()},9,8", empty_study, meant)
+      or not is_read_as("{header}\n,{it.rest},9,8", empty_study, none)
+  })
+
+  expect misread == []
 }
