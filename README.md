@@ -58,6 +58,14 @@ each line's taxon and rank before anything is added.
 - **A saved find** keeps its taxon until you change its identification or paste its label again. If
   a species was saved as a group, delete that group first, or its name goes on meaning the group.
 
+Under a header, the identification is in the first of these columns that the list has: Identified as,
+Identification, Accepted name, Taxon, Species and Name. An underscore counts as a space.
+
+- **With both Genus and Species,** and none of the others, it's the genus followed by the species
+  cell, which may be blank. A species cell that starts with that genus is the whole name, except
+  that "Bison" and "bison" are Bison bison. A shortened genus, as in "B. bison", isn't understood. A
+  row with no genus is refused, unless its species cell is a species' whole name.
+
 ## The rules, and what's proved
 
 These are proved for every tree and every set of finds, in `site/src/rules`.

@@ -3,7 +3,7 @@ import unicode
 import ./ages { Span, in_millions, read_age }
 import ./branches { is_placeholder }
 import ./finds { Find, Taxon }
-import ./marks { certain_part }
+import ./marks { certain_part, plain_words }
 import ./studies { tidy_name }
 import ./timescale { span_named }
 
@@ -93,6 +93,26 @@ pub fn identify(written: Str, known: Known) -> Taxon {
   } else {
     taxon_named(certain.name, known)
   }
+}
+
+pub fn is_species(written: Str, known: Known) -> Bool {
+  taxon = identify(written, known) catch Mistake(_) { return false }
+  taxon.rank == :species
+}
+
+// Puts together a name whose genus and species are written apart.
+pub fn whole_name(genus: Str, species: Str) -> Text {
+  if repeats_genus(genus, species) { species } else { "{genus} {species}".trim() }
+}
+
+fn repeats_genus(genus: Str, species: Str) -> Bool {
+  key = unicode.name_key(species)
+  rest = key.strip_prefix(unicode.name_key(genus)) else return false
+  if rest.get(0) is some(next) and next is not (' ' | '?' | '(') { return false }
+
+  // In Bison bison, only the small letter tells the species' own word from the genus.
+  is_small = genus.get(0) is some('A'..='Z') and species.get(0) is some('a'..='z')
+  not (is_small and plain_words(species).size == 1)
 }
 
 // A new name of two words or more is a species', and one of a single word is a group's.

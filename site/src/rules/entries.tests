@@ -44,6 +44,16 @@ expect identify(each("Aus bus sp. nov.?", "Aus (cf. n. sp.)", "Aus sp. nov. A"),
 
 expect identify("Tiktaalik roseae gen. nov. sp. nov.", known()) == tiktaalik
 
+test whole_name {
+  "Aus", "aus bus"   => "aus bus"
+  "AUS", "Aus bus"   => "Aus bus"
+  "Aus", "Aus"       => "Aus"
+  "aus", "aus"       => "aus"
+  "Aus", "aus"       => "Aus aus"
+  "Aus", "Australis" => "Aus Australis"
+  "Aus?", "Aus bus"  => "Aus? Aus bus"
+}
+
 expect ages("381", "375.5 Ma") == "381–375.5"
 expect ages("381,25", "381.25") == "381.25"
 expect ages("Givetian", "Frasnian") == "387.7–372.2"

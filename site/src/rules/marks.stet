@@ -53,6 +53,11 @@ fn flag_novelties(edit words: List<Word>) {
   }
 }
 
+// The words in lower case, without the marks of a new name, wherever those are.
+pub fn plain_words(text: Str) -> List<Text> {
+  words_in(text).filter(word => not word.is_novelty).map(word => word.text)
+}
+
 // The part of an identification that's certain, and whether a hedge follows it.
 pub data Certain { name: Text, is_hedged: Bool }
 

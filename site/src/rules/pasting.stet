@@ -1,9 +1,9 @@
 // Reads a list of finds that's pasted from a spreadsheet or a CSV file.
 import csv
 import unicode
-import ./entries { Entry, Known, Mistake, time_in }
+import ./entries { Entry, Known, Mistake, is_species, time_in, whole_name }
 import ./finds { Find }
-import ./studies { Study }
+import ./studies { Study, tidy_name }
 
 pub type Outcome = added(Find) | corrected(Find) | unchanged(Find) | refused(Text)
 
@@ -37,7 +37,10 @@ pub fn read_pasted(text: Str, study: Study) -> List<Line> {
       continue
     }
 
-    outcome = intake.admit(entry_in(reader.row, header)) catch e { Outcome.refused(e.message) }
+    outcome = intake.admit(entry_in(reader.row, header, intake.known)) catch e {
+      Outcome.refused(e.message)
+    }
+
     lines.push(Line { number: reader.line, outcome })
   }
 
@@ -46,10 +49,12 @@ pub fn read_pasted(text: Str, study: Study) -> List<Line> {
 }
 
 // Where each part of an entry is in a row.
-data Columns { label: Int?, identification: Int, oldest: Int, youngest: Int, locality: Int? }
+data Columns { label: Int?, name: NameColumn, oldest: Int, youngest: Int, locality: Int? }
 
-fn entry_in(row: [Text], header: Columns?) -> Entry {
-  if header is some(columns) { return columns.entry(row) }
+type NameColumn = whole(Int) | split(genus: Int, species: Int)
+
+fn entry_in(row: [Text], header: Columns?, known: Known) -> Entry {
+  if header is some(columns) { return columns.entry(row, known) }
 
   // Without a header, the label is optional, so the place of the first age says if there is one.
   has_label = row.size > 3 and time_in(row[1]) is none
@@ -76,13 +81,20 @@ fn columns_named(row: [Text]) -> Columns? {
     label: column(names, [
       "find", "label", "specimen", "catalog", "catalogue", "id", "occurrence no",
     ]),
-    identification: try column(names, [
-      "identified as", "identification", "accepted name", "taxon", "species", "name",
-    ]),
+    name: try name_columns(names).first(),
     oldest: try column(names, ["oldest", "oldest age", "max ma", "max age", "max"]),
     youngest: try column(names, ["youngest", "youngest age", "min ma", "min age", "min"]),
     locality: column(names, ["locality", "site", "formation", "place", "notes", "note"]),
   }
+}
+
+// The columns that identify a find, with the best first.
+fn name_columns(names: [Text]) -> List<NameColumn> {
+  choices = ["identified as", "identification", "accepted name", "taxon", "species", "name"]
+  wholes = choices.filter_map(choice => column(names, [choice]))
+  (some(genus), some(species)) = (column(names, ["genus"]), column(names, ["species"]))
+    else return wholes.map(at => NameColumn.whole(at))
+  wholes.filter(at => at != species).map(at => NameColumn.whole(at)) + [:split(genus, species)]
 }
 
 fn column(names: [Text], choices: [Str]) -> Int? {
@@ -93,13 +105,31 @@ fn column(names: [Text], choices: [Str]) -> Int? {
   none
 }
 
-fn Columns.entry(self, row: [Text]) -> Entry {
+fn Columns.entry(self, row: [Text], known: Known) -> Entry {
   Entry {
     label: cell(row, @label),
-    identification: cell(row, @identification),
+    identification: @identification(row, known),
     oldest: cell(row, @oldest),
     youngest: cell(row, @youngest),
     locality: cell(row, @locality),
+  }
+}
+
+fn Columns.identification(self, row: [Text], known: Known) -> Text {
+  name = @name.text(row)
+  if @name is :split(genus, _)
+      and tidy_name(cell(row, genus)).is_empty()
+      and not is_species(name, known) {
+    fail Mistake { message: "The genus is missing." }
+  }
+
+  name
+}
+
+fn NameColumn.text(self, row: [Text]) -> Text {
+  match self {
+    :whole(at) => cell(row, at)
+    :split(genus, species) => whole_name(tidy_name(cell(row, genus)), tidy_name(cell(row, species)))
   }
 }
 
