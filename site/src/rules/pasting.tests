@@ -141,3 +141,20 @@ test "a genus and a species in separate columns are one identification" {
 
 expect described("Specimen,Species,Oldest,Youngest\nS8,Velociraptor mongoliensis,75,71")
   == ["S8|Velociraptor mongoliensis|75–71|"]
+
+test "an accepted name is used, unless the find was identified with doubt" {
+  text = """
+    occurrence_no,identified_name,accepted_name,genus,max_ma,min_ma
+    1,Allosaurus cf. fragilis,Allosaurus fragilis,Allosaurus,161,157
+    2,Antrodemus valens,Allosaurus fragilis,Allosaurus,155,150
+    3,cf. Allosaurus fragilis,Allosaurus fragilis,Allosaurus,165,160
+    4,Allosaurus n. sp. europaeus,Allosaurus europaeus,Allosaurus,152,148
+    """
+  expect first_appearance(study_of(text), "Allosaurus fragilis") == "155–150"
+  expect described(text) == [
+    "1|Allosaurus indet.|161–157|",
+    "2|Allosaurus fragilis|155–150|",
+    "4: “cf. Allosaurus fragilis” is doubtful. Name a group that it surely belongs to, as in “Tetrapoda indet.”",
+    "4|Allosaurus europaeus|152–148|",
+  ]
+}
