@@ -71,13 +71,15 @@ fn forms(genus: Str, epithet: Str) -> List<Written> {
   usual + called_new(usual, ["sp. nov."]) + called_new(bare, spellings(new_marks, ""))
 }
 
-fn layouts(written: Written) -> List<Text> {
+fn layouts(written: Written, accepted: Str) -> List<Text> {
   (whole, genus, rest) = (written.whole(), written.genus, written.rest)
   [
     "{whole}, 9, 8",
     "A\t{whole}\t9\t8",
     "Specimen,Species,Oldest,Youngest\nA,{whole},9,8",
     "accepted_name,genus,max_ma,min_ma\n{whole},{genus},9,8",
+    "identified_name,max_ma,min_ma\n{whole},9,8",
+    "identified_name,accepted_name,max_ma,min_ma\n{whole},{accepted},9,8",
     "Specimen,Genus,Species,Oldest,Youngest\nA,{genus},{rest},9,8",
     "species\tmax\tmin\tGENUS\n{whole}\t9\t8\t{genus}",
     "Genus,Species,Taxon,Oldest,Youngest\nAus,bus,{whole},9,8",
@@ -100,8 +102,9 @@ fn is_read_as(list: Str, study: Study, meant: Taxon?) -> Bool {
 test "a find is of the taxon that's meant, however it's written and laid out" {
   (genus, epithet) = names[each(0..names.size)]
   for study in studies(genus, epithet) {
-    misread = forms(genus, epithet)
-      .flat_map(it => layouts(it).filter(list => not is_read_as(list, study, it.meant)))
+    misread = forms(genus, epithet).flat_map(
+      it => layouts(it, "{genus} {epithet}").filter(list => not is_read_as(list, study, it.meant))
+    )
     expect misread == []
   }
 }
@@ -113,6 +116,46 @@ test "with a blank genus, only a species' whole name is read" {
     meant = if it.meant?.rank == :species { it.meant } else { none }
     not is_read_as("{header}\n,{it.whole()},9,8", empty_study, meant)
       or not is_read_as("{header}\n,{it.rest},9,8", empty_study, none)
+  })
+
+  expect misread == []
+}
+
+test "a find that's marked as doubtful or broad in any column never dates a species" {
+  headings = [
+    "Identified as", "Identification", "accepted_name", "identified_name", "Taxon", "Name",
+  ]
+  first = headings[each(0..headings.size)]
+  seconds = ["Species", "Genus,Species"] + headings.filter(it => it != first)
+  second = seconds[each(0..seconds.size)]
+  sure = firm("Aus", "bus")[0]
+  var lists = List<Text>()
+  for marked in broad("Aus").filter(it => not it.rest.is_empty()) + tentative("Aus", "bus") {
+    for (one, other) in [(marked, sure), (sure, marked)] {
+      cells = if second == "Genus,Species" { "{other.genus},{other.rest}" } else { other.whole() }
+      lists.push("{first},{second},Oldest,Youngest\n{one.whole()},{cells},9,8")
+    }
+  }
+
+  expect lists.filter(
+    list => not is_read_as(list, empty_study, group("Aus"))
+      and not is_read_as(list, empty_study, none)
+  ) == []
+}
+
+test "an accepted name replaces one that's out of date, but not one that's tentative" {
+  rows = tentative("Aus", "bus").map(it => (it.whole(), "Cus", it.meant))
+    + broad("Aus").map(it => (it.whole(), "Cus", some(group("Cus"))))
+    + [
+      "",
+      "Aus affinis",
+      "Aus bus sp. nov.",
+      "n. gen. Aus n. sp. bus",
+      "Aus n. gen. bus n. sp.",
+    ].map(it => ("{it}", "Cus dus", some(species("Cus dus"))))
+  misread = rows.filter(((identified, accepted, meant)) => {
+    list = "identified_name,accepted_name,max_ma,min_ma\n{identified},{accepted},9,8"
+    not is_read_as(list, empty_study, meant)
   })
 
   expect misread == []
