@@ -59,12 +59,18 @@ each line's taxon and rank before anything is added.
   a species was saved as a group, delete that group first, or its name goes on meaning the group.
 
 Under a header, the identification is in the first of these columns that the list has: Identified as,
-Identification, Accepted name, Taxon, Species and Name. An underscore counts as a space.
+Identification, Accepted name, Taxon, Species, Name and Identified name. An underscore counts as a
+space.
 
 - **With both Genus and Species,** and none of the others, it's the genus followed by the species
   cell, which may be blank. A species cell that starts with that genus is the whole name, except
   that "Bison" and "bison" are Bison bison. A shortened genus, as in "B. bison", isn't understood. A
   row with no genus is refused, unless its species cell is a species' whole name.
+- **With both `identified_name` and `accepted_name`,** as the Paleobiology Database has, it's the
+  accepted name. But an identified name with "cf.", "aff." or a question mark is read in its place.
+- **No column hides another's doubt.** Where the column that's read names a species, and another of
+  these has a mark of doubt, that other is read. So is an identified name that's only a group's. A
+  mark of a new name isn't doubt here, wherever it stands, as in "Allosaurus n. sp. europaeus".
 
 ## The rules, and what's proved
 
@@ -84,7 +90,9 @@ The rest is only tested.
   match a search of every choice of true ages. Single gaps are checked against worked examples.
 - Gathering each branch's finds into the list of key finds, which is compared with taking each find
   away and dating the tree again. Adding up the totals of separate pieces.
-- Reading pasted finds and Newick, including whether a name is a species' or a group's.
+- Reading pasted finds and Newick, including whether a name is a species' or a group's. The forms
+  of identification above are tried in each layout. So a doubtful or broad find is tested never to
+  date a species, and a name to give the same taxon in one column or in two.
 - That moves lose no taxon, and that an edited study can be saved and read back.
 - All that the page shows. Page tests compare its figures and lists with answers worked out by
   hand, and measure its bars against its axis.

@@ -20,8 +20,6 @@ const punctuation = ascii_set(".()")
 // The text is in lower case, and `start` is where it is in the identification.
 data Word { start: Int, text: Text, is_novelty: Bool = false }
 
-fn Word.is_hedge(self) -> Bool { hedges.has(@text) }
-
 // Full stops and round brackets part words as spaces do. A question mark puts in doubt all that
 // it's joined to, so that becomes the one word "?".
 fn words_in(text: Str) -> List<Word> {
@@ -58,6 +56,11 @@ pub fn plain_words(text: Str) -> List<Text> {
   words_in(text).filter(word => not word.is_novelty).map(word => word.text)
 }
 
+pub fn has_hedge(text: Str) -> Bool { plain_words(text).any(word => hedges.has(word)) }
+
+// Whether a name is offered with doubt. One with "sp." or "indet." is only broad.
+pub fn is_tentative(text: Str) -> Bool { plain_words(text).any(word => word is "cf" | "aff" | "?") }
+
 // The part of an identification that's certain, and whether a hedge follows it.
 pub data Certain { name: Text, is_hedged: Bool }
 
@@ -65,7 +68,7 @@ pub data Certain { name: Text, is_hedged: Bool }
 pub fn certain_part(text: Str) -> Certain {
   words = words_in(text)
   end = (words.find_last_where(word => not word.is_novelty) else -1) + 1
-  hedge = words[..end].find_where(word => word.is_hedge())
+  hedge = words[..end].find_where(word => hedges.has(word.text))
   mark = words.get(hedge else end) else return Certain { name: text, is_hedged: false }
   Certain { name: name_before(mark, text), is_hedged: hedge is not none }
 }

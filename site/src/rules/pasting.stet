@@ -3,6 +3,7 @@ import csv
 import unicode
 import ./entries { Entry, Known, Mistake, is_species, time_in, whole_name }
 import ./finds { Find }
+import ./marks { has_hedge, is_tentative, plain_words }
 import ./studies { Study, tidy_name }
 
 pub type Outcome = added(Find) | corrected(Find) | unchanged(Find) | refused(Text)
@@ -49,7 +50,17 @@ pub fn read_pasted(text: Str, study: Study) -> List<Line> {
 }
 
 // Where each part of an entry is in a row.
-data Columns { label: Int?, name: NameColumn, oldest: Int, youngest: Int, locality: Int? }
+data Columns {
+  label: Int?,
+  name: NameColumn,
+  // The other columns that identify a find. They're read only for the doubt that they may have.
+  other_names: List<NameColumn>,
+  // The name that a find was first given, which an accepted name brings up to date.
+  identified_name: Int?,
+  oldest: Int,
+  youngest: Int,
+  locality: Int?,
+}
 
 type NameColumn = whole(Int) | split(genus: Int, species: Int)
 
@@ -77,11 +88,14 @@ fn entry_in(row: [Text], header: Columns?, known: Known) -> Entry {
 fn columns_named(row: [Text]) -> Columns? {
   names: List<Text> =
     row.map(cell => cell.lower_ascii().replace("_", " ").replace("(ma)", "").trim())
+  identifying = name_columns(names)
   Columns {
     label: column(names, [
       "find", "label", "specimen", "catalog", "catalogue", "id", "occurrence no",
     ]),
-    name: try name_columns(names).first(),
+    name: try identifying.first(),
+    other_names: identifying[1..],
+    identified_name: column(names, ["identified name"]),
     oldest: try column(names, ["oldest", "oldest age", "max ma", "max age", "max"]),
     youngest: try column(names, ["youngest", "youngest age", "min ma", "min age", "min"]),
     locality: column(names, ["locality", "site", "formation", "place", "notes", "note"]),
@@ -90,7 +104,10 @@ fn columns_named(row: [Text]) -> Columns? {
 
 // The columns that identify a find, with the best first.
 fn name_columns(names: [Text]) -> List<NameColumn> {
-  choices = ["identified as", "identification", "accepted name", "taxon", "species", "name"]
+  choices = [
+    "identified as", "identification", "accepted name", "taxon", "species", "name",
+    "identified name",
+  ]
   wholes = choices.filter_map(choice => column(names, [choice]))
   (some(genus), some(species)) = (column(names, ["genus"]), column(names, ["species"]))
     else return wholes.map(at => NameColumn.whole(at))
@@ -116,19 +133,28 @@ fn Columns.entry(self, row: [Text], known: Known) -> Entry {
 }
 
 fn Columns.identification(self, row: [Text], known: Known) -> Text {
+  identified = tidy_name(cell(row, @identified_name))
+  if is_tentative(identified) { return identified }
+
   name = @name.text(row)
-  if @name is :split(genus, _)
-      and tidy_name(cell(row, genus)).is_empty()
-      and not is_species(name, known) {
-    fail Mistake { message: "The genus is missing." }
+  if not is_species(name, known) {
+    if @name.lacks_genus(row) { fail Mistake { message: "The genus is missing." } }
+    return name
   }
 
-  name
+  // One column mustn't give a species a find that another has only in a group.
+  plain = plain_words(identified).join(" ")
+  if not plain.is_empty() and not is_species(plain, known) { return identified }
+  @other_names.map(other => other.text(row)).first_where(text => has_hedge(text)) else name
+}
+
+fn NameColumn.lacks_genus(self, row: [Text]) -> Bool {
+  self is :split(genus, _) and tidy_name(cell(row, genus)).is_empty()
 }
 
 fn NameColumn.text(self, row: [Text]) -> Text {
   match self {
-    :whole(at) => cell(row, at)
+    :whole(at) => tidy_name(cell(row, at))
     :split(genus, species) => whole_name(tidy_name(cell(row, genus)), tidy_name(cell(row, species)))
   }
 }
