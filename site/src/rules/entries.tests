@@ -66,3 +66,11 @@ test "a find reads back from its entry" (age: Span, is_broad: Bool) {
   find = Find { label: "A 1", taxon, age, locality: "Here" }
   expect Entry.of(find).read(known()) == find
 }
+
+test "whatever comes after a mark of doubt, the find isn't of a species" (
+  before: Text,
+  after: Text,
+) {
+  mark = each(" cf.", " (aff.", " sp.1", "(indet.)", "?")
+  expect not is_species("{before}{mark}{after}", known())
+}
