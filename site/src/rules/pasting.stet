@@ -137,10 +137,11 @@ fn Columns.identification(self, row: [Text], known: Known) -> Text {
   if is_tentative(identified) { return identified }
 
   name = @name.text(row)
-  if not is_species(name, known) {
-    if @name.lacks_genus(row) { fail Mistake { message: "The genus is missing." } }
-    return name
+  if @name.lacks_genus(row) and not is_species(name, known) {
+    fail Mistake { message: "The genus is missing." }
   }
+
+  if @other_names.is_empty() or not is_species(name, known) { return name }
 
   // One column mustn't give a species a find that another has only in a group.
   plain = plain_words(identified).join(" ")
