@@ -50,6 +50,9 @@ each line's taxon and rank before anything is added.
 - **The marks of doubt** are "cf.", "aff.", "sp.", "spp.", "gen.", "indet.", "indeterminate",
   "undetermined", "unidentified", "incertae", and any word with a question mark. A mark counts in
   capitals, in round brackets, without its full stop, or with no space after its full stop.
+- **What comes before a mark of doubt is a group,** even if it's two words. So write "Allosaurus
+  fragilis?" and not "Allosaurus fragilis ?", which makes a group of that name, or is refused if the
+  study has the species.
 - **The marks of a new name** are "sp. nov.", "n. sp.", "gen. nov.", "n. gen.", "gen. et sp. nov."
   and "n. gen. n. sp.", spelled in those same ways. At the end they're ignored. Anywhere else, their
   "sp." or "gen." is a mark of doubt.
@@ -58,14 +61,15 @@ each line's taxon and rank before anything is added.
 - **A saved find** keeps its taxon until you change its identification or paste its label again. If
   a species was saved as a group, delete that group first, or its name goes on meaning the group.
 
-Under a header, the identification is in the first of these columns that the list has: Identified as,
-Identification, Accepted name, Taxon, Species, Name and Identified name. An underscore counts as a
-space.
+Under a header, the identification is in the first of these columns that the list has: Identified
+as, Identification, Accepted name, Taxon, Species, Name and Identified name. An underscore counts as
+a space.
 
-- **With both Genus and Species,** and none of the others, it's the genus followed by the species
-  cell, which may be blank. A species cell that starts with that genus is the whole name, except
-  that "Bison" and "bison" are Bison bison. A shortened genus, as in "B. bison", isn't understood. A
-  row with no genus is refused, unless its species cell is a species' whole name.
+- **With both Genus and Species,** any of the others comes first. If there's none, it's the genus
+  followed by the species cell, which may be blank. A species cell that starts with that genus is
+  the whole name, except that "Bison" and "bison" are Bison bison. A shortened genus, as in
+  "B. bison", isn't understood. A row with no genus is refused, unless its species cell is a
+  species' whole name.
 - **With both `identified_name` and `accepted_name`,** as the Paleobiology Database has, it's the
   accepted name. But an identified name with "cf.", "aff." or a question mark is read in its place.
 - **No column hides another's doubt.** Where the column that's read names a species, and another of
@@ -83,6 +87,7 @@ These are proved for every tree and every set of finds, in `site/src/rules`.
 | Uncertain ages remain ranges. | Whatever the finds' true ages are, a branch's true first appearance and its true gap are inside their ranges. A stretch that's called certain is then all missing. | `histories.stet`, `ghosts.stet` |
 | Each missing stretch is counted once. | Whatever the true ages are, a clade's total holds the sum of its branches' gaps, each taken from its split to its own first appearance. A member's certain gap never starts before its group has appeared. | `totals.stet`, `ghosts.stet` |
 | A key find is one that matters. | Among a branch's finds, one is picked out exactly when the others alone would give another date. | `key_finds.stet` |
+| A saved find isn't refiled unasked. | A correction that leaves the Identification field as it was keeps the find's taxon. | `entries.stet` |
 
 The rest is only tested.
 
@@ -91,8 +96,8 @@ The rest is only tested.
 - Gathering each branch's finds into the list of key finds, which is compared with taking each find
   away and dating the tree again. Adding up the totals of separate pieces.
 - Reading pasted finds and Newick, including whether a name is a species' or a group's. The forms
-  of identification above are tried in each layout. So a doubtful or broad find is tested never to
-  date a species, and a name to give the same taxon in one column or in two.
+  of identification above are tried in ten layouts, to check that a doubtful or broad find never
+  dates a species, and that a name gives the same taxon in one column or in two.
 - That moves lose no taxon, and that an edited study can be saved and read back.
 - All that the page shows. Page tests compare its figures and lists with answers worked out by
   hand, and measure its bars against its axis.

@@ -79,8 +79,9 @@ pub view PasteFinds() {
         ></textarea>
         <small>
           "Ages are in millions of years, or are the names of stages. The label and the locality are optional. "
-          "Cells from a spreadsheet work too, in any order if they have a header. "
-          "A single word, or a name with “indet.”, “sp.” or “cf.”, is a group and not a species."
+          "Cells from a spreadsheet work too, in any order if they have a header, and Genus and Species can be separate columns. "
+          "A single word, or a name with “indet.”, “sp.” or “cf.”, is a group and not a species. "
+          "A closing “sp. nov.” or “n. sp.” is ignored."
         </small>
       </label>
       if not @problems.is_empty() { <Problems/> }
