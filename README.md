@@ -120,6 +120,8 @@ rests on it.
 - **A name** of two words or more is a species, unless it's already a group's. One word is a group,
   and so is what comes before "indet.", "sp.", "cf." or "aff.". A name that starts with doubt, such as
   "cf. Tiktaalik", is refused.
+- **A stage's name** never gives an exact age. "Famennian" to "Frasnian" is the wrong way round, and
+  would leave only the boundary between them, so it's refused. So is "Famennian" to 372.2.
 - **A tree** can be 100 levels deep. With 500 species and 5,000 finds, a move took about half a
   second in a test build.
 

@@ -12,6 +12,8 @@ pub type Age = Int where 0 <= it <= age_of_the_earth
 pub data Span { oldest: Age, youngest: Age } where youngest <= oldest
 pub Span is Json
 
+pub fn Span.is_exact(self) -> Bool { @oldest == @youngest }
+
 // How many years something may have lasted.
 pub data Length { least: Int = 0, most: Int = 0 }
 

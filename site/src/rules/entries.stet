@@ -1,6 +1,6 @@
 // Reads one find, as a curator writes it.
 import unicode
-import ./ages { Span, in_millions, read_age }
+import ./ages { Age, Span, in_millions, read_age }
 import ./branches { is_placeholder }
 import ./finds { Find, Taxon }
 import ./marks { certain_part, plain_words }
@@ -31,7 +31,21 @@ pub fn Entry.of(find: Find) -> Entry {
   }
 }
 
-pub fn Entry.read(self, known: Known) -> Find { @find_of(identify(@identification, known)) }
+pub fn Entry.read(self, known: Known) -> Find {
+  claim if succeeds { @gives_ages(result.age) }
+
+  @find_of(identify(@identification, known))
+}
+
+// The range takes in all of the time that's written. It's exact only if both ends are that number,
+// so an age that's given by the name of a stage is always a range.
+pub spec fn Entry.gives_ages(self, age: Span) -> Bool {
+  time_in(@oldest)?.oldest == age.oldest
+    and time_in(@youngest)?.youngest == age.youngest
+    and (if age.is_exact() {
+      age_in(@oldest) == age.oldest and age_in(@youngest) == age.oldest
+    })
+}
 
 // A saved taxon's name may not read back as that taxon, so it's only read if it has been changed.
 pub fn Entry.correct(self, find: Find, known: Known) -> Find {
@@ -39,26 +53,41 @@ pub fn Entry.correct(self, find: Find, known: Known) -> Find {
     result.taxon == find.taxon
   }
 
+  claim if succeeds { @gives_ages(result.age) }
+
   is_unchanged = @identification == find.taxon.identification()
   corrected = if is_unchanged { @find_of(find.taxon) } else { @read(known) }
   Find { ..corrected, label: find.label }
 }
 
 fn Entry.find_of(self, taxon: Taxon) -> Find {
-  oldest = read_time(@oldest, "oldest").oldest
-  youngest = read_time(@youngest, "youngest").youngest
-  if youngest > oldest {
-    fail Mistake {
-      message: "The oldest age, {in_millions(oldest)} Ma, is younger than the youngest, {in_millions(youngest)} Ma.",
+  Find { label: tidy_name(@label), taxon, age: @ages(), locality: tidy_name(@locality) }
+}
+
+fn Entry.ages(self) -> Span {
+  claim if succeeds { @gives_ages(result) }
+  claim if time_in(@oldest) is some(from) and time_in(@youngest) is some(to) {
+    if not @oldest.is_blank() and not @youngest.is_blank() and from.oldest > to.youngest {
+      succeeds
     }
   }
 
-  Find {
-    label: tidy_name(@label),
-    taxon,
-    age: Span { oldest, youngest },
-    locality: tidy_name(@locality),
+  (from, to) = (read_time(@oldest, "oldest"), read_time(@youngest, "youngest"))
+  if to.youngest > from.oldest {
+    fail Mistake {
+      message: "The oldest age, {in_millions(from.oldest)} Ma, is younger than the youngest, {in_millions(to.youngest)} Ma.",
+    }
   }
+
+  // A stage and the one before it have only their boundary in common.
+  age = Span { oldest: from.oldest, youngest: to.youngest }
+  if age.is_exact() and from != to {
+    fail Mistake {
+      message: "“{@oldest.trim()}” to “{@youngest.trim()}” leaves no range of ages. Put the older one first.",
+    }
+  }
+
+  age
 }
 
 fn read_time(cell: Str, end: Str) -> Span {
@@ -68,13 +97,18 @@ fn read_time(cell: Str, end: Str) -> Span {
   }
 }
 
-// Reads "372.2", "372,2 Ma" or "Frasnian". It refuses "1,200", which could mean two things.
+// Reads a number, or a name such as "Frasnian".
 pub fn time_in(cell: Str) -> Span? {
+  age = age_in(cell) else return span_named(tidy_name(cell))
+  Span { oldest: age, youngest: age }
+}
+
+// Reads "372.2" or "372,2 Ma". It refuses "1,200", which could mean two things.
+fn age_in(cell: Str) -> Age? {
   text = tidy_name(cell).lower_ascii()
   number = (text.strip_suffix("ma") else text).trim()
   if number.cut(',').1?.size == 3 { return none }
-  age = read_age(number.replace(",", ".")) else return span_named(text)
-  Span { oldest: age, youngest: age }
+  read_age(number.replace(",", "."))
 }
 
 // "Tetrapoda indet.", "Eusthenopteron sp." and "Eusthenopteron cf. foordi" are all of a group.

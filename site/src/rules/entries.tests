@@ -1,3 +1,5 @@
+import ./timescale { epochs, periods, stages }
+
 const tiktaalik = Taxon { name: "Tiktaalik roseae", rank: :species }
 
 fn known() -> Known {
@@ -60,6 +62,29 @@ expect ages("Givetian", "Frasnian") == "387.7–372.2"
 expect ages("375", "381") == "The oldest age, 375 Ma, is younger than the youngest, 381 Ma."
 expect ages("375", " ") == "The youngest age is missing."
 expect ages("1,200", "1").starts_with("“1,200” isn’t an age")
+
+// Stages that meet share a boundary, so in the wrong order they would leave just that one age.
+expect ages("Famennian", "Frasnian")
+  == "“Famennian” to “Frasnian” leaves no range of ages. Put the older one first."
+
+expect ages("Famennian", "372.2").contains("leaves no range")
+expect ages("372.2", "Frasnian").contains("leaves no range")
+expect ages("Frasnian", "Famennian") == "382.7–358.9"
+expect ages("375", "Frasnian") == "375–372.2"
+
+test "two names from the time scale give all the time that they allow, or are refused" {
+  named = periods + epochs + stages
+  older = named[each(0..named.size)]
+  for younger in named {
+    (oldest, youngest) = (older.span.oldest, younger.span.youngest)
+    entry = Entry { identification: "Aus", oldest: older.name, youngest: younger.name }
+    if oldest > youngest {
+      expect entry.read(Map()).age == Span { oldest, youngest }
+    } else {
+      expect entry.read(Map()) fails Mistake { .. }
+    }
+  }
+}
 
 test "a find reads back from its entry" (age: Span, is_broad: Bool) {
   taxon = if is_broad { Taxon { name: "Crown birds", rank: :group } } else { tiktaalik }

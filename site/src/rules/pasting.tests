@@ -47,6 +47,13 @@ test "each bad line is named, and the good ones are still read" {
   ]
 }
 
+test "stages that are the wrong way round don't give an exact age" {
+  expect described("A8, Aus bus, Famennian, Frasnian\nA9, Aus bus, Frasnian, Famennian") == [
+    "1: “Famennian” to “Frasnian” leaves no range of ages. Put the older one first.",
+    "A9|Aus bus|382.7–358.9|",
+  ]
+}
+
 test "a decimal comma among commas isn't taken for the next age" {
   expect described("Aus bus, 372,2, 359")
     == ["1: There are more than two ages. Write decimals with a point."]

@@ -26,7 +26,7 @@ pub table Period   | title: Str         | start: Str | color: Literal {
 }
 
 // A named stretch of time, and the period that it's in.
-pub data Interval { key name: Text, span: Span, period: Period }
+pub data Interval { key name: Text, span: Span, period: Period } where span.oldest > span.youngest
 
 pub const periods = intervals(Period.all.map(it => "{it.title} {it.start}").join(","))
 
@@ -81,6 +81,8 @@ fn listed_age(text: Str) -> Age { read_age(text) else panic("the time scale list
 
 // The span of a period, an epoch or a stage.
 pub fn span_named(name: Str) -> Span? {
+  claim if result is some(span) { not span.is_exact() }
+
   key = unicode.name_key(name).replace("é", "e")
   (periods + epochs + stages).first_where(it => it.name.lower_ascii() == key)?.span
 }
