@@ -45,18 +45,23 @@ each line's taxon and rank before anything is added.
 | Allosaurus, Allosaurus n. sp. | the group Allosaurus |
 | Allosaurus sp., Allosaurus indet., Allosaurus cf. fragilis, Allosaurus fragilis? | the group Allosaurus |
 | Allosaurus (indet.), Allosaurus sp.1, Allosaurus cf.fragilis | the group Allosaurus |
-| cf. Allosaurus fragilis, Allosaurus? fragilis | refused |
+| Allosaurus fragilis (?), Allosaurus fragilis ?, Allosaurus fragilis cf. | the group Allosaurus |
+| Ostrea (Lopha), Ostrea (Lopha) sp. | the group Ostrea (Lopha) |
+| Crown birds indet. | that group if the study has it, or else refused |
+| cf. Allosaurus fragilis, Allosaurus? fragilis, Allosaurus fragilis indet. | refused |
 
 - **The marks of doubt** are "cf.", "aff.", "sp.", "spp.", "gen.", "indet.", "indeterminate",
   "undetermined", "unidentified", "incertae", and any word with a question mark. A mark counts in
   capitals, in round brackets, without its full stop, or with no space after its full stop.
-- **What comes before a mark of doubt is a group,** even if it's two words. So write "Allosaurus
-  fragilis?" and not "Allosaurus fragilis ?", which makes a group of that name, or is refused if the
-  study has the species.
+- **What comes before a mark of doubt is a group.** But a pasted find never makes a group whose name
+  would be read as a species', since that group would take the species' own finds. If the study has
+  no such group and the identification ends in "cf.", "aff." or a question mark, the find is of the
+  genus, which is the first word. Otherwise it's refused, so make a group such as "Crown birds"
+  first, with **New group** or in Newick.
 - **The marks of a new name** are "sp. nov.", "n. sp.", "gen. nov.", "n. gen.", "gen. et sp. nov."
-  and "n. gen. n. sp.", spelled in those same ways. At the end they're ignored. Anywhere else, their
-  "sp." or "gen." is a mark of doubt.
-- **Anything else is part of the name,** such as an author, a subgenus, "sp1" or "[indet.]". So it
+  and "n. gen. n. sp.", spelled in those same ways. At the end they're ignored. Anywhere else,
+  they're marks of doubt.
+- **Anything else is part of the name,** such as an author, "sp1" or "[indet.]". So it
   can turn a genus into a species, and is best taken out.
 - **A saved find** keeps its taxon until you change its identification or paste its label again. If
   a species was saved as a group, delete that group first, or its name goes on meaning the group.
@@ -117,9 +122,9 @@ rests on it.
 - **The total can be narrower than the sum of the rows,** since each end of it is for one consistent
   choice of true ages.
 - **Branches at the top** of the outline aren't sisters, and **a taxon with no finds** implies no gap.
-- **A name** of two words or more is a species, unless it's already a group's. One word is a group,
-  and so is what comes before "indet.", "sp.", "cf." or "aff.". A name that starts with doubt, such as
-  "cf. Tiktaalik", is refused.
+- **A name** that the study has keeps its rank. A new one of two words or more is a species, unless
+  it's a subgenus. One word is a group, and so is what comes before "indet.", "sp.", "cf." or "aff.".
+  A name that starts with doubt, such as "cf. Tiktaalik", is refused.
 - **A stage's name** never gives an exact age. "Famennian" to "Frasnian" is the wrong way round, and
   would leave only the boundary between them, so it's refused. So is "Famennian" to 372.2.
 - **A tree** can be 100 levels deep. With 500 species and 5,000 finds, a move took about half a

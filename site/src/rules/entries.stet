@@ -2,8 +2,8 @@
 import unicode
 import ./ages { Age, Span, in_millions, read_age }
 import ./branches { is_placeholder }
-import ./finds { Find, Taxon }
-import ./marks { certain_part, plain_words }
+import ./finds { Find, Rank, Taxon }
+import ./marks { certain_part, ends_in_doubt, plain_words }
 import ./studies { tidy_name }
 import ./timescale { span_named }
 
@@ -122,10 +122,15 @@ pub fn identify(written: Str, known: Known) -> Taxon {
     }
   }
 
-  if certain.is_hedged {
-    group_named(certain.name, known)
-  } else {
-    taxon_named(certain.name, known)
+  taxon = taxon_named(certain.name, known)
+  if taxon.rank == :group or not certain.is_hedged { return taxon }
+
+  // A group that had a species' name would go on to take the finds of that species.
+  genus = certain.name.cut(' ').0
+  if ends_in_doubt(text) { return group_named(genus, known) }
+  if known.has(unicode.name_key(taxon.name)) { fail not_a_group(taxon) }
+  fail Mistake {
+    message: "“{taxon.name}” could be a species’ name. If it is, write “{genus} sp.” If it’s a group’s, add it with New group first.",
   }
 }
 
@@ -146,14 +151,23 @@ fn repeats_genus(genus: Str, species: Str) -> Bool {
 
   // In Bison bison, only the small letter tells the species' own word from the genus.
   is_small = genus.get(0) is some('A'..='Z') and species.get(0) is some('a'..='z')
-  not (is_small and plain_words(species).size == 1)
+  not (is_small and plain_words(certain_part(species).name).size <= 1)
 }
 
-// A new name of two words or more is a species', and one of a single word is a group's.
+// A new name of two words or more is a species', unless it's only a genus and a subgenus.
+pub fn rank_of(name: Str) -> Rank {
+  if name.has(' ') and not is_subgenus(name) { :species } else { :group }
+}
+
+// As in "Ostrea (Lopha)".
+pub fn is_subgenus(name: Str) -> Bool {
+  rest = name.cut(' ').1 else return false
+  rest.starts_with("(") and rest.ends_with(")") and not rest.has(' ')
+}
+
 pub fn taxon_named(name: Str, known: Known) -> Taxon {
   check_name(name)
-  known.get(unicode.name_key(name))
-    else Taxon { name, rank: if name.has(' ') { :species } else { :group } }
+  known.get(unicode.name_key(name)) else Taxon { name, rank: rank_of(name) }
 }
 
 pub fn group_named(name: Str, known: Known) -> Taxon {
@@ -161,11 +175,12 @@ pub fn group_named(name: Str, known: Known) -> Taxon {
 
   check_name(name)
   taxon = known.get(unicode.name_key(name)) else return Taxon { name, rank: :group }
-  if taxon.rank == :species {
-    fail Mistake { message: "{taxon.name} is a species, not a group." }
-  }
-
+  if taxon.rank == :species { fail not_a_group(taxon) }
   taxon
+}
+
+fn not_a_group(taxon: Taxon) -> Mistake {
+  Mistake { message: "{taxon.name} is a species, not a group." }
 }
 
 fn check_name(name: Str) {

@@ -1,9 +1,10 @@
 import ./timescale { epochs, periods, stages }
 
 const tiktaalik = Taxon { name: "Tiktaalik roseae", rank: :species }
+const birds = Taxon { name: "Crown birds", rank: :group }
 
 fn known() -> Known {
-  Map.of([tiktaalik], taxon => (unicode.name_key(taxon.name), taxon))
+  Map.of([tiktaalik, birds], taxon => (unicode.name_key(taxon.name), taxon))
 }
 
 fn ages(oldest: Str, youngest: Str) -> Text {
@@ -87,7 +88,7 @@ test "two names from the time scale give all the time that they allow, or are re
 }
 
 test "a find reads back from its entry" (age: Span, is_broad: Bool) {
-  taxon = if is_broad { Taxon { name: "Crown birds", rank: :group } } else { tiktaalik }
+  taxon = if is_broad { birds } else { tiktaalik }
   find = Find { label: "A 1", taxon, age, locality: "Here" }
   expect Entry.of(find).read(known()) == find
 }

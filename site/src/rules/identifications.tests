@@ -55,9 +55,16 @@ fn broad(genus: Str) -> List<Written> {
 fn tentative(genus: Str, epithet: Str) -> List<Written> {
   rests = spellings(tentative_marks, epithet)
     + ["? {epithet}", "?{epithet}", "{epithet}?", "(?) {epithet}", "{epithet}(?)"]
+    + spellings(tentative_marks, "").map(mark => "{epithet} {mark}".trim())
+    + ["?", "(?)", "( ? )", "sp. nov.?", "n. sp. (?)"].map(mark => "{epithet} {mark}")
   genera = spellings(tentative_marks, genus) + ["?{genus}", "{genus}?", "{genus}(?)"]
   rests.map(rest => Written { genus, rest, meant: group(genus) })
     + genera.map(doubted => Written { genus: doubted, rest: epithet, meant: none })
+}
+
+// Nothing tells "Aus bus indet." from "Crown birds indet.", so it needs a group of that name.
+fn broad_after_species(genus: Str, epithet: Str) -> List<Written> {
+  spellings(broad_marks, "").map(mark => Written { genus, rest: "{epithet} {mark}", meant: none })
 }
 
 // Saying that a name is new neither adds doubt nor takes it away.
@@ -66,7 +73,10 @@ fn called_new(forms: [Written], marks: [Text]) -> List<Written> {
 }
 
 fn forms(genus: Str, epithet: Str) -> List<Written> {
-  usual = firm(genus, epithet) + broad(genus) + tentative(genus, epithet)
+  usual = firm(genus, epithet)
+    + broad(genus)
+    + tentative(genus, epithet)
+    + broad_after_species(genus, epithet)
   bare = firm(genus, epithet) + [Written { genus, rest: "", meant: group(genus) }]
   usual + called_new(usual, ["sp. nov."]) + called_new(bare, spellings(new_marks, ""))
 }
@@ -159,4 +169,39 @@ test "an accepted name replaces one that's out of date, but not one that's tenta
   })
 
   expect misread == []
+}
+
+// Returns the taxon of each label. The lines are pasted all at once, or one after another.
+fn filed(lines: [Text], is_one_list: Bool) -> Map<Text, Taxon> {
+  var study = empty_study
+  for list in if is_one_list { [lines.join("\n")].list() } else { lines.list() } {
+    study.add_finds(finds_in(read_pasted(list, study)))
+  }
+
+  Map.of(study.finds, find => (find.label, find.taxon))
+}
+
+test "a find that's pasted first doesn't take a species' own finds from it" {
+  is_one_list = each(true, false)
+  misread = forms("Aus", "bus").filter(it => {
+    (marked, sure) = ("A1, {it.whole()}, 160, 158", "A2, Aus bus, 155, 150")
+    [filed([marked, sure], is_one_list), filed([sure, marked], is_one_list)].any(
+      taxa => taxa.get("A1") != it.meant or taxa.get("A2") != species("Aus bus")
+    )
+  })
+
+  expect misread == []
+}
+
+test "in a list of any forms, each find is of the taxon that's meant" (
+  picks: List<(Bool, u16)>,
+  is_one_list: Bool,
+) {
+  // Few of the forms are a species', so half of the lines are drawn from just those.
+  all = forms("Aus", "bus")
+  sure = all.filter(it => it.meant?.rank == :species)
+  drawn =
+    picks.map(((is_sure, at)) => if is_sure { sure[at % sure.size] } else { all[at % all.size] })
+  taxa = filed(List.filled_by(drawn.size, at => "A{at}, {drawn[at].whole()}, 9, 8"), is_one_list)
+  for at, it in drawn { expect taxa.get("A{at}") == it.meant }
 }

@@ -59,16 +59,21 @@ pub fn plain_words(text: Str) -> List<Text> {
 pub fn has_hedge(text: Str) -> Bool { plain_words(text).any(word => hedges.has(word)) }
 
 // Whether a name is offered with doubt. One with "sp." or "indet." is only broad.
-pub fn is_tentative(text: Str) -> Bool { plain_words(text).any(word => word is "cf" | "aff" | "?") }
+pub fn is_tentative(text: Str) -> Bool { plain_words(text).any(word => is_doubt(word)) }
+
+// With nothing after it, such a mark can only be about the name before it.
+pub fn ends_in_doubt(text: Str) -> Bool { is_doubt(plain_words(text).last() else return false) }
+
+fn is_doubt(word: Str) -> Bool { word is "cf" | "aff" | "?" }
 
 // The part of an identification that's certain, and whether a hedge follows it.
 pub data Certain { name: Text, is_hedged: Bool }
 
-// Marks of a new name are ignored at the end.
+// Marks of a new name are ignored at the end, and are hedges anywhere else.
 pub fn certain_part(text: Str) -> Certain {
   words = words_in(text)
   end = (words.find_last_where(word => not word.is_novelty) else -1) + 1
-  hedge = words[..end].find_where(word => hedges.has(word.text))
+  hedge = words[..end].find_where(word => word.is_novelty or hedges.has(word.text))
   mark = words.get(hedge else end) else return Certain { name: text, is_hedged: false }
   Certain { name: name_before(mark, text), is_hedged: hedge is not none }
 }

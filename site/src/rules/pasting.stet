@@ -1,7 +1,7 @@
 // Reads a list of finds that's pasted from a spreadsheet or a CSV file.
 import csv
 import unicode
-import ./entries { Entry, Known, Mistake, is_species, time_in, whole_name }
+import ./entries { Entry, Known, Mistake, is_species, is_subgenus, time_in, whole_name }
 import ./finds { Find }
 import ./marks { has_hedge, is_tentative, plain_words }
 import ./studies { Study, tidy_name }
@@ -146,6 +146,7 @@ fn Columns.identification(self, row: [Text], known: Known) -> Text {
   // One column mustn't give a species a find that another has only in a group.
   plain = plain_words(identified).join(" ")
   if not plain.is_empty() and not is_species(plain, known) { return identified }
+  if is_subgenus(identified) { return identified }
   @other_names.map(other => other.text(row)).first_where(text => has_hedge(text)) else name
 }
 

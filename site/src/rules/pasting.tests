@@ -165,3 +165,33 @@ test "an accepted name is used, unless the find was identified with doubt" {
     "4|Allosaurus europaeus|152–148|",
   ]
 }
+
+test "a doubtful find doesn't date its species, whichever is pasted first" {
+  (doubtful, sure) = ("A1, Allosaurus fragilis (?), 160, 158", "A2, Allosaurus fragilis, 155, 150")
+  study = study_of(each("{doubtful}\n{sure}", "{sure}\n{doubtful}"))
+  expect Set.of(study.finds.map(it => "{it.label} {it.taxon.identification()}"))
+    == Set.of(["A1 Allosaurus indet.", "A2 Allosaurus fragilis"])
+  expect first_appearance(study, "Allosaurus fragilis") == "155–150"
+  expect first_appearance(study, "Allosaurus") == "160–158"
+}
+
+test "a group whose name could be a species' takes finds only once it's in the study" {
+  text = "C1, Crown birds indet., 67, 66\nC2, Crown birds cf. Vegavis, 69, 68"
+  why = "“Crown birds” could be a species’ name. If it is, write “Crown sp.” If it’s a group’s, add it with New group first."
+  expect described(text) == ["1: {why}", "2: {why}"]
+
+  var study = empty_study
+  _ = study.add_group("Crown birds")
+  expect described(text, study: study)
+    == ["C1|Crown birds indet.|67–66|", "C2|Crown birds indet.|69–68|"]
+}
+
+test "a subgenus is a group, with or without a mark" {
+  text = "Aus (Bus), 9, 8\nAus (Bus) sp., 7, 6\nAus (Bus) cus, 5, 4"
+  expect described(text)
+    == ["Find 1|Aus (Bus) indet.|9–8|", "Find 2|Aus (Bus) indet.|7–6|", "Find 3|Aus (Bus) cus|5–4|"]
+  expect described("identified_name,accepted_name,max_ma,min_ma\nAus (Bus),Aus bus,9,8")
+    == ["Find 1|Aus (Bus) indet.|9–8|"]
+}
+
+expect described("Aus n. sp. bus, 9, 8") == ["Find 1|Aus indet.|9–8|"]
