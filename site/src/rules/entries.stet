@@ -3,7 +3,7 @@ import unicode
 import ./ages { Age, Span, in_millions, read_age }
 import ./branches { is_placeholder }
 import ./finds { Find, Rank, Taxon }
-import ./marks { certain_part, ends_in_doubt, plain_words }
+import ./marks { certain_part, ends_in_doubt, has_hedge, plain_words }
 import ./studies { tidy_name }
 import ./timescale { span_named }
 
@@ -32,9 +32,13 @@ pub fn Entry.of(find: Find) -> Entry {
 }
 
 pub fn Entry.read(self, known: Known) -> Find {
-  claim if succeeds { @gives_ages(result.age) }
+  claim if succeeds { @gives(result, known) }
 
   @find_of(identify(@identification, known))
+}
+
+pub spec fn Entry.gives(self, find: Find, known: Known) -> Bool {
+  is_taxon_of(find.taxon, @identification, known) and @gives_ages(find.age)
 }
 
 // The range takes in all of the time that's written. It's exact only if both ends are that number,
@@ -53,7 +57,11 @@ pub fn Entry.correct(self, find: Find, known: Known) -> Find {
     result.taxon == find.taxon
   }
 
-  claim if succeeds { @gives_ages(result.age) }
+  claim if succeeds and @identification != find.taxon.identification() {
+    is_taxon_of(result.taxon, @identification, known)
+  }
+
+  claim if succeeds { @gives_ages(result.age) and result.label == find.label }
 
   is_unchanged = @identification == find.taxon.identification()
   corrected = if is_unchanged { @find_of(find.taxon) } else { @read(known) }
@@ -111,8 +119,37 @@ fn age_in(cell: Str) -> Age? {
   read_age(number.replace(",", "."))
 }
 
+// With a mark of doubt, it's a group. With none, it's just the taxon that's named.
+pub spec fn is_taxon_of(taxon: Taxon, written: Str, known: Known) -> Bool {
+  text = tidy_name(written)
+  part = certain_part(text)
+  (if has_hedge(text) or text.has('?') { taxon.rank == :group })
+    and (if part.is_hedged {
+      taxon.rank == :group
+    } else {
+      taxon == (known.get(unicode.name_key(part.name))
+        else Taxon { name: part.name, rank: rank_of(part.name) })
+    })
+    and is_known_or_plain(taxon, known)
+}
+
+// A new taxon has the rank that its name alone would give it. So no find makes a group that would
+// take a species' finds, or a species that would take a group's.
+pub spec fn is_known_or_plain(taxon: Taxon, known: Known) -> Bool {
+  taxon.rank == rank_of(taxon.name) or (any _, it in known { it == taxon })
+}
+
 // "Tetrapoda indet.", "Eusthenopteron sp." and "Eusthenopteron cf. foordi" are all of a group.
 pub fn identify(written: Str, known: Known) -> Taxon {
+  claim if succeeds { is_taxon_of(result, written, known) }
+
+  // A name with no mark of doubt is read, unless it only stands in for one.
+  claim if certain_part(tidy_name(written)) returns part {
+    if not part.is_hedged and not part.name.is_empty() and not is_placeholder(part.name) {
+      succeeds
+    }
+  }
+
   text = tidy_name(written)
   if text.is_empty() { fail Mistake { message: "The identification is missing." } }
   certain = certain_part(text)
@@ -156,6 +193,9 @@ fn repeats_genus(genus: Str, species: Str) -> Bool {
 
 // A new name of two words or more is a species', unless it's only a genus and a subgenus.
 pub fn rank_of(name: Str) -> Rank {
+  claim if not name.has(' ') { result == :group }
+  claim if name.has(' ') and not name.ends_with(")") { result == :species }
+
   if name.has(' ') and not is_subgenus(name) { :species } else { :group }
 }
 

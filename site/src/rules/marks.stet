@@ -23,8 +23,18 @@ data Word { start: Int, text: Text, is_novelty: Bool = false }
 // Full stops and round brackets part words as spaces do. A question mark puts in doubt all that
 // it's joined to, so that becomes the one word "?".
 fn words_in(text: Str) -> List<Word> {
+  claim if text.has('?') {
+    any word in result { word.text == "?" and not word.is_novelty }
+  }
+
+  proof is_in_a_part(text, '?')
   var words = List<Word>(), start = 0
   for joined in text.split(' ') {
+    invariant every word in words { not word.is_novelty }
+    invariant if text.has('?') {
+      (any word in words { word.text == "?" }) or (any part in _rest.remaining() { part.has('?') })
+    }
+
     if joined.has('?') {
       words.push(Word { start, text: "?" })
       start += joined.size + 1
@@ -41,7 +51,25 @@ fn words_in(text: Str) -> List<Word> {
   words
 }
 
+proof fn is_in_a_part(text: [u8], byte: u8) {
+  require byte != ' '
+  claim if text.has(byte) {
+    any part in text.parts(' ') { part.has(byte) }
+  }
+
+  (first, after) = text.cut(' ')
+  if after is some(rest) {
+    parts_join(first, ' ', rest)
+    is_in_a_part(rest, byte)
+  }
+}
+
 fn flag_novelties(edit words: List<Word>) {
+  claim words.size == old words.size
+  claim every at, word in old words {
+    if word.text == "?" { words[at] == word }
+  }
+
   texts: List<Text> = words.map(word => word.text)
   var at = 0
   while at < words.size {
@@ -56,10 +84,18 @@ pub fn plain_words(text: Str) -> List<Text> {
   words_in(text).filter(word => not word.is_novelty).map(word => word.text)
 }
 
-pub fn has_hedge(text: Str) -> Bool { plain_words(text).any(word => hedges.has(word)) }
+pub fn has_hedge(text: Str) -> Bool {
+  claim if text.has('?') { result }
+
+  words_in(text).any(word => not word.is_novelty and hedges.has(word.text))
+}
 
 // Whether a name is offered with doubt. One with "sp." or "indet." is only broad.
-pub fn is_tentative(text: Str) -> Bool { plain_words(text).any(word => is_doubt(word)) }
+pub fn is_tentative(text: Str) -> Bool {
+  claim if result { has_hedge(text) }
+
+  words_in(text).any(word => not word.is_novelty and is_doubt(word.text))
+}
 
 // With nothing after it, such a mark can only be about the name before it.
 pub fn ends_in_doubt(text: Str) -> Bool { is_doubt(plain_words(text).last() else return false) }
@@ -71,6 +107,8 @@ pub data Certain { name: Text, is_hedged: Bool }
 
 // Marks of a new name are ignored at the end, and are hedges anywhere else.
 pub fn certain_part(text: Str) -> Certain {
+  claim if has_hedge(text) or text.has('?') { result.is_hedged }
+
   words = words_in(text)
   end = (words.find_last_where(word => not word.is_novelty) else -1) + 1
   hedge = words[..end].find_where(word => word.is_novelty or hedges.has(word.text))

@@ -1,7 +1,9 @@
 // Reads a list of finds that's pasted from a spreadsheet or a CSV file.
 import csv
 import unicode
-import ./entries { Entry, Known, Mistake, is_species, is_subgenus, time_in, whole_name }
+import ./entries {
+  Entry, Known, Mistake, is_known_or_plain, is_species, is_subgenus, time_in, whole_name,
+}
 import ./finds { Find }
 import ./marks { has_hedge, is_tentative, plain_words }
 import ./studies { Study, tidy_name }
@@ -11,6 +13,14 @@ pub type Outcome = added(Find) | corrected(Find) | unchanged(Find) | refused(Tex
 // What a pasted line would do to the study.
 pub data Line { key number: Int, outcome: Outcome }
 
+// The find that the line was read as, unless it was refused.
+pub spec fn Outcome.find(self) -> Find? {
+  match self {
+    :added(find) | :corrected(find) | :unchanged(find) => find
+    :refused(_) => none
+  }
+}
+
 fn Line.find(self) -> Find? {
   match @outcome {
     :added(find) | :corrected(find) => find
@@ -19,12 +29,25 @@ fn Line.find(self) -> Find? {
 }
 
 pub fn read_pasted(text: Str, study: Study) -> List<Line> {
+  // Whatever is pasted, in whatever order, no line changes the rank that a later one is read with.
+  claim if study.known_taxa() returns known {
+    every line in result {
+      if line.outcome.find() is some(find) { is_known_or_plain(find.taxon, known) }
+    }
+  }
+
   var intake = Intake(study), header: Columns? = none, lines = List<Line>()
   separator = csv.guess_separator(text)
   leniency = csv.Leniency { quotes: :allow_bare, trim_around_quotes: true }
   repaired = csv.repair(text, separator, leniency)
   var reader = csv.reader(repaired, separator)
+  spec known = intake.known
   loop {
+    invariant every _, taxon in intake.known { is_known_or_plain(taxon, known) }
+    invariant every line in lines {
+      if line.outcome.find() is some(find) { is_known_or_plain(find.taxon, known) }
+    }
+
     has_row = reader.next() catch e {
       message = "Nothing from here on can be read, because {e.kind.message()}."
       lines.push(Line { number: e.line, outcome: :refused(message) })
@@ -133,6 +156,11 @@ fn Columns.entry(self, row: [Text], known: Known) -> Entry {
 }
 
 fn Columns.identification(self, row: [Text], known: Known) -> Text {
+  // No column hides another's doubt. If any has a mark, so has what's read, or it isn't a species.
+  claim if succeeds and (any it in [@name] + @other_names { has_hedge(it.text(row)) }) {
+    has_hedge(result) or not is_species(result, known)
+  }
+
   identified = tidy_name(cell(row, @identified_name))
   if is_tentative(identified) { return identified }
 
@@ -144,10 +172,15 @@ fn Columns.identification(self, row: [Text], known: Known) -> Text {
   if @other_names.is_empty() or not is_species(name, known) { return name }
 
   // One column mustn't give a species a find that another has only in a group.
-  plain = plain_words(identified).join(" ")
-  if not plain.is_empty() and not is_species(plain, known) { return identified }
-  if is_subgenus(identified) { return identified }
+  if is_only_a_group(identified, known) { return identified }
   @other_names.map(other => other.text(row)).first_where(text => has_hedge(text)) else name
+}
+
+// Here a mark of a new name isn't doubt, wherever it stands.
+fn is_only_a_group(identified: Str, known: Known) -> Bool {
+  plain = plain_words(identified).join(" ")
+  if plain.is_empty() or (is_species(plain, known) and not is_subgenus(identified)) { return false }
+  not is_species(identified, known)
 }
 
 fn NameColumn.lacks_genus(self, row: [Text]) -> Bool {
@@ -184,6 +217,12 @@ fn Intake.new(study: Study) -> Intake {
 }
 
 fn Intake.admit(edit self, entry: Entry) -> Outcome {
+  claim if succeeds {
+    result.find() is some(find) and entry.gives(find, old @known)
+  }
+
+  claim every _, taxon in @known { is_known_or_plain(taxon, old @known) }
+
   find = entry.read(@known)
   label = unicode.name_key(find.label)
   if not label.is_empty() and not @pasted_labels.add(label) {
@@ -202,6 +241,12 @@ fn Intake.admit(edit self, entry: Entry) -> Outcome {
 
 // This comes last, so that a made-up label is never one that a later line has.
 fn Intake.label_the_rest(self, edit lines: List<Line>) {
+  claim lines.size == old lines.size
+  claim every at, line in old lines {
+    lines[at].outcome.find()?.taxon == line.outcome.find()?.taxon
+      and lines[at].outcome.find()?.age == line.outcome.find()?.age
+  }
+
   var number = 1
   for edit line in lines {
     :added(find) = edit line.outcome else continue
