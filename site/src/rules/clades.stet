@@ -44,15 +44,38 @@ pub fn date_of(finds: [Find]) -> Span? {
   first_of(finds.map(find => find.age))
 }
 
-// The clade has the branch's own finds, and one member for each of the branch's that has fossils.
-spec fn mirrors(clade: Clade, branch: Branch, evidence: Evidence) -> Bool {
+// The branches that have fossils, in order.
+pub spec fn with_fossils(branches: [Branch], evidence: Evidence) -> [Branch] {
+  branches.filter(branch => not fossils(branch, evidence).is_empty())
+}
+
+// The clade is the branch with its date, and without the members that have no fossils.
+pub spec fn mirrors(clade: Clade, branch: Branch, evidence: Evidence) -> Bool {
+  dated = with_fossils(branch.members, evidence)
   clade.taxon == branch.taxon
     and clade.finds == evidence.of(branch.taxon)
-    and clade.members.size == branch.members.count(it => not fossils(it, evidence).is_empty())
-    and (every it in branch.members {
-      fossils(it, evidence).is_empty()
-        or (any member in clade.members { mirrors(member, it, evidence) })
-    })
+    and is_date_of(clade.first, fossils(branch, evidence))
+    and clade.members.size == dated.size
+    and (every at, member in clade.members { mirrors(member, dated[at], evidence) })
+}
+
+pub spec fn mirrors_all(clades: [Clade], branches: [Branch], evidence: Evidence) -> Bool {
+  dated = with_fossils(branches, evidence)
+  clades.size == dated.size and (every at, clade in clades { mirrors(clade, dated[at], evidence) })
+}
+
+// Dates those of the branches that have fossils.
+pub fn date_all(branches: [Branch], evidence: Evidence) -> List<Clade> {
+  claim mirrors_all(result, branches, evidence)
+
+  var clades = List<Clade>()
+  for at, branch in branches {
+    invariant mirrors_all(clades, branches[..at], evidence)
+
+    clades.push(date(branch, evidence) else continue)
+  }
+
+  clades
 }
 
 // Returns none for a branch that has no fossils.
@@ -65,7 +88,7 @@ pub fn date(branch: Branch, evidence: Evidence) -> Clade? {
   for at, member in branch.members {
     invariant is_date_of(first, finds + branch.members[..at].flat_map(it => fossils(it, evidence)))
     invariant every done in members { first is some(span) and span.is_as_old_as(done.first) }
-    invariant members.size == branch.members[..at].count(it => not fossils(it, evidence).is_empty())
+    invariant mirrors_all(members, branch.members[..at], evidence)
 
     clade = date(member, evidence) else continue
     first = clade.first.or_earlier(first)

@@ -1,10 +1,12 @@
 // Puts the rules together, to say all that the page shows about one tree.
 import ./ages { Length, Span }
 import ./branches { Branch, Tree }
-import ./clades { Clade, date }
+import ./clades { Clade, date_all, fossils }
 import ./finds { Evidence, Find }
 import ./ghosts { Ghost, ghost_of }
+import ./histories { History, missing }
 import ./key_finds { KeyFind, Reliance, key_finds }
+import ./outlines { missing_inside, same_gaps }
 import ./totals { total }
 
 // What the finds say about a taxon that has any, in itself or in its members.
@@ -28,7 +30,11 @@ pub data Survey {
 }
 
 pub fn survey(tree: Tree, evidence: Evidence) -> Survey {
-  clades = tree.tops.filter_map(top => date(top, evidence))
+  claim is_total_of(result.total, tree.tops, evidence)
+  claim result.pieces == tree.tops.count(top => not fossils(top, evidence).is_empty())
+
+  clades = date_all(tree.tops, evidence)
+  proof same_gaps(clades, tree.tops, evidence)
   var readings = Map<Text, Reading>()
   for clade in clades {
     readings[clade.taxon.name] = Reading {
@@ -78,15 +84,35 @@ fn rivals_of(group: Clade, at: Size, sister: Span) -> List<Text> {
   [by_oldest, by_youngest]
 }
 
+// Whatever the finds' true ages are, the range holds all that's missing inside the branches.
+pub spec fn is_total_of(length: Length, branches: [Branch], evidence: Evidence) -> Bool {
+  every history: History {
+    length.has(branches.sum(branch => missing_inside(branch, evidence, history)))
+  }
+}
+
 // The missing history inside these branches, which aren't taken to be sisters.
 pub fn missing_in(branches: [Branch], evidence: Evidence) -> Length {
-  total_of(branches.filter_map(branch => date(branch, evidence)))
+  claim is_total_of(result, branches, evidence)
+
+  clades = date_all(branches, evidence)
+  proof same_gaps(clades, branches, evidence)
+  total_of(clades)
 }
 
 // Separate clades have no find in common, so their ranges do simply add up.
 fn total_of(clades: [Clade]) -> Length {
-  totals = clades.map(clade => total(clade))
-  Length { least: totals.sum(it => it.least), most: totals.sum(it => it.most) }
+  claim every history: History { result.has(clades.sum(clade => missing(clade, history))) }
+
+  var sum = Length {}
+  for at, clade in clades {
+    invariant every history: History { sum.has(clades[..at].sum(it => missing(it, history))) }
+
+    length = total(clade)
+    sum = Length { least: sum.least + length.least, most: sum.most + length.most }
+  }
+
+  sum
 }
 
 // What the total would be if one more find were set aside.
