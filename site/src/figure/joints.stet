@@ -1,7 +1,7 @@
 // The upright lines that join sisters. Each row of the figure draws its own piece of them.
 import ../rules/ages { Age }
 import ../rules/branches { Branch }
-import ../rules/surveys { Reading }
+import ../rules/readings { Reading }
 
 pub data Joints {
   // The line that comes down from the row's group, and reaches the row.

@@ -1,7 +1,7 @@
 // One row's part of the drawing: its lines, its ghost lineage and its finds.
 import ../rules/ages { Age, Span }
 import ../rules/finds { Find }
-import ../rules/surveys { Reading }
+import ../rules/readings { Reading }
 import ./frames { Frame }
 import ./joints { Joints }
 

@@ -1,6 +1,6 @@
 // Says in words why a branch has the gap and the date that it has.
 import ../rules/key_finds { Reliance }
-import ../rules/surveys { Reading }
+import ../rules/readings { Reading }
 
 pub fn explain_gap(reading: Reading, is_at_top: Bool) -> Text {
   if is_at_top {

@@ -6,7 +6,8 @@ import ../dialogs/naming
 import ../figure/zoom
 import ../names { TaxonName }
 import ../rules/branches { Branch }
-import ../rules/surveys { Reading, missing_in }
+import ../rules/readings { Reading }
+import ../rules/surveys { missing_in }
 import ../state
 import ./explanations { explain_gap, explain_loss }
 import ./find_card { FindCard }

@@ -41,7 +41,7 @@ pub fn ghost_of(group: Clade, at: Size) -> Ghost? {
   Ghost { sister: try sister, own: group.members[at].first }
 }
 
-spec fn is_ghost_of(ghost: Ghost, group: Clade, at: Int) -> Bool {
+pub spec fn is_ghost_of(ghost: Ghost, group: Clade, at: Int) -> Bool {
   require 0 <= at < group.members.size
 
   ghost.own == group.members[at].first
@@ -49,7 +49,7 @@ spec fn is_ghost_of(ghost: Ghost, group: Clade, at: Int) -> Bool {
 }
 
 // It's the first appearance among the members before `end`, leaving out the one at `at`.
-spec fn is_first_sister(first: Span?, members: [Clade], at: Int, end: Int) -> Bool {
+pub spec fn is_first_sister(first: Span?, members: [Clade], at: Int, end: Int) -> Bool {
   require end <= members.size
 
   span = first else return every i in 0..end { i == at }

@@ -1,24 +1,13 @@
 // Puts the rules together, to say all that the page shows about one tree.
-import ./ages { Length, Span }
+import ./ages { Length }
 import ./branches { Branch, Tree }
 import ./clades { Clade, date_all, fossils }
 import ./finds { Evidence, Find }
-import ./ghosts { Ghost, ghost_of }
 import ./histories { History, missing }
 import ./key_finds { KeyFind, Reliance, key_finds }
 import ./outlines { missing_inside, same_gaps }
+import ./readings { Reading, are_readings_of, readings_of, same_readings }
 import ./totals { total }
-
-// What the finds say about a taxon that has any, in itself or in its members.
-pub data Reading {
-  first: Span,
-  // When its members had split by, if any of them has fossils.
-  split: Span?,
-  ghost: Ghost?,
-  // The sisters whose first appearances bound the ghost lineage. There are two if each sets one
-  // end.
-  rivals: List<Text>,
-}
 
 pub data Survey {
   // By the taxon's name, in the outline's order.
@@ -30,23 +19,14 @@ pub data Survey {
 }
 
 pub fn survey(tree: Tree, evidence: Evidence) -> Survey {
+  claim are_readings_of(result.readings, tree.tops, evidence)
   claim is_total_of(result.total, tree.tops, evidence)
   claim result.pieces == tree.tops.count(top => not fossils(top, evidence).is_empty())
 
   clades = date_all(tree.tops, evidence)
   proof same_gaps(clades, tree.tops, evidence)
-  var readings = Map<Text, Reading>()
-  for clade in clades {
-    readings[clade.taxon.name] = Reading {
-      first: clade.first,
-      split: clade.split(),
-      ghost: none,
-      rivals: [],
-    }
-
-    read_members(clade, edit readings)
-  }
-
+  readings = readings_of(clades)
+  proof same_readings(readings, clades, tree.tops, evidence)
   Survey { readings, total: total_of(clades), key_finds: key_finds(clades), pieces: clades.size }
 }
 
@@ -55,33 +35,6 @@ pub fn Survey.supports_of(self, name: Str) -> List<(Find, Reliance)> {
   @key_finds.filter_map(
     key => (copy key.find, copy (try key.reliances.first_where(it => it.taxon.name == name)))
   )
-}
-
-fn read_members(group: Clade, edit readings: Map<Text, Reading>) {
-  for at, member in group.members {
-    ghost = ghost_of(group, at)
-    rivals = if ghost is some(it) { rivals_of(group, at, it.sister) } else { [] }
-    readings[member.taxon.name] = Reading {
-      first: member.first,
-      split: member.split(),
-      ghost,
-      rivals,
-    }
-
-    read_members(member, edit readings)
-  }
-}
-
-fn rivals_of(group: Clade, at: Size, sister: Span) -> List<Text> {
-  var by_oldest = "", by_youngest = ""
-  for other, member in group.members {
-    if other == at { continue }
-    if member.first == sister { return [member.taxon.name] }
-    if member.first.oldest == sister.oldest { by_oldest = member.taxon.name }
-    if member.first.youngest == sister.youngest { by_youngest = member.taxon.name }
-  }
-
-  [by_oldest, by_youngest]
 }
 
 // Whatever the finds' true ages are, the range holds all that's missing inside the branches.

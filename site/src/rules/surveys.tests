@@ -1,4 +1,5 @@
-import ./samples { find, group, span, species }
+import ./branches { taxa_in }
+import ./samples { find, group, sample, span, species }
 
 const tree = Tree {
   name: "Test",
@@ -32,3 +33,59 @@ test "a gap names the sisters that imply it" {
 }
 
 expect missing_without(tree, specimens, "c50-50") == Length { least: 0 + 2, most: 30 + 2 }
+
+// The slow model. It's when the first of these branches appears, if each find has the age given.
+fn appears(branches: [Branch], finds: [Find], age: fn(Find) -> Int) -> Int? {
+  taxa = taxa_in(branches)
+  finds.filter(it => taxa.has(it.taxon) and not it.is_set_aside).map(age).max()
+}
+
+fn earliest(branches: [Branch], finds: [Find]) -> Int? {
+  appears(branches, finds, it => it.age.oldest)
+}
+
+fn latest(branches: [Branch], finds: [Find]) -> Int? {
+  appears(branches, finds, it => it.age.youngest)
+}
+
+// Returns the names of the rows, at any depth, whose gap or whose named sisters are wrong.
+fn misread(members: [Branch], finds: [Find], found: Survey) -> List<Text> {
+  var wrong = members.flat_map(member => misread(member.members, finds, found))
+  for member in members {
+    sisters = members.filter(it => it != member)
+    reading = found.readings.get(member.taxon.name)
+    rivals = sisters.filter(it => reading?.rivals.has(it.taxon.name) == true)
+    is_right = match (earliest([member], finds), earliest(sisters, finds)) {
+      (none, _) => reading is none
+      (some(_), none) => reading is some(it) and it.ghost is none and it.rivals.is_empty()
+      (some(own), some(other)) => {
+        least = max(0, (latest(sisters, finds) else 0) - own)
+        most = max(0, other - (latest([member], finds) else 0))
+        reading?.ghost?.length() == Length { least, most }
+          and reading?.rivals.size == rivals.size
+          and earliest(rivals, finds) == other
+          and latest(rivals, finds) == latest(sisters, finds)
+      }
+    }
+
+    if not is_right { wrong.push(member.taxon.name) }
+  }
+
+  wrong
+}
+
+test "each gap is no wider than it need be, and names the sisters that set its ends" (seed: u32) {
+  drawn = sample(seed)
+  found = survey(Tree { name: "Drawn", tops: [drawn.tree] }, Evidence(drawn.finds))
+  expect misread([drawn.tree], drawn.finds, found) == []
+}
+
+test "the total without a find is the one that setting it aside gives" (seed: u32) {
+  drawn = sample(seed)
+  pieces = Tree { name: "Drawn", tops: drawn.tree.members }
+  for doubted in drawn.finds {
+    finds = drawn.finds.map(it => Find { ..it, is_set_aside: it == doubted })
+    expect missing_without(pieces, drawn.finds, doubted.label)
+      == survey(pieces, Evidence(finds)).total
+  }
+}
