@@ -1,6 +1,4 @@
-import ./branches { Branch }
 import ./clades { date }
-import ./finds { Evidence }
 import ./samples { dated, find, group, sample, span, species }
 
 const pair = group("G", [species("a"), species("b")])

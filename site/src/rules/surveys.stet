@@ -4,7 +4,7 @@ import ./branches { Branch, Tree }
 import ./clades { Clade, date_all, fossils }
 import ./finds { Evidence, Find }
 import ./histories { History, missing }
-import ./key_finds { KeyFind, Reliance, key_finds }
+import ./key_finds { KeyFind, Reliance, are_key_finds_of, is_in_order, key_finds, same_key_finds }
 import ./outlines { missing_inside, same_gaps }
 import ./readings { Reading, are_readings_of, readings_of, same_readings }
 import ./totals { total }
@@ -21,10 +21,12 @@ pub data Survey {
 pub fn survey(tree: Tree, evidence: Evidence) -> Survey {
   claim are_readings_of(result.readings, tree.tops, evidence)
   claim is_total_of(result.total, tree.tops, evidence)
+  claim are_key_finds_of(result.key_finds, tree.tops, evidence) and is_in_order(result.key_finds)
   claim result.pieces == tree.tops.count(top => not fossils(top, evidence).is_empty())
 
   clades = date_all(tree.tops, evidence)
   proof same_gaps(clades, tree.tops, evidence)
+  proof same_key_finds(clades, tree.tops, evidence)
   readings = readings_of(clades)
   proof same_readings(readings, clades, tree.tops, evidence)
   Survey { readings, total: total_of(clades), key_finds: key_finds(clades), pieces: clades.size }
@@ -32,6 +34,17 @@ pub fn survey(tree: Tree, evidence: Evidence) -> Survey {
 
 // The one or two finds that a taxon's date rests on, if there are any.
 pub fn Survey.supports_of(self, name: Str) -> List<(Find, Reliance)> {
+  claim every it in result {
+    it.1.taxon.name == name
+      and (any key in @key_finds { key.find == it.0 and key.reliances.has(it.1) })
+  }
+
+  claim every key in @key_finds {
+    if any it in key.reliances { it.taxon.name == name } {
+      any it in result { it.0 == key.find }
+    }
+  }
+
   @key_finds.filter_map(
     key => (copy key.find, copy (try key.reliances.first_where(it => it.taxon.name == name)))
   )
