@@ -1,7 +1,7 @@
 // A study is what the page saves: one set of finds, and the trees that are proposed for them.
 import json { Json }
 import unicode
-import ./branches { Branch, Place, Tree, is_placeholder }
+import ./branches { Branch, Place, Tree, has_distinct_names, has_same_taxa, is_placeholder, tally }
 import ./finds { Find, Taxon }
 
 // The fields have no defaults, or any JSON file at all would open as an empty study.
@@ -49,6 +49,11 @@ pub fn Study.is_sound(self) -> Bool {
     })
 }
 
+// A find whose taxon a tree lacked would date nothing there.
+pub spec fn places_all(tops: [Branch], finds: [Find]) -> Bool {
+  every find in finds { tally(tops, find.taxon) > 0 }
+}
+
 pub fn read_study(text: Str) -> Study? {
   study = try json.try_decode<Study>(text)
   if study.is_sound() { study } else { none }
@@ -60,8 +65,36 @@ pub fn write_study(study: Study) -> Text {
 
 // A find takes the place of one that has its label, so pasting a list again repeats nothing.
 pub fn Study.add_finds(edit self, finds: [Find]) {
-  var by_label = Map.of(@finds, find => (unicode.name_key(find.label), find))
-  for find in finds {
+  claim every tree in @trees { places_all(tree.tops, @finds) }
+
+  // A find is saved as it was read, and only a later one that has its label takes its place.
+  claim every saved in @finds {
+    any it in old @finds + finds { is_saved_as(it, saved) }
+  }
+
+  claim every at, find in old @finds + finds {
+    is_replaced(old @finds + finds, at) or (any saved in @finds { is_saved_as(find, saved) })
+  }
+
+  spec all = @finds + finds
+  var by_label = Map<Text, Find>()
+  for done, find in @finds {
+    invariant every _, saved in by_label {
+      any it in all { is_saved_as(it, saved) }
+    }
+
+    invariant are_filed(by_label, all, done)
+
+    by_label[unicode.name_key(find.label)] = find
+  }
+
+  for done, find in finds {
+    invariant every _, saved in by_label {
+      any it in all { is_saved_as(it, saved) }
+    }
+
+    invariant are_filed(by_label, all, @finds.size + done)
+
     label = unicode.name_key(find.label)
     by_label[label] = Find { ..find, is_set_aside: by_label.get(label)?.is_set_aside else false }
   }
@@ -70,13 +103,44 @@ pub fn Study.add_finds(edit self, finds: [Find]) {
   @list_every_taxon()
 }
 
+pub spec fn is_saved_as(find: Find, saved: Find) -> Bool {
+  saved == Find { ..find, is_set_aside: saved.is_set_aside }
+}
+
+pub spec fn is_replaced(finds: [Find], at: Int) -> Bool {
+  require 0 <= at < finds.size
+
+  any later in at + 1..finds.size {
+    unicode.name_key(finds[later].label) == unicode.name_key(finds[at].label)
+  }
+}
+
+spec fn are_filed(by_label: Map<Text, Find>, finds: [Find], end: Int) -> Bool {
+  require end <= finds.size
+
+  every at in 0..end {
+    is_replaced(finds, at)
+      or (by_label.get(unicode.name_key(finds[at].label)) is some(saved)
+        and is_saved_as(finds[at], saved))
+  }
+}
+
 // A taxon that a tree lacks goes at its top, where it waits to be placed.
 fn Study.list_every_taxon(edit self) {
-  for edit tree in @trees {
-    var listed = Set.of(tree.taxa())
-    for find in @finds {
-      if listed.add(find.taxon) { tree.tops.push(Branch { taxon: find.taxon }) }
-    }
+  claim @finds == old @finds and (every tree in @trees { places_all(tree.tops, @finds) })
+
+  for edit tree in @trees { list_taxa(@finds, edit tree) }
+}
+
+fn list_taxa(finds: [Find], edit tree: Tree) {
+  claim places_all(tree.tops, finds)
+
+  var listed = Set.of(tree.taxa())
+  for at, find in finds {
+    invariant every taxon in listed { tally(tree.tops, taxon) > 0 }
+    invariant places_all(tree.tops, finds[..at])
+
+    if listed.add(find.taxon) { tree.tops.push(Branch { taxon: find.taxon }) }
   }
 }
 
@@ -89,6 +153,13 @@ pub fn Study.set_aside(edit self, label: Str, is_set_aside: Bool) {
 pub fn Study.remove_find(edit self, label: Str) { @finds.retain(find => find.label != label) }
 
 pub fn Study.move_branch(edit self, name: Str, place: Place) {
+  claim if fails { identical(self, old self) }
+  claim @finds == old @finds and @shown == old @shown and @trees.size == old @trees.size
+  claim every at, tree in old @trees { at == @shown or @trees[at] == tree }
+  claim if has_distinct_names((old self).tree().tops) {
+    has_same_taxa(@tree().tops, (old self).tree().tops)
+  }
+
   @trees[@shown] = @tree().moved(name, place)
 }
 
@@ -101,6 +172,12 @@ pub fn Study.add_group(edit self, typed: Str) -> Text {
 
 // Returns the new name.
 pub fn Study.rename_taxon(edit self, name: Str, typed: Str) -> Text {
+  // No name turns a broad find into a species' one.
+  claim @finds.size == old @finds.size
+  claim every at, find in old @finds {
+    @finds[at].taxon.rank == find.taxon.rank and @finds[at].age == find.age
+  }
+
   taxon = (@tree().branch(name) else return name).taxon
   sharing = @trees_that_share(name)
 
@@ -141,6 +218,8 @@ fn Study.free_name(self, taxon: Taxon, trees: [Int]) -> Taxon {
 
 // Adds a tree and shows it. If its name is taken, it gets a number.
 pub fn Study.add_tree(edit self, tree: Tree) {
+  claim @finds == old @finds and (every it in @trees { places_all(it.tops, @finds) })
+
   var name = copy tree.name, number = 1
   while @trees.any(other => other.name == name) {
     number += 1
