@@ -13,6 +13,8 @@ fn ages(oldest: Str, youngest: Str) -> Text {
 }
 
 expect identify(" tiktaalik\u{a0}ROSEAE ", known()) == tiktaalik
+expect identify("Tiktaalik\u{2009}roseae", known()) == tiktaalik
+expect identify("Tiktaalik\u{202f}cf. roseae", known()) == Taxon { name: "Tiktaalik", rank: :group }
 expect identify("Hyneria lindae", known()).rank == :species
 
 test "a hedged or one-word identification is of a group" {

@@ -252,7 +252,12 @@ pub fn Study.remove_tree(edit self) {
   _ = @trees.remove(at)
 }
 
-// Leaves one space between words. Text that's copied from a paper often has no-break spaces.
+// Leaves one space between words. Text that's copied from a paper often has no-break or thin ones.
 pub fn tidy_name(typed: Str) -> Text {
-  unicode.trim(typed).replace("\u{a0}", " ").words().list().join(" ")
+  var plain = ""
+  for letter in typed.chars {
+    plain.push_char(if letter.is_space() or letter == '\u{feff}' { ' ' } else { letter })
+  }
+
+  plain.words().list().join(" ")
 }

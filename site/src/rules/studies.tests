@@ -1,4 +1,7 @@
 import ./branches { max_levels }
+import ./entries { Entry }
+import ./newick { read_newick }
+import ./pasting { finds_in, read_pasted }
 import ./samples { find, group, species }
 
 // The first tree has a and b unplaced, and the second is G(a b).
@@ -99,5 +102,73 @@ test "a study can be saved and read back after any edits" (changes: List<Edit>) 
   for change in changes {
     study.apply(change) catch _ { continue }
     expect read_study(write_study(study)) == study
+  }
+}
+
+// Text from a paper or a web page may have any kind of space.
+const spaces = [" ", " ", " ", "\u{a0}", "\u{2009}", "\u{202f}", "\u{3000}", "\u{2009} "]
+
+// Names that collide in every way: by capitals, by rank, and with a group that has no name.
+const stems = ["Aus", "aus", "Aus bus", "AUS BUS", "Aus (Bus)", "Cus dus", "Node 1", "node 2"]
+const endings = ["", "", "", " sp.", " indet.", " (?)", "?", " cf. bus", " n. sp."]
+
+data Typed { stem: u8, ending: u8, space: u8 }
+
+fn Typed.text(self) -> Text {
+  ending = endings[@ending % endings.size].replace(" ", spaces[@space % spaces.size])
+  "{stems[@stem % stems.size]}{ending}"
+}
+
+type Step =
+  | paste(label: Name?, Typed)
+  | correct(u8, Typed)
+  | paste_tree(Typed, Typed, Typed)
+  | new_group(Typed)
+  | retype(u8, Typed)
+  | other(Edit)
+
+// Takes a step by the same calls as the page makes.
+fn Study.take_step(edit self, step: Step) {
+  listed = @tree().taxa().map(taxon => taxon.name) + ["gone"]
+  match step {
+    :paste(label, name) => {
+      lines = read_pasted("{label?.name else ""}, {name.text()}, 9, 8", self)
+      @add_finds(finds_in(lines))
+    }
+    :correct(at, name) => {
+      saved = @finds.get(at % max(1, @finds.size)) else return
+      entry = Entry { ..Entry.of(saved), identification: name.text() }
+      @add_finds([entry.correct(saved, @known_taxa())])
+    }
+    :paste_tree(one, two, both) => {
+      tops = read_newick("(('{one.text()}','{two.text()}'),a)'{both.text()}';", @known_taxa())
+      @add_tree(Tree { name: "Pasted", tops })
+    }
+    :new_group(name) => _ = @add_group(name.text())
+    :retype(at, name) => _ = @rename_taxon(listed[at % listed.size], name.text())
+    :other(change) => @apply(change)
+  }
+}
+
+// A study that isn't sound is saved, but gives way to the example when the page is next opened.
+test "a study can be saved and read back whatever is pasted and typed" (steps: List<Step>) {
+  var study = two_trees()
+  study.move_branch("a", :beside("G"))
+  for step in steps {
+    study.take_step(step) catch _ { continue }
+    expect read_study(write_study(study)) == study
+  }
+}
+
+test "a thin space doesn't let a find into a group that has no name" {
+  var study = two_trees()
+  study.move_branch("a", :beside("G"))
+  expect finds_in(read_pasted("Node 1\u{2009} sp., 9, 8", study)) == []
+}
+
+test "whatever a name's key ignores at its end is a space inside it" {
+  for code in 0..=0xffff {
+    letter = Char.of(code) else continue
+    if unicode.name_key("a{letter}") == "a" { expect tidy_name("a{letter}b") == "a b" }
   }
 }
