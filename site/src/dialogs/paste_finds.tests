@@ -1,5 +1,5 @@
 import test_tabs { css, open_tab, role }
-import ../reading { gap, open_small_study, outline, total }
+import ../reading { gap, name_of, open_small_study, outline, total }
 
 with test_tabs
 
@@ -75,4 +75,31 @@ test "a catalogue with Genus and Species columns gives the right taxa and gaps" 
   tab.type("Newick", "(Psittacosaurus_mongoliensis,Protoceratops);")
   tab.click("Add the tree")
   expect gap(tab, "Protoceratops") == "25–54" and total(tab) == "25–54"
+}
+
+test "neither a doubtful find nor stages in the wrong order change a species' date" {
+  tab = open_small_study()
+  tab.paste(
+    css("h1"),
+    "D1, Dus four (?), 160, 158\nD2, Dus four, 70, 68\nD3, Dus four, Famennian, Frasnian",
+  )
+  expect tab.texts(css(".preview tbody tr:has(td + td)"))
+    == ["D1 Dus group 160–158 New", "D2 Dus four species 70–68 New"]
+  expect tab.texts(css(".problems li"))
+    == ["Line 3: “Famennian” to “Frasnian” leaves no range of ages. Put the older one first."]
+  tab.click("Add 2 finds, skip 1 line")
+  tab.drag(name_of("Dus four"), name_of("Pair"))
+  expect gap(tab, "Dus four") == "5–12" and total(tab) == "39–52"
+}
+
+test "a group of two words takes finds once it has been made" {
+  tab = open_small_study()
+  tab.paste(css("h1"), "E1, Crown birds indet., 67, 66")
+  expect tab.has_text(css(".problems"), "add it with New group first")
+  tab.click("Cancel")
+  tab.click("New group")
+  tab.type("Name", "Crown birds")
+  tab.click("Save")
+  tab.click("Paste finds")
+  expect tab.texts(css(".preview tbody tr:has(td + td)")) == ["E1 Crown birds group 67–66 New"]
 }
