@@ -69,11 +69,7 @@ pub fn date_all(branches: [Branch], evidence: Evidence) -> List<Clade> {
   claim mirrors_all(result, branches, evidence)
 
   var clades = List<Clade>()
-  for at, branch in branches {
-    invariant mirrors_all(clades, branches[..at], evidence)
-
-    clades.push(date(branch, evidence) else continue)
-  }
+  for branch in branches { clades.push(date(branch, evidence) else continue) }
 
   clades
 }

@@ -90,7 +90,6 @@ fn gather(clade: Clade, edit by_find: Map<Find, List<Reliance>>) -> List<Find> {
 
   var finds = copy clade.finds
   for at, member in clade.members {
-    invariant every _, reliances in by_find { not reliances.is_empty() }
     invariant finds == clade.finds + clade.members[..at].flat_map(it => finds_in(it))
     invariant every find: Find {
       filed(by_find, find)

@@ -58,10 +58,7 @@ proof fn is_in_a_part(text: [u8], byte: u8) {
   }
 
   (first, after) = text.cut(' ')
-  if after is some(rest) {
-    parts_join(first, ' ', rest)
-    is_in_a_part(rest, byte)
-  }
+  if after is some(rest) { is_in_a_part(rest, byte) }
 }
 
 fn flag_novelties(edit words: List<Word>) {

@@ -61,12 +61,6 @@ proof fn same_sum(clades: [Clade], branches: [Branch], evidence: Evidence, histo
   prove every branch in branches {
     if fossils(branch, evidence).is_empty() { missing_inside(branch, evidence, history) == 0 }
   }
-
-  filter_sum(
-    branches,
-    it => not fossils(it, evidence).is_empty(),
-    it => missing_inside(it, evidence, history),
-  )
 }
 
 proof fn same_gap(clade: Clade, branch: Branch, evidence: Evidence, history: History) {
@@ -88,13 +82,6 @@ proof fn same_gap(clade: Clade, branch: Branch, evidence: Evidence, history: His
     clade.members,
     dated,
     it => split - appeared(it, history) + missing(it, history),
-    it => split
-      - oldest_age(fossils(it, evidence), history)
-      + missing_inside(it, evidence, history),
-  )
-  filter_sum(
-    branch.members,
-    it => not fossils(it, evidence).is_empty(),
     it => split
       - oldest_age(fossils(it, evidence), history)
       + missing_inside(it, evidence, history),
@@ -125,12 +112,8 @@ proof fn same_split(clade: Clade, dated: [Branch], evidence: Evidence, history: 
 
   claim split_by(clade, history) == oldest_age(all_fossils(dated, evidence), history)
 
-  spec split = split_by(clade, history)
   spec oldest = oldest_age(all_fossils(dated, evidence), history)
-  prove every it in dated { oldest_age(fossils(it, evidence), history) <= split }
   prove every it in dated { oldest_age(fossils(it, evidence), history) <= oldest }
-  prove every member in clade.members { appeared(member, history) <= oldest }
-  prove every find in all_fossils(dated, evidence) { true_age(find, history) <= split }
 }
 
 pub proof fn same_fossils(branches: [Branch], evidence: Evidence) {

@@ -105,10 +105,6 @@ pub fn readings_of(tops: [Clade]) -> Map<Text, Reading> {
       readings.has(name) == (any it in tops[..at] { it.taxon.name == name or has_member(it, name) })
     }
 
-    invariant every name, reading in readings {
-      any it in tops { reads_top(reading, name, it) }
-    }
-
     readings[top.taxon.name] = Reading {
       first: top.first,
       split: top.split(),
@@ -136,10 +132,6 @@ fn read_members(group: Clade, edit readings: Map<Text, Reading>) {
       readings.has(name)
         == ((old readings).has(name)
           or (any it in group.members[..at] { it.taxon.name == name or has_member(it, name) }))
-    }
-
-    invariant every name, reading in readings {
-      (old readings).get(name) == reading or reads_member(reading, name, group)
     }
 
     ghost = ghost_of(group, at)

@@ -71,9 +71,7 @@ fn total_of(clades: [Clade]) -> Length {
   claim every history: History { result.has(clades.sum(clade => missing(clade, history))) }
 
   var sum = Length {}
-  for at, clade in clades {
-    invariant every history: History { sum.has(clades[..at].sum(it => missing(it, history))) }
-
+  for clade in clades {
     length = total(clade)
     sum = Length { least: sum.least + length.least, most: sum.most + length.most }
   }

@@ -16,10 +16,9 @@ proof fn changes_if_alone(finds: [Find], at: Size, reliance: Reliance) {
   claim change_without(finds[at], reliance.taxon, finds) == [reliance]
   claim every i, other in finds { i == at or other != finds[at] }
 
+  // This is why a find that stands alone changes the date.
   picked_if_it_matters(finds, at, reliance.date, reliance.without)
-  prove finds.find_where(it => it == finds[at]) == at
   prove plain_date(finds) == reliance.date
-  prove plain_date(finds.without(at)) == reliance.without
 }
 
 proof fn alone_if_it_changes(find: Find, taxon: Taxon, finds: [Find]) {

@@ -132,8 +132,6 @@ proof fn same_member(
       )
       same_fossils(others, evidence)
     }
-
-    prove describes(reading, name, branch.members[place], others, evidence)
   }
 }
 
