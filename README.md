@@ -63,6 +63,7 @@ each line's taxon and rank before anything is added.
   they're marks of doubt.
 - **Anything else is part of the name,** such as an author, "sp1" or "[indet.]". So it
   can turn a genus into a species, and is best taken out.
+- **Any kind of space** counts as a space, including a no-break or a thin one.
 - **A saved find** keeps its taxon until you change its identification or paste its label again. If
   a species was saved as a group, delete that group first, or its name goes on meaning the group.
 
@@ -83,29 +84,45 @@ a space.
 
 ## The rules, and what's proved
 
-These are proved for every tree and every set of finds, in `site/src/rules`.
+These are proved for every outline and every set of finds, in `site/src/rules`. The first five are
+about the survey of the whole outline, which is what the page draws from. A proof says nothing of a
+call that panics or never ends.
 
 | Rule | What's proved | Where |
 |-|-|-|
-| No group is dated younger than its oldest member. | Each end of a branch's date is the oldest that any find in it has, at any depth. Finds that are set aside don't count. | `clades.stet` |
-| A broad find never dates a species. | A species' date comes only from finds identified as that species. With none, it has no date. | `clades.stet`, `finds.stet` |
-| Uncertain ages remain ranges. | Whatever the finds' true ages are, a branch's true first appearance and its true gap are inside their ranges. A stretch that's called certain is then all missing. | `histories.stet`, `ghosts.stet` |
-| Each missing stretch is counted once. | Whatever the true ages are, a clade's total holds the sum of its branches' gaps, each taken from its split to its own first appearance. A member's certain gap never starts before its group has appeared. | `totals.stet`, `ghosts.stet` |
-| A key find is one that matters. | Among a branch's finds, one is picked out exactly when the others alone would give another date. | `key_finds.stet` |
-| A saved find isn't refiled unasked. | A correction that leaves the Identification field as it was keeps the find's taxon. | `entries.stet` |
+| No group is dated younger than its oldest member. | Just the branches that have finds get a date, at any depth. Each end of it is the oldest that any find in the branch has. Finds that are set aside don't count. | `readings.stet`, `clades.stet` |
+| A broad find never dates a species. | A species' date comes only from finds that are filed as that species. With none, it has no date. | `readings.stet`, `finds.stet` |
+| Uncertain ages remain ranges. | A row's gap runs from the date of all its sisters' finds to its own date, and a branch at the top has none. Whatever the finds' true ages are, its true first appearance and its true gap are inside their ranges. A stretch that's called certain is then all missing. | `readings.stet`, `ghosts.stet` |
+| Each missing stretch is counted once. | Whatever the true ages are, the total holds the sum of every branch's gap, each taken from its split to its own first appearance. So do the totals inside a group and for an offered move. A member's certain gap never starts before its group has appeared. | `surveys.stet`, `outlines.stet`, `ghosts.stet` |
+| A key find is one that matters. | The list has just the finds without which some branch would have another date, once each. Each has just those dates, and what each would become. Those with the most dates come first, and then the oldest. | `key_finds.stet` |
+| A doubtful find isn't filed as a species. | An identification in which a mark of doubt is found gives a group, or is refused. A question mark is found wherever it is. A name with no mark gives the study's taxon of that name, or else a new one, and is refused only if it's blank or like "Node 1". If any identifying column has a mark, what's read has one too, or isn't a species. | `entries.stet`, `marks.stet`, `pasting.stet` |
+| No find makes a group out of a species. | In any pasted list, each find is of a taxon that the study has, or of one with the rank that its name alone would give it. | `pasting.stet` |
+| A stage is never an exact age. | A find's range runs from the start of its oldest cell to the end of its youngest. It's exact only if both are that number. Two times that leave a range are accepted. | `entries.stet` |
+| A find is saved as it was read. | Adding finds keeps each one's taxon and ages, and loses none but to a later find with its label. After finds or a tree are added, every find has a place in every tree. | `studies.stet` |
+| A saved find isn't refiled unasked. | A correction that leaves the Identification field as it was keeps the find's taxon. Renaming a taxon changes no find's rank or ages. | `entries.stet`, `studies.stet` |
+| A move keeps every taxon. | If no name is in a tree twice, a move keeps each taxon once, and only unnamed groups come or go. It touches no find and no other tree. It's made unless it's into itself, into a species, to nowhere or too deep. Ungrouping keeps the named members. | `branches.stet`, `studies.stet` |
+
+**Checked when a study is opened,** and tested for edits: that no name is in a tree twice, that it
+means the same taxon in every tree, that labels differ, and that every find still has a place in
+every tree. Rows are looked up by name, so a row's proved figures are its own only while names
+differ. Generated series of pastes, corrections, Newick trees, moves, renamings and deletions are
+saved and read back after each step.
 
 The rest is only tested.
 
 - **That the ranges are no wider than they need be.** On 400 small trees, both ends of the total
-  match a search of every choice of true ages. Single gaps are checked against worked examples.
-- Gathering each branch's finds into the list of key finds, which is compared with taking each find
-  away and dating the tree again. Adding up the totals of separate pieces.
-- Reading pasted finds and Newick, including whether a name is a species' or a group's. The forms
-  of identification above are tried in ten layouts, to check that a doubtful or broad find never
-  dates a species, and that a name gives the same taxon in one column or in two.
-- That moves lose no taxon, and that an edited study can be saved and read back.
-- All that the page shows. Page tests compare its figures and lists with answers worked out by
-  hand, and measure its bars against its axis.
+  match a search of every choice of true ages. Single gaps, and the sisters that each names, are
+  compared with a slow model. Where a bar is drawn as certain is checked against worked examples.
+- **Finding the marks of doubt,** other than a question mark, and where the name before one ends.
+  The claims use the same code for that as the page does, and for tidying spaces, comparing names,
+  telling an unnamed group, and reading a number or looking up a stage. The forms of identification
+  above are tried in ten layouts, and in lists of several lines in any order. Every pair of names in
+  the time scale is tried as a find's ages.
+- Splitting a pasted list into cells, telling which column is which, and reading Newick.
+- **Where a move puts a branch,** and that it changes no other relationship, which are compared with
+  a slow model. The same goes for the total without a key find.
+- All that the page shows, and the CSV that it writes. Page tests compare its figures and lists with
+  answers worked out by hand, and measure its bars against its axis.
 
 The time scale follows the International Chronostratigraphic Chart of 2023. It was entered from
 memory, and only its consistency is tested, so check a boundary before you publish a figure that
@@ -132,7 +149,8 @@ rests on it.
 
 ## The code
 
-`site/src/rules` has the rules, with no vars or views. `state.stet` holds the study and its history.
+`site/src/rules` has the rules, with no vars or views, and its `proofs` has the longer lemmas.
+`state.stet` holds the study and its history.
 The views are in `figure`, `panel`, `tables` and `dialogs`, and `app.stet` puts them together.
 
 The page uses Stet's look, tree_view, data_table, undo, uploads, icons and widgets. It leaves out

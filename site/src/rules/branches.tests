@@ -29,6 +29,17 @@ test "a branch can't go into itself, or into a species" {
   expect tree.moved("d", :beside("gone")) fails MoveError.no_such_branch
 }
 
+// A move is proved to keep every taxon but these, so no real name may be taken for one.
+test is_placeholder {
+  "Node 12"    => true
+  "NODE 1"     => true
+  "Node"       => false
+  "Node one"   => false
+  "Node 1a"    => false
+  "Nodosaurus" => false
+  "Anode 1"    => false
+}
+
 test "an unnamed group goes once it says nothing" {
   paired = tree.moved("d", :beside("a"))
   expect paired.moved("d", :top) == tree
