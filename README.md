@@ -61,8 +61,8 @@ each line's taxon and rank before anything is added.
 - **The marks of a new name** are "sp. nov.", "n. sp.", "gen. nov.", "n. gen.", "gen. et sp. nov."
   and "n. gen. n. sp.", spelled in those same ways. At the end they're ignored. Anywhere else,
   they're marks of doubt.
-- **Anything else is part of the name,** such as an author, "sp1" or "[indet.]". So it
-  can turn a genus into a species, and is best taken out.
+- **Anything else is part of the name,** such as an author, "sp1" or "[indet.]". So it can turn a
+  genus into a species, and is best taken out.
 - **Any kind of space** counts as a space, including a no-break or a thin one.
 - **A saved find** keeps its taxon until you change its identification or paste its label again. If
   a species was saved as a group, delete that group first, or its name goes on meaning the group.
@@ -115,9 +115,9 @@ The rest is only tested.
   compared with a slow model. Where a bar is drawn as certain is checked against worked examples.
 - **Finding the marks of doubt,** other than a question mark, and where the name before one ends.
   The claims use the same code for that as the page does, and for tidying spaces, comparing names,
-  telling an unnamed group, and reading a number or looking up a stage. The forms of identification
-  above are tried in ten layouts, and in lists of several lines in any order. Every pair of names in
-  the time scale is tried as a find's ages.
+  telling a subgenus or an unnamed group, and reading a number or a stage. The forms of
+  identification above are tried in ten layouts, and in lists of several lines in any order. Every
+  pair of names in the time scale is tried as a find's ages.
 - Splitting a pasted list into cells, telling which column is which, and reading Newick.
 - **Where a move puts a branch,** and that it changes no other relationship, which are compared with
   a slow model. The same goes for the total without a key find.
