@@ -103,3 +103,15 @@ test "a group of two words takes finds once it has been made" {
   tab.click("Paste finds")
   expect tab.texts(css(".preview tbody tr:has(td + td)")) == ["E1 Crown birds group 67–66 New"]
 }
+
+test "a tree that's pasted beside the example outlasts the finds that are pasted for it" {
+  tab = open_tab("/")
+  tab.click("Trees")
+  tab.click("Paste a Newick tree…")
+  tab.type("Newick", "(Aus_one,Bus_two);")
+  tab.click("Add the tree")
+  tab.paste(css("h1"), "Aus one, 9, 8\nBus two, 5, 4")
+  tab.click("Add 2 finds")
+  tab.reload()
+  expect tab.texts(css(".rival-name")).last() == "Pasted tree" and gap(tab, "Bus two") == "3–5"
+}
