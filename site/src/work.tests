@@ -1,0 +1,56 @@
+// Whatever a curator has made, the page doesn't throw it away unless they say so.
+import test_tabs { BrowserTab, css, open_blank_tab }
+import ./examples
+import ./rules/branches { Tree }
+import ./rules/studies { Study, empty_study, read_study, write_study }
+
+with test_tabs
+
+type Work = move | new_group | taxon_name | new_tree | tree_name | title | doubt | deletion
+
+fn worked_on(work: Work) -> Study {
+  var study = examples.tetrapods()
+  match work {
+    :move => study.move_branch("Hyneria lindae", :top)
+    :new_group => _ = study.add_group("Mine")
+    :taxon_name => _ = study.rename_taxon("Node 1", "Mine")
+    :new_tree => study.add_tree(Tree { name: "Mine" })
+    :tree_name => study.rename_tree("Mine")
+    :title => study.retitle("Mine")
+    :doubt => study.set_aside("T-07", true)
+    :deletion => study.remove_find("T-08")
+  }
+
+  study
+}
+
+fn open_study(study: Study) -> BrowserTab {
+  tab = open_blank_tab()
+  tab.store(:local, "study", write_study(study))
+  tab.visit("/")
+  tab
+}
+
+fn saved_in(tab: BrowserTab) -> Study? { read_study(try tab.stored(:local, "study")) }
+
+test "no work on the example is lost to anything that starts another study" {
+  set_time_limit(120s)
+  study = worked_on(Work.all[each(0..Work.all.size)])
+  tab = open_study(study)
+  for item in ["Start an empty study", "Example: The first dinosaurs"] {
+    tab.click(css(".study-menu"))
+    tab.click(item)
+    tab.click("Cancel")
+  }
+
+  tab.add_file("Other.json", "application/json", write_study(empty_study).bytes)
+  tab.type(css("#study-file"), "Other.json")
+  tab.click("Cancel")
+  expect saved_in(tab) == study
+
+  tab.paste(css("h1"), "X1, Hyneria lindae, 9, 8")
+  tab.click("Add 1 find")
+  var after = saved_in(tab) else panic("the study is saved")
+  after.remove_find("X1")
+  expect after == study
+}
