@@ -31,7 +31,8 @@ server, and the study stays in your browser.
 
 Every edit can be undone. The browser keeps one study at a time, and the menu under its title saves
 and opens copies, and downloads the gaps as CSV. The two examples have real species, but their ages
-are approximate and their labels are made up.
+are approximate and their labels are made up. Your first finds replace an example that you haven't
+changed. One that you have changed stays, unless you tick the box.
 
 ## How an identification is read
 

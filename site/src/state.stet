@@ -6,7 +6,7 @@ import ./examples
 import ./rules/ages { Length }
 import ./rules/branches { MoveError, Place, max_levels }
 import ./rules/finds { Evidence }
-import ./rules/studies { Study, read_study, write_study }
+import ./rules/studies { Study, empty_study, read_study, write_study }
 import ./rules/surveys
 
 live saved = storage.slot(
@@ -21,6 +21,10 @@ pub live study = copy @saved.value
 pub live tree = copy @study.tree()
 pub live evidence = Evidence(@study.finds)
 pub live survey = surveys.survey(@tree, @evidence)
+
+// Whether anything that the curator has made would go if the study were replaced.
+pub live holds_work =
+  not [empty_study, examples.tetrapods(), examples.dinosaurs()].has(Study { ..@study, shown: 0 })
 
 pub var history = undo.History<Study>.new(max_steps: 100)
 

@@ -69,7 +69,7 @@ action open_file(file: File) {
 action switch_to(next: Study) {
   skip if running
 
-  if holds_work(state.study) {
+  if state.holds_work {
     is_sure = await dialog.confirm(
       "Replace “{state.study.title}”?",
       detail: "This browser keeps one study at a time. Save a copy first if you’ll want this one again.",
@@ -81,8 +81,4 @@ action switch_to(next: Study) {
 
   state.select(none)
   state.change(study => study = next)
-}
-
-fn holds_work(study: Study) -> Bool {
-  not [empty_study, examples.tetrapods(), examples.dinosaurs()].has(Study { ..study, shown: 0 })
 }

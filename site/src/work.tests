@@ -54,3 +54,15 @@ test "no work on the example is lost to anything that starts another study" {
   after.remove_find("X1")
   expect after == study
 }
+
+test "a changed example is replaced only if the box is ticked in that very paste" {
+  tab = open_study(worked_on(:new_tree))
+  tab.paste(css("h1"), "Aus one, 9, 8")
+  tab.click("Replace the example and your changes to it")
+  tab.click("Cancel")
+  tab.click("Paste finds")
+  expect not tab.is_checked("Replace the example and your changes to it")
+  tab.click("Replace the example and your changes to it")
+  tab.click("Add 1 find")
+  expect saved_in(tab)?.finds.size == 1
+}

@@ -21,10 +21,12 @@ pub var is_open = false
 
 // The text outlasts the dialog, so that a stray Escape loses nothing.
 var text = ""
-var replaces_example = true
+
+// It's none until the curator chooses. Until then, only an untouched example is replaced.
+var replaces_example: Bool? = none
 
 live is_example = examples.has_only_example_finds(state.study)
-live starts_afresh = @is_example and @replaces_example
+live starts_afresh = @is_example and (@replaces_example else (not state.holds_work))
 live lines = read_pasted(@text, if @starts_afresh { empty_study } else { state.study })
 live finds = finds_in(@lines)
 
@@ -33,11 +35,14 @@ live problems = @lines.filter_map(line => {
   "Line {line.number}: {why}"
 })
 
-pub fn open() { @is_open = true }
+pub fn open() {
+  @replaces_example = none
+  @is_open = true
+}
 
 pub fn open_with(pasted: Str) {
   @text = pasted
-  @is_open = true
+  open()
 }
 
 action load(file: File) {
@@ -88,7 +93,12 @@ pub view PasteFinds() {
       if @problems.size < @lines.size { <Preview/> }
       if @is_example {
         <label>
-          <input type="checkbox" checked={edit @replaces_example}/>"Replace the example"
+          <input type="checkbox" checked={@starts_afresh} on.change={@replaces_example = checked}/>
+          if state.holds_work {
+            "Replace the example and your changes to it"
+          } else {
+            "Replace the example"
+          }
         </label>
       }
       <footer>
