@@ -73,6 +73,15 @@ test "a saved study that's damaged gives way to the example" {
   expect tab.is_visible("Tiktaalik roseae")
 }
 
+test "the curator is told of a saved study that can't be read, and can have its text" {
+  tab = open_blank_tab()
+  tab.store(:local, "study", `{"title":"A year's work"}`)
+  tab.visit("/")
+  expect tab.has_text(css(".unread"), "can’t be read")
+  tab.click("Download it")
+  expect tab.downloads()[0].text() == `{"title":"A year's work"}`
+}
+
 test "a tree is built from loose species, one drag at a time" {
   tab = open_tab("/")
   tab.paste(css("h1"), "Aus one, 100, 96\nBus two, 80, 75\nCus three, 62, 60")

@@ -172,3 +172,12 @@ test "whatever a name's key ignores at its end is a space inside it" {
     if unicode.name_key("a{letter}") == "a" { expect tidy_name("a{letter}b") == "a b" }
   }
 }
+
+test "a saved copy's unnamed group doesn't clash with one that's made in another tree" {
+  var study = two_trees()
+  study.trees[1] = study.trees[1].renamed("G", "node 1")
+  study.shown = 0
+  study = read_study(write_study(study)) else panic("the copy opens")
+  study.move_branch("a", :beside("b"))
+  expect read_study(write_study(study)) == study
+}
