@@ -59,7 +59,10 @@ pub fn read_study(text: Str) -> Study? {
   if study.is_sound() { study } else { none }
 }
 
+// An edit that broke the study stops here, and not when the curator next tries to open it.
 pub fn write_study(study: Study) -> Text {
+  require study.is_sound()
+
   json.encode_deep(study) catch _ { panic("a tree has at most max_levels levels") }
 }
 
