@@ -32,7 +32,8 @@ server, and the study stays in your browser.
 Every edit can be undone. The browser keeps one study at a time, and the menu under its title saves
 and opens copies, and downloads the gaps as CSV. The two examples have real species, but their ages
 are approximate and their labels are made up. Your first finds replace an example that you haven't
-changed. One that you have changed stays, unless you tick the box.
+changed. One that you have changed stays, unless you tick the box. If the saved study can't be read,
+the page says so and offers its text, until you discard that.
 
 ## How an identification is read
 
@@ -103,9 +104,9 @@ call that panics or never ends.
 | A saved find isn't refiled unasked. | A correction that leaves the Identification field as it was keeps the find's taxon. Renaming a taxon changes no find's rank or ages. | `entries.stet`, `studies.stet` |
 | A move keeps every taxon. | If no name is in a tree twice, a move keeps each taxon once, and only unnamed groups come or go. It touches no find and no other tree. It's made unless it's into itself, into a species, to nowhere or too deep. Ungrouping keeps the named members. | `branches.stet`, `studies.stet` |
 
-**Checked when a study is opened,** and tested for edits: that no name is in a tree twice, that it
-means the same taxon in every tree, that labels differ, and that every find still has a place in
-every tree. Rows are looked up by name, so a row's proved figures are its own only while names
+**Checked whenever a study is opened or saved:** that no name is in a tree twice, that it means the
+same taxon in every tree, that labels differ, and that every find still has a place in every tree.
+An edit that failed that check would be undone. Rows are looked up by name, so a row's proved figures are its own only while names
 differ. Generated series of pastes, corrections, Newick trees, moves, renamings and deletions are
 saved and read back after each step.
 

@@ -15,6 +15,7 @@ import ./rivals { Rivals }
 import ./state
 import ./study_menu { StudyMenu }
 import ./tables/tables { Tables }
+import ./unread { Unread }
 
 type Shortcut = undo | redo
 
@@ -38,6 +39,7 @@ view Page() {
     }
   >
     <Masthead/>
+    <Unread/>
     <main>
       <aside>
         <Total/>

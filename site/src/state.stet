@@ -9,13 +9,22 @@ import ./rules/finds { Evidence }
 import ./rules/studies { Study, empty_study, read_study, write_study }
 import ./rules/surveys
 
+const study_key = "study"
+
+// A slot moves a text that it can't read to this key, when it next saves.
+const unread_key = "study.unread"
+
 live saved = storage.slot(
-  "study",
+  study_key,
   examples.tetrapods(),
   from_text: read_study,
   to_text: write_study,
   on.outside_change: forget_history(),
 )
+
+live unread = storage.slot(unread_key, "", from_text: as_saved, to_text: as_text)
+
+pub live has_unread = @saved.is_unreadable or not @unread.value.is_empty()
 
 pub live study = copy @saved.value
 pub live tree = copy @study.tree()
@@ -72,6 +81,18 @@ fn keep(next: Study) {
 fn forget_history() {
   @history.clear()
   @earlier_total = none
+}
+
+fn as_saved(text: Str) -> Text? { text }
+
+fn as_text(text: Text) -> Text { text }
+
+pub fn unread_text() -> Text {
+  if @saved.is_unreadable { Storage.get(:local, study_key) else "" } else { @unread.value }
+}
+
+pub fn discard_unread() {
+  _ = Storage.set(:local, if @saved.is_unreadable { study_key } else { unread_key }, none)
 }
 
 pub fn move_branch(name: Str, place: Place) {

@@ -82,6 +82,26 @@ test "the curator is told of a saved study that can't be read, and can have its 
   expect tab.downloads()[0].text() == `{"title":"A year's work"}`
 }
 
+test "a study that can't be read outlasts new work, until the curator discards it" {
+  tab = open_blank_tab()
+  tab.store(:local, "study", "damaged")
+  tab.visit("/")
+  if each(false, true) {
+    tab.drag(name_of("Hyneria lindae"), name_of("Tetrapoda"))
+    expect tab.count(css(".unread")) == 1
+    tab.reload()
+  }
+
+  before = total(tab)
+  tab.click("Download it")
+  expect tab.downloads()[0].text() == "damaged"
+  tab.click("Discard it")
+  tab.click("Discard the study")
+  expect tab.count(css(".unread")) == 0
+  tab.reload()
+  expect tab.count(css(".unread")) == 0 and total(tab) == before
+}
+
 test "a tree is built from loose species, one drag at a time" {
   tab = open_tab("/")
   tab.paste(css("h1"), "Aus one, 100, 96\nBus two, 80, 75\nCus three, 62, 60")

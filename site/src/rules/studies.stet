@@ -36,7 +36,7 @@ pub fn Study.known_taxa(self) -> Map<Text, Taxon> {
 }
 
 // Each find has a label of its own and a place in every tree, so that the trees' totals can be
-// compared. A name means the same taxon in all of them.
+// compared. A name means the same taxon in all of them, though each has its own unnamed groups.
 pub fn Study.is_sound(self) -> Bool {
   known = @known_taxa()
   Set.of(@finds.map(find => unicode.name_key(find.label))).size == @finds.size
@@ -45,7 +45,9 @@ pub fn Study.is_sound(self) -> Bool {
       taxa = Set.of(tree.taxa())
       tree.is_sound()
         and @finds.all(find => taxa.has(find.taxon))
-        and tree.taxa().all(taxon => known.get(unicode.name_key(taxon.name)) == taxon)
+        and tree.taxa().all(
+          taxon => is_placeholder(taxon.name) or known.get(unicode.name_key(taxon.name)) == taxon
+        )
     })
 }
 

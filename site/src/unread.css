@@ -1,0 +1,1 @@
+.unread { flex-wrap: wrap; align-items: center; margin-bottom: 1rem }
