@@ -195,3 +195,11 @@ test "a subgenus is a group, with or without a mark" {
 }
 
 expect described("Aus n. sp. bus, 9, 8") == ["Find 1|Aus indet.|9–8|"]
+
+test "a find of a genus doesn't date a species whose name has been cut to that genus" {
+  var study = study_of("A1, Tiktaalik roseae, 379, 375")
+  _ = study.rename_taxon("Tiktaalik roseae", "Tiktaalik")
+  text = each("Tiktaalik, 390, 385", "Genus,Species,Oldest,Youngest\nTiktaalik,,390,385")
+  study.add_finds(finds_in(read_pasted(text, study)))
+  expect first_appearance(study, "Tiktaalik") == "379–375"
+}
