@@ -119,7 +119,8 @@ fn age_in(cell: Str) -> Age? {
   read_age(number.replace(",", "."))
 }
 
-// With a mark of doubt, it's a group. With none, it's just the taxon that's named.
+// With a mark of doubt, it's a group. With none, it's just the taxon that's named. Whatever the
+// study's taxa are called, it's a species only if what's written is a species' name.
 pub spec fn is_taxon_of(taxon: Taxon, written: Str, known: Known) -> Bool {
   text = tidy_name(written)
   part = certain_part(text)
@@ -131,6 +132,7 @@ pub spec fn is_taxon_of(taxon: Taxon, written: Str, known: Known) -> Bool {
         else Taxon { name: part.name, rank: rank_of(part.name) })
     })
     and is_known_or_plain(taxon, known)
+    and (if taxon.rank == :species { rank_of(part.name) == :species })
 }
 
 // A new taxon has the rank that its name alone would give it. So no find makes a group that would
