@@ -97,7 +97,7 @@ call that panics or never ends.
 | Uncertain ages remain ranges. | A row's gap runs from the date of all its sisters' finds to its own date, and a branch at the top has none. Whatever the finds' true ages are, its true first appearance and its true gap are inside their ranges. A stretch that's called certain is then all missing. | `readings.stet`, `ghosts.stet` |
 | Each missing stretch is counted once. | Whatever the true ages are, the total holds the sum of every branch's gap, each taken from its split to its own first appearance. So do the totals inside a group and for an offered move. A member's certain gap never starts before its group has appeared. | `surveys.stet`, `outlines.stet`, `ghosts.stet` |
 | A key find is one that matters. | The list has just the finds without which some branch would have another date, once each. Each has just those dates, and what each would become. Those with the most dates come first, and then the oldest. | `key_finds.stet` |
-| A doubtful find isn't filed as a species. | An identification in which a mark of doubt is found gives a group, or is refused. A question mark is found wherever it is. A name with no mark gives the study's taxon of that name, or else a new one, and is refused only if it's blank or like "Node 1". If any identifying column has a mark, what's read has one too, or isn't a species. | `entries.stet`, `marks.stet`, `pasting.stet` |
+| A doubtful find isn't filed as a species. | An identification in which a mark of doubt is found gives a group, or is refused. A question mark is found wherever it is. One word is never filed as a species, whatever the study's taxa are called. A name with no mark gives the study's taxon of that name, or else a new one. It's refused only if it's blank, is like "Node 1", or is a group's name that a species has been given. If any identifying column has a mark, what's read has one too, or isn't a species. | `entries.stet`, `marks.stet`, `pasting.stet` |
 | No find makes a group out of a species. | In any pasted list, each find is of a taxon that the study has, or of one with the rank that its name alone would give it. | `pasting.stet` |
 | A stage is never an exact age. | A find's range runs from the start of its oldest cell to the end of its youngest. It's exact only if both are that number. Two times that leave a range are accepted. | `entries.stet` |
 | A find is saved as it was read. | Adding finds keeps each one's taxon and ages, and loses none but to a later find with its label. After finds or a tree are added, every find has a place in every tree. | `studies.stet` |
@@ -143,7 +143,8 @@ rests on it.
 - **Branches at the top** of the outline aren't sisters, and **a taxon with no finds** implies no gap.
 - **A name** that the study has keeps its rank. A new one of two words or more is a species, unless
   it's a subgenus. One word is a group, and so is what comes before "indet.", "sp.", "cf." or "aff.".
-  A name that starts with doubt, such as "cf. Tiktaalik", is refused.
+  A name that starts with doubt, such as "cf. Tiktaalik", is refused. So is a find of "Tiktaalik"
+  while a species has been renamed to just that.
 - **A stage's name** never gives an exact age. "Famennian" to "Frasnian" is the wrong way round, and
   would leave only the boundary between them, so it's refused. So is "Famennian" to 372.2.
 - **A tree** can be 100 levels deep. With 500 species and 5,000 finds, a move took about half a

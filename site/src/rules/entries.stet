@@ -145,10 +145,13 @@ pub spec fn is_known_or_plain(taxon: Taxon, known: Known) -> Bool {
 pub fn identify(written: Str, known: Known) -> Taxon {
   claim if succeeds { is_taxon_of(result, written, known) }
 
-  // A name with no mark of doubt is read, unless it only stands in for one.
+  // A name with no mark of doubt is read, unless it only stands in for one, or is a group's name
+  // that has been given to a species.
   claim if certain_part(tidy_name(written)) returns part {
     if not part.is_hedged and not part.name.is_empty() and not is_placeholder(part.name) {
       succeeds
+        or (rank_of(part.name) == :group
+          and known.get(unicode.name_key(part.name))?.rank == :species)
     }
   }
 
@@ -162,7 +165,14 @@ pub fn identify(written: Str, known: Known) -> Taxon {
   }
 
   taxon = taxon_named(certain.name, known)
-  if taxon.rank == :group or not certain.is_hedged { return taxon }
+  if taxon.rank == :group { return taxon }
+  if rank_of(certain.name) == :group {
+    fail Mistake {
+      message: "“{certain.name}” is a group’s name, but the study has a species called that. Give that species its full name first.",
+    }
+  }
+
+  if not certain.is_hedged { return taxon }
 
   // A group that had a species' name would go on to take the finds of that species.
   genus = certain.name.cut(' ').0

@@ -200,6 +200,7 @@ test "a find of a genus doesn't date a species whose name has been cut to that g
   var study = study_of("A1, Tiktaalik roseae, 379, 375")
   _ = study.rename_taxon("Tiktaalik roseae", "Tiktaalik")
   text = each("Tiktaalik, 390, 385", "Genus,Species,Oldest,Youngest\nTiktaalik,,390,385")
+  expect described(text, study: study)[0].ends_with("Give that species its full name first.")
   study.add_finds(finds_in(read_pasted(text, study)))
   expect first_appearance(study, "Tiktaalik") == "379–375"
 }
