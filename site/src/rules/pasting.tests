@@ -204,3 +204,15 @@ test "a find of a genus doesn't date a species whose name has been cut to that g
   study.add_finds(finds_in(read_pasted(text, study)))
   expect first_appearance(study, "Tiktaalik") == "379–375"
 }
+
+test "a doubtful find doesn't date a species, whichever column has the doubt" {
+  text = each(
+    "Identified\u{a0}as,Species,Oldest,Youngest\nAus cf. bus,Aus bus,9,8",
+    "Identification,Identification,Oldest,Youngest\nAus bus,Aus cf. bus,9,8",
+    "Taxon,Genus,Oldest,Youngest\nAus bus,cf. Aus,9,8",
+    "Genus,Qualifier,Species,Oldest,Youngest\nAus,cf.,bus,9,8",
+  )
+  expect first_appearance(study_of(text), "Aus bus") is none
+}
+
+expect described("Genus\u{a0},Species,Oldest,Youngest\nAus,bus,9,8") == ["Find 1|Aus bus|9–8|"]
