@@ -153,6 +153,42 @@ test "a find that's marked as doubtful or broad in any column never dates a spec
   ) == []
 }
 
+// A heading, with a cell that's sure of Aus bus and one that isn't.
+const identifying_columns = [
+  ("Identified as", "Aus bus", "Aus cf. bus"),
+  ("Identification", "Aus bus", "Aus bus?"),
+  ("Accepted name", "Aus bus", "Aus sp."),
+  ("Identified name", "Aus bus", "Aus aff. bus"),
+  ("Taxon", "Aus bus", "Aus indet."),
+  ("Name", "Aus bus", "Aus bus (?)"),
+  ("Species", "Aus bus", "cf. bus"),
+  ("Genus", "Aus", "Aus?"),
+  ("Qualifier", "", "cf."),
+  ("identificationQualifier", "", "aff. bus"),
+  ("species reso", "n. sp.", "?"),
+]
+
+test "under any headings, however they're spaced, doubt in one column is enough" (
+  picks: List<(u8, u8)>,
+  doubted: u8,
+) {
+  spaces = [" ", "_", "  ", "\u{a0}", "\u{2009}"]
+  var headings = List<Text>(), sure = List<Text>(), marked = List<Text>()
+  for at, (pick, spacing) in picks {
+    (heading, firm_cell, doubtful_cell) = identifying_columns[pick % identifying_columns.size]
+    headings.push("{heading} ".replace(" ", spaces[spacing % spaces.size]))
+    sure.push(firm_cell)
+    marked.push(if at == doubted % picks.size { doubtful_cell } else { firm_cell })
+  }
+
+  header = "{headings.join(",")},Oldest,Youngest,Taxon"
+  expect is_read_as("{header}\n{sure.join(",")},9,8,Aus bus", empty_study, species("Aus bus"))
+  list = "{header}\n{marked.join(",")},9,8,Aus bus"
+  expect picks.is_empty()
+    or is_read_as(list, empty_study, group("Aus"))
+    or is_read_as(list, empty_study, none)
+}
+
 test "an accepted name replaces one that's out of date, but not one that's tentative" {
   rows = tentative("Aus", "bus").map(it => (it.whole(), "Cus", it.meant))
     + broad("Aus").map(it => (it.whole(), "Cus", some(group("Cus"))))
