@@ -70,8 +70,8 @@ each line's taxon and rank before anything is added.
   a species was saved as a group, delete that group first, or its name goes on meaning the group.
 
 Under a header, the identification is in the first of these columns that the list has: Identified
-as, Identification, Accepted name, Taxon, Species, Name and Identified name. An underscore counts as
-a space.
+as, Identification, Accepted name, Taxon, Species, Name, Identified name and Genus. An underscore
+counts as a space.
 
 - **With both Genus and Species,** any of the others comes first. If there's none, it's the genus
   followed by the species cell, which may be blank. A species cell that starts with that genus is
@@ -83,6 +83,9 @@ a space.
 - **No column hides another's doubt.** Where the column that's read names a species, and another of
   these has a mark of doubt, that other is read. So is an identified name that's only a group's. A
   mark of a new name isn't doubt here, wherever it stands, as in "Allosaurus n. sp. europaeus".
+  The same goes for a column that repeats a heading, or whose heading ends in "qualifier" or "_reso".
+  A mark by itself doesn't say which name it's about, so that row is refused. A mark in any other
+  column, such as Notes, isn't seen.
 
 ## The rules, and what's proved
 

@@ -109,15 +109,14 @@ fn entry_in(row: [Text], header: Columns?, known: Known) -> Entry {
 
 // Returns none unless the row is a header. The Paleobiology Database's names are among these.
 fn columns_named(row: [Text]) -> Columns? {
-  names: List<Text> =
-    row.map(cell => cell.lower_ascii().replace("_", " ").replace("(ma)", "").trim())
+  names = row.map(heading_in)
   identifying = name_columns(names)
   Columns {
     label: column(names, [
       "find", "label", "specimen", "catalog", "catalogue", "id", "occurrence no",
     ]),
     name: try identifying.first(),
-    other_names: identifying[1..],
+    other_names: identifying[1..] + doubting_columns(names),
     identified_name: column(names, ["identified name"]),
     oldest: try column(names, ["oldest", "oldest age", "max ma", "max age", "max"]),
     youngest: try column(names, ["youngest", "youngest age", "min ma", "min age", "min"]),
@@ -125,16 +124,36 @@ fn columns_named(row: [Text]) -> Columns? {
   }
 }
 
+fn heading_in(cell: Text) -> Text {
+  tidy_name(cell.lower_ascii().replace("_", " ").replace("(ma)", ""))
+}
+
+const name_headings: List<Text> = [
+  "identified as", "identification", "accepted name", "taxon", "species", "name", "identified name",
+  "genus",
+]
+
 // The columns that identify a find, with the best first.
 fn name_columns(names: [Text]) -> List<NameColumn> {
-  choices = [
-    "identified as", "identification", "accepted name", "taxon", "species", "name",
-    "identified name",
-  ]
-  wholes = choices.filter_map(choice => column(names, [choice]))
+  wholes = name_headings.filter_map(heading => column(names, [heading]))
   (some(genus), some(species)) = (column(names, ["genus"]), column(names, ["species"]))
     else return wholes.map(at => NameColumn.whole(at))
-  wholes.filter(at => at != species).map(at => NameColumn.whole(at)) + [:split(genus, species)]
+  wholes.filter(at => at != genus and at != species).map(at => NameColumn.whole(at))
+    + [:split(genus, species)]
+}
+
+// The columns that can only add doubt: one that repeats a heading, and one that's kept for marks.
+// The Paleobiology Database's are called "species_reso" and so on.
+fn doubting_columns(names: [Text]) -> List<NameColumn> {
+  var columns = List<NameColumn>()
+  for at, name in names {
+    is_repeat = name_headings.has(name) and names[..at].has(name)
+    if is_repeat or name.ends_with("qualifier") or name.ends_with(" reso") {
+      columns.push(:whole(at))
+    }
+  }
+
+  columns
 }
 
 fn column(names: [Text], choices: [Str]) -> Int? {
