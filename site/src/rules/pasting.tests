@@ -216,3 +216,12 @@ test "a doubtful find doesn't date a species, whichever column has the doubt" {
 }
 
 expect described("Genus\u{a0},Species,Oldest,Youngest\nAus,bus,9,8") == ["Find 1|Aus bus|9–8|"]
+
+test "rows aren't read by position under a header that isn't understood" {
+  text = each(
+    "Taxon,Oldest (ka),Youngest (ka)\nMammuthus primigenius,40,30",
+    "Genus,Species,FAD,LAD\nVelociraptor,mongoliensis,75,71",
+    "Species,Identified as,From,To\nAus cf. bus,Aus bus,75,71",
+  )
+  expect study_of(text).finds == []
+}
