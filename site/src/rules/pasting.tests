@@ -1,3 +1,4 @@
+import random
 import ./finds { Evidence }
 import ./studies { empty_study }
 import ./surveys { survey }
@@ -224,4 +225,23 @@ test "rows aren't read by position under a header that isn't understood" {
     "Species,Identified as,From,To\nAus cf. bus,Aus bus,75,71",
   )
   expect study_of(text).finds == []
+}
+
+// A heading that's understood, one that isn't, and what the column holds.
+const catalogue = [
+  ("Specimen", "Reg. no.", "A1"),
+  ("Taxon", "Fossil", "Aus bus"),
+  ("Oldest", "Oldest (ka)", "40"),
+  ("Youngest", "LAD", "30"),
+]
+
+test "under a header in any order, a row is read as it says, or else refused" (seed: u32) {
+  var rng = random.new(seed), columns = catalogue.list()
+  rng.shuffle(edit columns)
+  odd = columns[rng.below(4)].0
+  headings = columns.map(it => if it.0 == odd { it.1 } else { it.0 })
+  earlier = each("", "Find,Taxon,Oldest,Youngest\n", "Finds of 1998\n")
+  text = "{earlier}{headings.join(",")}\n{columns.map(it => it.2).join(",")}"
+  read = study_of(text).finds.map(it => "{it.taxon.identification()} {it.age.text()}")
+  expect read == if odd == "Specimen" { ["Aus bus 40–30"] } else { [] }
 }
