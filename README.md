@@ -87,6 +87,13 @@ counts as a space.
   A mark by itself doesn't say which name it's about, so that row is refused. A mark in any other
   column, such as Notes, isn't seen.
 
+## How a list is read
+
+- **A header** needs an identifying column and both ages. Those are called Oldest, Oldest age, Max,
+  Max age or `max_ma`, and likewise Youngest or Min, with or without "(Ma)". A header that has only
+  some of the three is refused with all of its rows, since "Oldest (ka)" would be read as millions.
+  One with none of them is skipped as a bad line, and its rows are read by position.
+
 ## The rules, and what's proved
 
 These are proved for every outline and every set of finds, in `site/src/rules`. The first five are

@@ -8,6 +8,15 @@ import ./finds { Find }
 import ./marks { has_hedge, is_tentative, plain_words }
 import ./studies { Study, tidy_name }
 
+const name_headings: List<Text> = [
+  "identified as", "identification", "accepted name", "taxon", "species", "name", "identified name",
+  "genus",
+]
+
+const oldest_headings: List<Text> = ["oldest", "oldest age", "max ma", "max age", "max"]
+const youngest_headings: List<Text> = ["youngest", "youngest age", "min ma", "min age", "min"]
+const needed_headings = name_headings + oldest_headings + youngest_headings
+
 pub type Outcome = added(Find) | corrected(Find) | unchanged(Find) | refused(Text)
 
 // What a pasted line would do to the study.
@@ -36,7 +45,7 @@ pub fn read_pasted(text: Str, study: Study) -> List<Line> {
     }
   }
 
-  var intake = Intake(study), header: Columns? = none, lines = List<Line>()
+  var intake = Intake(study), layout = Layout.by_position, lines = List<Line>()
   separator = csv.guess_separator(text)
   leniency = csv.Leniency { quotes: :allow_bare, trim_around_quotes: true }
   repaired = csv.repair(text, separator, leniency)
@@ -56,12 +65,15 @@ pub fn read_pasted(text: Str, study: Study) -> List<Line> {
 
     if not has_row { break }
     if reader.row.all(cell => cell.is_blank()) { continue }
-    if columns_named(reader.row) is some(columns) {
-      header = columns
+    names = reader.row.map(heading_in)
+    if columns_named(names) is some(columns) {
+      layout = :under(columns)
       continue
     }
 
-    outcome = intake.admit(entry_in(reader.row, header, intake.known)) catch e {
+    if is_like_a_header(names, layout) { layout = :under_unknown_header }
+
+    outcome = intake.admit(entry_in(reader.row, layout, intake.known)) catch e {
       Outcome.refused(e.message)
     }
 
@@ -71,6 +83,8 @@ pub fn read_pasted(text: Str, study: Study) -> List<Line> {
   intake.label_the_rest(edit lines)
   lines
 }
+
+type Layout = by_position | under(Columns) | under_unknown_header
 
 // Where each part of an entry is in a row.
 data Columns {
@@ -87,10 +101,18 @@ data Columns {
 
 type NameColumn = whole(Int) | split(genus: Int, species: Int)
 
-fn entry_in(row: [Text], header: Columns?, known: Known) -> Entry {
-  if header is some(columns) { return columns.entry(row, known) }
+fn entry_in(row: [Text], layout: Layout, known: Known) -> Entry {
+  match layout {
+    :by_position => entry_by_position(row)
+    :under(columns) => columns.entry(row, known)
+    :under_unknown_header => fail Mistake {
+      message: "The header isn’t understood. It needs columns called Taxon, Oldest and Youngest, with ages in millions of years.",
+    }
+  }
+}
 
-  // Without a header, the label is optional, so the place of the first age says if there is one.
+fn entry_by_position(row: [Text]) -> Entry {
+  // The label is optional, so the place of the first age says if there is one.
   has_label = row.size > 3 and time_in(row[1]) is none
   first = if has_label { 1 } else { 0 }
   rest = row[min(first + 3, row.size)..].filter(cell => not cell.is_blank())
@@ -108,8 +130,7 @@ fn entry_in(row: [Text], header: Columns?, known: Known) -> Entry {
 }
 
 // Returns none unless the row is a header. The Paleobiology Database's names are among these.
-fn columns_named(row: [Text]) -> Columns? {
-  names = row.map(heading_in)
+fn columns_named(names: [Text]) -> Columns? {
   identifying = name_columns(names)
   Columns {
     label: column(names, [
@@ -118,20 +139,27 @@ fn columns_named(row: [Text]) -> Columns? {
     name: try identifying.first(),
     other_names: identifying[1..] + doubting_columns(names),
     identified_name: column(names, ["identified name"]),
-    oldest: try column(names, ["oldest", "oldest age", "max ma", "max age", "max"]),
-    youngest: try column(names, ["youngest", "youngest age", "min ma", "min age", "min"]),
+    oldest: try column(names, oldest_headings),
+    youngest: try column(names, youngest_headings),
     locality: column(names, ["locality", "site", "formation", "place", "notes", "note"]),
   }
+}
+
+// It has a heading and no age. Under a header, "species" and "genus" may just be a find's rank.
+fn is_like_a_header(names: [Text], layout: Layout) -> Bool {
+  has_heading = names.any(name => {
+    is_rank = layout is :under(_) and name is "species" | "genus"
+    not is_rank and needed_headings.has(name)
+  })
+
+  has_heading
+    and names.count(name => not name.is_empty()) >= 3
+    and names.all(name => time_in(name) is none)
 }
 
 fn heading_in(cell: Text) -> Text {
   tidy_name(cell.lower_ascii().replace("_", " ").replace("(ma)", ""))
 }
-
-const name_headings: List<Text> = [
-  "identified as", "identification", "accepted name", "taxon", "species", "name", "identified name",
-  "genus",
-]
 
 // The columns that identify a find, with the best first.
 fn name_columns(names: [Text]) -> List<NameColumn> {
@@ -156,7 +184,7 @@ fn doubting_columns(names: [Text]) -> List<NameColumn> {
   columns
 }
 
-fn column(names: [Text], choices: [Str]) -> Int? {
+fn column(names: [Text], choices: [Text]) -> Int? {
   for choice in choices {
     if names.find_where(name => name == choice) is some(at) { return at }
   }

@@ -245,3 +245,8 @@ test "under a header in any order, a row is read as it says, or else refused" (s
   read = study_of(text).finds.map(it => "{it.taxon.identification()} {it.age.text()}")
   expect read == if odd == "Specimen" { ["Aus bus 40–30"] } else { [] }
 }
+
+test "a find that has a rank and no ages isn't taken for a header" {
+  expect described("Find,Taxon,Rank,Oldest,Youngest\nA,Aus bus,species,,\nB,Aus bus,species,9,8")
+    == ["2: The oldest age is missing.", "B|Aus bus|9–8|"]
+}
