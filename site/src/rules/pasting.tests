@@ -250,3 +250,15 @@ test "a find that has a rank and no ages isn't taken for a header" {
   expect described("Find,Taxon,Rank,Oldest,Youngest\nA,Aus bus,species,,\nB,Aus bus,species,9,8")
     == ["2: The oldest age is missing.", "B|Aus bus|9–8|"]
 }
+
+test "a decimal comma among commas isn't taken for the next age, with a header or a unit" {
+  text = each(
+    "Taxon,Oldest,Youngest\nAus bus,372,2,359",
+    "Taxon,Oldest,Youngest,Locality\nAus bus,372,2,359,Quarry",
+    "Aus bus, 372,2, 359 Ma",
+  )
+  expect study_of(text).finds == []
+}
+
+expect described("Taxon,Oldest,Youngest,Locality\nAus bus,9,8,Ellesmere Island, Nunavut")
+  == ["Find 1|Aus bus|9–8|Ellesmere Island, Nunavut"]
