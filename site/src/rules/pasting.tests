@@ -262,3 +262,20 @@ test "a decimal comma among commas isn't taken for the next age, with a header o
 
 expect described("Taxon,Oldest,Youngest,Locality\nAus bus,9,8,Ellesmere Island, Nunavut")
   == ["Find 1|Aus bus|9–8|Ellesmere Island, Nunavut"]
+
+test "a row is read whole, or else refused, wherever it has a comma" {
+  header =
+    each("", "Find,Taxon,Oldest,Youngest,Locality\n", "Find,Taxon,Oldest,Youngest,Locality,Box\n")
+  point = each(".", ",")
+  unit = each("", " Ma")
+  (oldest, youngest) = each(("372.2", "359"), ("372", "359.5"), ("372.2", "1.5"))
+  locality = each("Quarry", "Quarry, north")
+  ages = "{oldest}{unit},{youngest}{unit}".replace(".", point)
+  box = if header.contains("Box") { ",Top" } else { "" }
+  read = study_of("{header}A1,Aus bus,{ages},{locality}{box}").finds
+    .map(it => "{it.age.text()} {it.locality}")
+
+  // Only a comma in the last cell can be told from those that part the cells.
+  is_clear = point == "." and (box.is_empty() or not locality.has(','))
+  expect read == if is_clear { ["{oldest}–{youngest} {locality}"] } else { [] }
+}
