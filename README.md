@@ -93,6 +93,9 @@ counts as a space.
   Max age or `max_ma`, and likewise Youngest or Min, with or without "(Ma)". A header that has only
   some of the three is refused with all of its rows, since "Oldest (ka)" would be read as millions.
   One with none of them is skipped as a bad line, and its rows are read by position.
+- **A row with more cells than its header** is refused, unless they're the rest of a locality in the
+  last column. So is one with no header and a third number, as "372,2, 359" has. A decimal comma
+  among commas still goes unnoticed if it only pushes an age into a column that the row leaves off.
 
 ## The rules, and what's proved
 

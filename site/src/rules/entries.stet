@@ -112,7 +112,7 @@ pub fn time_in(cell: Str) -> Span? {
 }
 
 // Reads "372.2" or "372,2 Ma". It refuses "1,200", which could mean two things.
-fn age_in(cell: Str) -> Age? {
+pub fn age_in(cell: Str) -> Age? {
   text = tidy_name(cell).lower_ascii()
   number = (text.strip_suffix("ma") else text).trim()
   if number.cut(',').1?.size == 3 { return none }

@@ -2,7 +2,7 @@
 import csv
 import unicode
 import ./entries {
-  Entry, Known, Mistake, is_known_or_plain, is_species, is_subgenus, time_in, whole_name,
+  Entry, Known, Mistake, age_in, is_known_or_plain, is_species, is_subgenus, time_in, whole_name,
 }
 import ./finds { Find }
 import ./marks { has_hedge, is_tentative, plain_words }
@@ -97,6 +97,7 @@ data Columns {
   oldest: Int,
   youngest: Int,
   locality: Int?,
+  count: Size,
 }
 
 type NameColumn = whole(Int) | split(genus: Int, species: Int)
@@ -115,18 +116,25 @@ fn entry_by_position(row: [Text]) -> Entry {
   // The label is optional, so the place of the first age says if there is one.
   has_label = row.size > 3 and time_in(row[1]) is none
   first = if has_label { 1 } else { 0 }
-  rest = row[min(first + 3, row.size)..].filter(cell => not cell.is_blank())
-  if rest.first()?.trim().to_float() is not none {
-    fail Mistake { message: "There are more than two ages. Write decimals with a point." }
-  }
-
   Entry {
     label: if has_label { row[0] } else { "" },
     identification: cell(row, first),
     oldest: cell(row, first + 1),
     youngest: cell(row, first + 2),
-    locality: rest.join(", "),
+    locality: locality_from(row, first + 3),
   }
+}
+
+// A locality at the end of a row may have commas. If it starts with a number, one of the commas was
+// an age's, as in "372,2".
+fn locality_from(row: [Text], start: Int) -> Text {
+  rest = row[min(start, row.size)..].filter(cell => not cell.is_blank())
+  if rest.first() is some(cell)
+      and (cell.trim().to_float() is not none or age_in(cell) is not none) {
+    fail Mistake { message: "There are more than two ages. Write decimals with a point." }
+  }
+
+  rest.join(", ")
 }
 
 // Returns none unless the row is a header. The Paleobiology Database's names are among these.
@@ -142,6 +150,7 @@ fn columns_named(names: [Text]) -> Columns? {
     oldest: try column(names, oldest_headings),
     youngest: try column(names, youngest_headings),
     locality: column(names, ["locality", "site", "formation", "place", "notes", "note"]),
+    count: names.size,
   }
 }
 
@@ -193,12 +202,19 @@ fn column(names: [Text], choices: [Text]) -> Int? {
 }
 
 fn Columns.entry(self, row: [Text], known: Known) -> Entry {
+  is_too_long = row[min(@count, row.size)..].any(cell => not cell.is_blank())
+  if is_too_long and @locality != @count - 1 {
+    fail Mistake {
+      message: "There are more cells than the header has. Write decimals with a point, and put quotes round a cell that has a comma.",
+    }
+  }
+
   Entry {
     label: cell(row, @label),
     identification: @identification(row, known),
     oldest: cell(row, @oldest),
     youngest: cell(row, @youngest),
-    locality: cell(row, @locality),
+    locality: if is_too_long { locality_from(row, @count - 1) } else { cell(row, @locality) },
   }
 }
 
