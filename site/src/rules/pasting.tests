@@ -279,3 +279,10 @@ test "a row is read whole, or else refused, wherever it has a comma" {
   is_clear = point == "." and (box.is_empty() or not locality.has(','))
   expect read == if is_clear { ["{oldest}–{youngest} {locality}"] } else { [] }
 }
+
+test "a ditto mark doesn't make the next line a part of a locality" {
+  expect described("A, Aus bus, 9, 8, Cliff\nB, Aus bus, 7, 6, \"\nC, Aus bus, 99, 88, \"") == [
+    "A|Aus bus|9–8|Cliff",
+    "2: A quote mark makes one cell of this line and the next. Take it out, or write out what it stands for.",
+  ]
+}
