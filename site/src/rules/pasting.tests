@@ -286,3 +286,25 @@ test "a ditto mark doesn't make the next line a part of a locality" {
     "2: A quote mark makes one cell of this line and the next. Take it out, or write out what it stands for.",
   ]
 }
+
+test "wherever quote marks fall, each line is read or the curator is told" (
+  one: (u8, u8, u8),
+  other: (u8, u8, u8),
+) {
+  separator = each(",", ", ", "\t", ";")
+  var rows = List.filled_by(4, at => ["L{at}", "Aus bus", "9{at}", "8{at}", "Cliff"].list())
+  for (row, column, how) in [one, other] {
+    edit cell = rows[row % 4][column % 5]
+    cell = if how % 3 == 0 { "\"" } else if how % 3 == 1 { "\"{cell}" } else { "{cell}\"" }
+  }
+
+  if each(false, true) {
+    rows.insert(0, ["Find", "Taxon", "Max", "Min", each("Site", "Box")])
+  }
+
+  lines = read_pasted(rows.map(row => row.join(separator)).join("\n"), empty_study)
+  expect finds_in(lines).size == 4 or lines.any(line => line.outcome is :refused(_))
+}
+
+expect described("A\tAus bus\t9\t8\t\"Bed 3,\nnorth face\"\nB\tAus bus\t7\t6")
+  == ["A|Aus bus|9–8|Bed 3, north face", "B|Aus bus|7–6|"]
