@@ -96,6 +96,8 @@ counts as a space.
 - **A row with more cells than its header** is refused, unless they're the rest of a locality in the
   last column. So is one with no header and a third number, as "372,2, 359" has. A decimal comma
   among commas still goes unnoticed if it only pushes an age into a column that the row leaves off.
+- **A quoted cell** may have several lines, unless one has two ages. That's refused, since it's what
+  a pair of ditto marks makes of the finds between them.
 
 ## The rules, and what's proved
 

@@ -73,7 +73,7 @@ pub fn read_pasted(text: Str, study: Study) -> List<Line> {
 
     if is_like_a_header(names, layout) { layout = :under_unknown_header }
 
-    outcome = intake.admit(entry_in(reader.row, layout, intake.known)) catch e {
+    outcome = intake.admit(entry_in(reader.row, separator, layout, intake.known)) catch e {
       Outcome.refused(e.message)
     }
 
@@ -102,13 +102,30 @@ data Columns {
 
 type NameColumn = whole(Int) | split(genus: Int, species: Int)
 
-fn entry_in(row: [Text], layout: Layout, known: Known) -> Entry {
+fn entry_in(row: [Text], separator: csv.Separator, layout: Layout, known: Known) -> Entry {
+  if row.any(cell => holds_a_row(cell, separator)) { fail lines_run_together() }
+
   match layout {
     :by_position => entry_by_position(row)
     :under(columns) => columns.entry(row, known)
     :under_unknown_header => fail Mistake {
       message: "The header isn’t understood. It needs columns called Taxon, Oldest and Youngest, with ages in millions of years.",
     }
+  }
+}
+
+// A quoted cell may have several lines, but so does all that lies between two ditto marks.
+fn holds_a_row(cell: Str, separator: csv.Separator) -> Bool {
+  cell.has('\n') and cell.lines().any(line => has_two_ages(line, separator))
+}
+
+fn has_two_ages(line: Str, separator: csv.Separator) -> Bool {
+  line.split(separator).list().count(part => time_in(part) is not none) >= 2
+}
+
+fn lines_run_together() -> Mistake {
+  Mistake {
+    message: "A quote mark makes one cell of this line and the next. Take it out, or write out what it stands for.",
   }
 }
 
@@ -128,10 +145,14 @@ fn entry_by_position(row: [Text]) -> Entry {
 // A locality at the end of a row may have commas. If it starts with a number, one of the commas was
 // an age's, as in "372,2".
 fn locality_from(row: [Text], start: Int) -> Text {
-  rest = row[min(start, row.size)..].filter(cell => not cell.is_blank())
-  if rest.first() is some(cell)
-      and (cell.trim().to_float() is not none or age_in(cell) is not none) {
+  rest = row[min(start, row.size)..].filter(it => not it.is_blank())
+  if rest.first() is some(first)
+      and (first.trim().to_float() is not none or age_in(first) is not none) {
     fail Mistake { message: "There are more than two ages. Write decimals with a point." }
+  }
+
+  if cell(row, start).has('\n') and row[start + 1..].any(it => not it.is_blank()) {
+    fail lines_run_together()
   }
 
   rest.join(", ")

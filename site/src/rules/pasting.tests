@@ -306,5 +306,7 @@ test "wherever quote marks fall, each line is read or the curator is told" (
   expect finds_in(lines).size == 4 or lines.any(line => line.outcome is :refused(_))
 }
 
+expect study_of("A,Aus bus,9,8,\"\n\",Aus bus,99,88,Cliff").finds == []
+
 expect described("A\tAus bus\t9\t8\t\"Bed 3,\nnorth face\"\nB\tAus bus\t7\t6")
   == ["A|Aus bus|9–8|Bed 3, north face", "B|Aus bus|7–6|"]
