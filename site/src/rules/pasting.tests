@@ -310,3 +310,10 @@ expect study_of("A,Aus bus,9,8,\"\n\",Aus bus,99,88,Cliff").finds == []
 
 expect described("A\tAus bus\t9\t8\t\"Bed 3,\nnorth face\"\nB\tAus bus\t7\t6")
   == ["A|Aus bus|9–8|Bed 3, north face", "B|Aus bus|7–6|"]
+
+test "a locality's own punctuation isn't taken for what parts the cells" {
+  expect described("Aus bus\t9\t8\tQuarry, Town, County, State, Country")
+    == ["Find 1|Aus bus|9–8|Quarry, Town, County, State, Country"]
+  text = "A, Aus bus, 9, 8\nB, Aus bus, 9, 8, Quarry; north\nC, Aus bus, 9, 8, Cliff, east; top"
+  expect study_of(text).finds.size == 3
+}
