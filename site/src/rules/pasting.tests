@@ -317,3 +317,22 @@ test "a locality's own punctuation isn't taken for what parts the cells" {
   text = "A, Aus bus, 9, 8\nB, Aus bus, 9, 8, Quarry; north\nC, Aus bus, 9, 8, Cliff, east; top"
   expect study_of(text).finds.size == 3
 }
+
+test "a list is read whichever of its rows have labels and localities" (rows: List<(Bool, u8)>) {
+  separator = each(", ", ",", "\t", ";")
+  localities = ["", "Cliff", "Cliff; top", "Cliff, east; top", "A, B, C, D, E, F", "a|b|c|d|e|f"]
+  var lines = List<Text>()
+  for at, (has_label, pick) in rows {
+    cells: List<Text> = [
+      if has_label { "L{at}" } else { "" },
+      "Aus bus",
+      "9",
+      "8",
+      localities[pick % localities.size],
+    ]
+    lines.push(cells.filter(it => not it.is_empty()).join(separator))
+  }
+
+  expect study_of(lines.join("\n")).finds.map(it => "{it.taxon.name} {it.age.text()}")
+    == List.filled(rows.size, "Aus bus 9–8")
+}
