@@ -46,7 +46,7 @@ pub fn read_pasted(text: Str, study: Study) -> List<Line> {
   }
 
   var intake = Intake(study), layout = Layout.by_position, lines = List<Line>()
-  separator = csv.guess_separator(text)
+  separator = separator_of(text)
   leniency = csv.Leniency { quotes: :allow_bare, trim_around_quotes: true }
   repaired = csv.repair(text, separator, leniency)
   var reader = csv.reader(repaired, separator)
@@ -82,6 +82,15 @@ pub fn read_pasted(text: Str, study: Study) -> List<Line> {
 
   intake.label_the_rest(edit lines)
   lines
+}
+
+// The library's guess goes by a header, and a list may have none. So it gives way to a separator
+// that parts the ages in more of the first lines.
+fn separator_of(text: Str) -> csv.Separator {
+  lines = text.lines()
+  sample = lines[..min(lines.size, 20)].map(line => line.replace("\"", ""))
+  choices: List<csv.Separator> = [csv.guess_separator(text), '\t', ',', ';']
+  choices.max_by(it => sample.count(line => has_two_ages(line, it))) else panic("there are choices")
 }
 
 type Layout = by_position | under(Columns) | under_unknown_header
