@@ -336,3 +336,12 @@ test "a list is read whichever of its rows have labels and localities" (rows: Li
   expect study_of(lines.join("\n")).finds.map(it => "{it.taxon.name} {it.age.text()}")
     == List.filled(rows.size, "Aus bus 9–8")
 }
+
+test "a line with no label isn't taken for a find that the same list corrects" {
+  var study = study_of("A1, Aus bus, 9, 8")
+  (corrected, other) = ("A1, Aus bus, 7, 6", "Aus bus, 9, 8")
+  study.add_finds(
+    finds_in(read_pasted(each("{corrected}\n{other}", "{other}\n{corrected}"), study))
+  )
+  expect study.finds.size == 2 and first_appearance(study, "Aus bus") == "9–8"
+}
