@@ -345,3 +345,32 @@ test "a line with no label isn't taken for a find that the same list corrects" {
   )
   expect study.finds.size == 2 and first_appearance(study, "Aus bus") == "9–8"
 }
+
+type Label = none_given | a | b | c
+
+fn list_of(rows: [(Label, Bool)]) -> Text {
+  rows
+    .map(((label, is_old)) => {
+      "{if label == :none_given { "" } else { label.name }}, Aus bus, {if is_old { 9 } else { 7 }}, 6"
+    })
+    .join("\n")
+}
+
+test "each line that's read has a find of its own in the study, and a second paste adds none" (
+  earlier: List<(Label, Bool)>,
+  rows: List<(Label, Bool)>,
+) {
+  var study = study_of(list_of(earlier))
+  lines = read_pasted(list_of(rows), study)
+  study.add_finds(finds_in(lines))
+  ages = lines.filter_map(line => match line.outcome {
+    :added(it) | :corrected(it) | :unchanged(it) => it.age
+    :refused(_) => none
+  })
+
+  for age in ages {
+    expect study.finds.count(it => it.age == age) >= ages.count(it => it == age)
+  }
+
+  expect finds_in(read_pasted(list_of(rows), study)) == []
+}
