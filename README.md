@@ -98,6 +98,8 @@ counts as a space.
   among commas still goes unnoticed if it only pushes an age into a column that the row leaves off.
 - **A quoted cell** may have several lines, unless one has two ages. That's refused, since it's what
   a pair of ditto marks makes of the finds between them.
+- **A line with no label** is taken for a saved find with the same taxon, ages and locality, unless
+  another line of the list already stands for that find.
 
 ## The rules, and what's proved
 

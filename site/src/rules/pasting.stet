@@ -294,19 +294,12 @@ type Intake {
   known: Known,
   // The study's finds, by the key of their labels.
   held: Map<Text, Find>,
-  // How many of the study's finds could be the one that a line with no label means.
-  unmatched: Map<Find, Int>,
   pasted_labels: Set<Text> = Set(),
 }
 
 fn Intake.new(study: Study) -> Intake {
-  var unmatched = Map<Find, Int>()
-  for find in study.finds {
-    unmatched.get_or_insert(Find { ..find, label: "", is_set_aside: false }, 0) += 1
-  }
-
   held = Map.of(study.finds, find => (unicode.name_key(find.label), find))
-  Intake { known: study.known_taxa(), held, unmatched }
+  Intake { known: study.known_taxa(), held }
 }
 
 fn Intake.admit(edit self, entry: Entry) -> Outcome {
@@ -323,16 +316,13 @@ fn Intake.admit(edit self, entry: Entry) -> Outcome {
   }
 
   @known[unicode.name_key(find.taxon.name)] = find.taxon
-  if edit @unmatched.get(find) is some(count) and count > 0 {
-    count -= 1
-    return :unchanged(find)
-  }
-
+  if label.is_empty() { return :added(find) }
   held = @held.get(label) else return :added(find)
   if find == (Find { ..held, is_set_aside: false }) { :unchanged(find) } else { :corrected(find) }
 }
 
-// This comes last, so that a made-up label is never one that a later line has.
+// A line with no label is a saved find that's just like it, or else gets a label. This comes last,
+// so that neither the find nor the label is one that a later line has.
 fn Intake.label_the_rest(self, edit lines: List<Line>) {
   claim lines.size == old lines.size
   claim every at, line in old lines {
@@ -340,14 +330,31 @@ fn Intake.label_the_rest(self, edit lines: List<Line>) {
       and lines[at].outcome.find()?.age == line.outcome.find()?.age
   }
 
-  var number = 1
+  var unmatched = @unclaimed_finds(), number = 1
   for edit line in lines {
     :added(find) = edit line.outcome else continue
     if not find.label.is_empty() { continue }
+    if edit unmatched.get(find) is some(count) and count > 0 {
+      count -= 1
+      line.outcome = :unchanged(copy find)
+      continue
+    }
+
     while @held.has("find {number}") or @pasted_labels.has("find {number}") { number += 1 }
     find.label = "Find {number}"
     number += 1
   }
+}
+
+// How many of the study's finds could be the one that a line with no label means.
+fn Intake.unclaimed_finds(self) -> Map<Find, Int> {
+  var counts = Map<Find, Int>()
+  for label, find in @held {
+    if @pasted_labels.has(label) { continue }
+    counts.get_or_insert(Find { ..find, label: "", is_set_aside: false }, 0) += 1
+  }
+
+  counts
 }
 
 // The finds that are new or corrected.
