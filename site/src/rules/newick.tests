@@ -36,3 +36,9 @@ test "whatever is read is a sound tree" (picks: List<u8>) {
   tops = read(picks.map(at => pieces[at % pieces.size]).join("")) catch _ { return }
   expect Tree { name: "Read", tops }.is_sound()
 }
+
+test "a name after a branch length isn't dropped when its comma is missing" {
+  expect read(each("(Aus_bus:1\nCus_dus,Eus_fus);", "(Aus_bus,Cus_dus):0.1 Root;")) fails Mistake {
+    ..,
+  }
+}
