@@ -42,3 +42,16 @@ test "a name after a branch length isn't dropped when its comma is missing" {
     ..,
   }
 }
+
+test "a tree that lacks any one character keeps all of its names, or is refused" {
+  length = each("", ":1", ": 2.5e-3 ", ":NaN")
+  other = each("", ":3")
+  whole = "((Aus{length}, Bus{other})Cus{length},Dus{other})Eus{length};"
+  names = ["Aus", "Bus", "Cus", "Dus", "Eus"]
+  expect write_newick(read(whole)) == "((Aus,Bus)Cus,Dus)Eus;"
+
+  at = each(0..whole.size)
+  damaged = "{whole[..at]}{whole[at + 1..]}"
+  kept = write_newick(read(damaged)) catch _ { return }
+  expect names.filter(name => damaged.contains(name) and not kept.contains(name)) == []
+}
