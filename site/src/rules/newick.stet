@@ -56,9 +56,15 @@ fn Reader.label(edit self) -> Text {
     @input.eat_until_one_of(punctuation).replace("_", " ")
   }
 
-  if @input.eat_token(":") { _ = @input.eat_until_one_of(punctuation) }
+  if @input.eat_token(":") and not is_length(tidy_name(@input.eat_until_one_of(punctuation))) {
+    fail @expected("only a number after the colon")
+  }
+
   tidy_name(name)
 }
+
+// R writes "NA" or "NaN" for a length that isn't known.
+fn is_length(text: Str) -> Bool { text is "" | "NA" | "NaN" or text.to_float() is not none }
 
 // Inside quotes, a quote is written twice.
 fn Reader.quoted(edit self) -> Text {
