@@ -181,3 +181,10 @@ test "a saved copy's unnamed group doesn't clash with one that's made in another
   study.move_branch("a", :beside("b"))
   expect read_study(write_study(study)) == study
 }
+
+test "a group's capitals can be corrected when another tree has it too" {
+  var study = two_trees()
+  study.add_tree(copy study.tree())
+  expect study.rename_taxon("G", "g") == "g"
+  expect names(study) == ["a b", "g a b", "g a b"]
+}
