@@ -105,6 +105,23 @@ test "a study can be saved and read back after any edits" (changes: List<Edit>) 
   }
 }
 
+test "after any edits, a taxon takes a new name or new capitals just as they're typed" (
+  changes: List<Edit>,
+) {
+  var study = two_trees()
+  for change in changes {
+    study.apply(change) catch _ { continue }
+  }
+
+  for taxon in study.tree().taxa().filter(it => not is_placeholder(it.name)) {
+    for typed in ["Unused", taxon.name.upper_ascii(), taxon.name.lower_ascii()] {
+      var next = copy study
+      _ = next.rename_taxon(taxon.name, typed)
+      expect next.tree().branch(typed)?.taxon.rank == taxon.rank and next.is_sound()
+    }
+  }
+}
+
 // Text from a paper or a web page may have any kind of space.
 const spaces = [" ", " ", " ", "\u{a0}", "\u{2009}", "\u{202f}", "\u{3000}", "\u{2009} "]
 
