@@ -184,7 +184,10 @@ pub fn Study.rename_taxon(edit self, name: Str, typed: Str) -> Text {
   }
 
   taxon = (@tree().branch(name) else return name).taxon
-  sharing = @trees_that_share(name)
+
+  // A name has one spelling throughout the study, so new capitals go to every tree.
+  is_respelled = unicode.name_key(tidy_name(typed)) == unicode.name_key(name)
+  sharing = if is_respelled { @every_tree() } else { @trees_that_share(name) }
 
   // The taxon's own name isn't in its way, since the change may be just to its capitals.
   var others = copy self
@@ -206,8 +209,10 @@ pub fn Study.remove_taxon(edit self, name: Str) {
 
 // A taxon that has finds belongs to the whole study. Any other is just a part of one tree.
 fn Study.trees_that_share(self, name: Str) -> List<Int> {
-  if @finds_of(name).is_empty() { [@shown] } else { List.filled_by(@trees.size, at => Int(at)) }
+  if @finds_of(name).is_empty() { [@shown] } else { @every_tree() }
 }
+
+fn Study.every_tree(self) -> List<Int> { List.filled_by(@trees.size, at => Int(at)) }
 
 // Fails unless the taxon can be added to these trees.
 fn Study.free_name(self, taxon: Taxon, trees: [Int]) -> Taxon {
