@@ -33,7 +33,8 @@ Every edit can be undone. The browser keeps one study at a time, and the menu un
 and opens copies, and downloads the gaps as CSV. The two examples have real species, but their ages
 are approximate and their labels are made up. Your first finds replace an example that you haven't
 changed. One that you have changed stays, unless you tick the box. If the saved study can't be read,
-the page says so and offers its text, until you discard that.
+the page says so and offers its text, until you discard that. Undo lasts until the page is reloaded,
+or another tab changes the study or shows another tree.
 
 ## How an identification is read
 
@@ -114,18 +115,18 @@ call that panics or never ends.
 | Uncertain ages remain ranges. | A row's gap runs from the date of all its sisters' finds to its own date, and a branch at the top has none. Whatever the finds' true ages are, its true first appearance and its true gap are inside their ranges. A stretch that's called certain is then all missing. | `readings.stet`, `ghosts.stet` |
 | Each missing stretch is counted once. | Whatever the true ages are, the total holds the sum of every branch's gap, each taken from its split to its own first appearance. So do the totals inside a group and for an offered move. A member's certain gap never starts before its group has appeared. | `surveys.stet`, `outlines.stet`, `ghosts.stet` |
 | A key find is one that matters. | The list has just the finds without which some branch would have another date, once each. Each has just those dates, and what each would become. Those with the most dates come first, and then the oldest. | `key_finds.stet` |
-| A doubtful find isn't filed as a species. | An identification in which a mark of doubt is found gives a group, or is refused. A question mark is found wherever it is. One word is never filed as a species, whatever the study's taxa are called. A name with no mark gives the study's taxon of that name, or else a new one. It's refused only if it's blank, is like "Node 1", or is a group's name that a species has been given. If any identifying column has a mark, what's read has one too, or isn't a species. | `entries.stet`, `marks.stet`, `pasting.stet` |
-| No find makes a group out of a species. | In any pasted list, each find is of a taxon that the study has, or of one with the rank that its name alone would give it. | `pasting.stet` |
+| A doubtful find isn't filed as a species. | An identification in which a mark of doubt is found gives a group, or is refused. A question mark is found wherever it is. One word is never filed as a species, whatever the study's taxa are called. A name with no mark gives the study's taxon of that name, or else a new one. It's refused only if it's blank, is like "Node 1", or is a group's name that a species has been given. If any column that was found to identify it has a mark, what's read has one too, or isn't a species. | `entries.stet`, `marks.stet`, `pasting.stet` |
+| No find makes a group out of a species. | In any pasted list, each find that's read is of a taxon that the study has, or of one with the rank that its name alone would give it. | `pasting.stet` |
 | A stage is never an exact age. | A find's range runs from the start of its oldest cell to the end of its youngest. It's exact only if both are that number. Two times that leave a range are accepted. | `entries.stet` |
 | A find is saved as it was read. | Adding finds keeps each one's taxon and ages, and loses none but to a later find with its label. After finds or a tree are added, every find has a place in every tree. | `studies.stet` |
 | A saved find isn't refiled unasked. | A correction that leaves the Identification field as it was keeps the find's taxon. Renaming a taxon changes no find's rank or ages. | `entries.stet`, `studies.stet` |
-| A move keeps every taxon. | If no name is in a tree twice, a move keeps each taxon once, and only unnamed groups come or go. It touches no find and no other tree. It's made unless it's into itself, into a species, to nowhere or too deep. Ungrouping keeps the named members. | `branches.stet`, `studies.stet` |
+| A move keeps every taxon. | If no name is in a tree twice, a move keeps each taxon once, and only unnamed groups come or go. It touches no find and no other tree. It's refused only if it's into itself, into a species, to nowhere or too deep. Ungrouping keeps the named members. | `branches.stet`, `studies.stet` |
 
 **Checked whenever a study is opened or saved:** that no name is in a tree twice, that it means the
 same taxon in every tree, that labels differ, and that every find still has a place in every tree.
-An edit that failed that check would be undone. Rows are looked up by name, so a row's proved figures are its own only while names
-differ. Generated series of pastes, corrections, Newick trees, moves, renamings and deletions are
-saved and read back after each step.
+An edit that failed that check would be undone. Rows are looked up by name, so a row's proved
+figures are its own only while names differ. Generated series of pastes, corrections, Newick trees,
+moves, renamings and deletions are saved and read back after each step.
 
 The rest is only tested.
 
@@ -137,9 +138,12 @@ The rest is only tested.
   telling a subgenus or an unnamed group, and reading a number or a stage. The forms of
   identification above are tried in ten layouts, and in lists of several lines in any order. Every
   pair of names in the time scale is tried as a find's ages.
-- Splitting a pasted list into cells, telling which column is which, and reading Newick.
-- **Where a move puts a branch,** and that it changes no other relationship, which are compared with
-  a slow model. The same goes for the total without a key find.
+- **That each pasted line is read or refused,** and which are already in the study. The same goes
+  for splitting a list into cells, telling which column is which, and reading Newick.
+- **That a move, an ungrouping or a renaming is made at all,** since their claims only say what's
+  kept. Where a move puts a branch, and that it changes no other relationship, are compared with a
+  slow model. The same goes for the total without a key find.
+- **That a study with the curator's work in it isn't replaced unasked,** for each kind of edit.
 - All that the page shows, and the CSV that it writes. Page tests compare its figures and lists with
   answers worked out by hand, and measure its bars against its axis.
 
@@ -164,6 +168,8 @@ rests on it.
   while a species has been renamed to just that.
 - **A stage's name** never gives an exact age. "Famennian" to "Frasnian" is the wrong way round, and
   would leave only the boundary between them, so it's refused. So is "Famennian" to 372.2.
+- **A Newick tip** is a name just as it's written, so "Allosaurus_sp." isn't the group Allosaurus, and
+  gets none of its finds.
 - **A tree** can be 100 levels deep. With 500 species and 5,000 finds, a move took about half a
   second in a test build.
 
