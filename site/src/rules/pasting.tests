@@ -1,5 +1,7 @@
 import random
+import ./branches { Tree }
 import ./finds { Evidence }
+import ./newick { read_newick }
 import ./studies { empty_study }
 import ./surveys { survey }
 
@@ -373,4 +375,64 @@ test "each line that's read has a find of its own in the study, and a second pas
   }
 
   expect finds_in(read_pasted(list_of(rows), study)) == []
+}
+
+fn study_with(newick: Str) -> Study {
+  var study = empty_study
+  study.add_tree(Tree { name: "Pasted", tops: read_newick(newick, Map()) })
+  study
+}
+
+fn gap_of(study: Study, name: Str) -> Text? {
+  survey(study.tree(), Evidence(study.finds)).readings.get(name)?.ghost?.length().text()
+}
+
+fn refused_as_doubtful(name: Str, line: Int = 1) -> Text {
+  "{line}: “{name}” is doubtful. Name a group that it surely belongs to, as in “Tetrapoda indet.”"
+}
+
+test "a doubtful find doesn't date the group that it doubts" {
+  var study = study_with("(Tiktaalik_roseae,Tetrapoda);")
+  text = """
+    T1, Tiktaalik roseae, 379, 375
+    T2, Tetrapoda indet., 365, 361
+    T3, Tetrapoda (?), 391, 389
+    """
+  expect described(text, study: study)[2] == refused_as_doubtful("Tetrapoda (?)", line: 3)
+  study.add_finds(finds_in(read_pasted(text, study)))
+  expect first_appearance(study, "Tetrapoda") == "365–361"
+  expect gap_of(study, "Tetrapoda") == "10–18" and gap_of(study, "Tiktaalik roseae") is none
+}
+
+test "a group's name with only doubt after it is refused" {
+  name = each("Tetrapoda ?", "Tetrapoda cf.", "Tetrapoda (?) indet.", "Ostrea (Lopha) (?)")
+  expect described("A, {name}, 9, 8") == [refused_as_doubtful(name)]
+}
+
+test "doubt about a species still gives its genus" {
+  name = each("Allosaurus ? fragilis", "Allosaurus fragilis (?)", "Allosaurus sp.?")
+  expect described("A, {name}, 9, 8") == ["A|Allosaurus indet.|9–8|"]
+}
+
+test "a group with a name like a species' takes only the finds that are sure of it" {
+  study = study_with("(Homo_sapiens_idaltu,Homo_sapiens_sapiens)Homo_sapiens;")
+  name = each("Homo sapiens (?)", "Homo sapiens?")
+  expect described("A, {name}, 9, 8\nB, Homo sapiens, 9, 8", study: study)
+    == [refused_as_doubtful(name), "B|Homo sapiens indet.|9–8|"]
+}
+
+test "a Species cell of just a question mark doesn't doubt the genus" {
+  text = """
+    Specimen,Genus,Species,Oldest,Youngest
+    A,Allosaurus,,9,8
+    B,Allosaurus,?,9,8
+    C,Allosaurus,cf.,9,8
+    D,Allosaurus (?),?,9,8
+    """
+  expect described(text) == [
+    "A|Allosaurus indet.|9–8|",
+    "B|Allosaurus indet.|9–8|",
+    refused_as_doubtful("Allosaurus cf.", line: 4),
+    refused_as_doubtful("Allosaurus (?) ?", line: 5),
+  ]
 }

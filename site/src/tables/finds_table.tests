@@ -28,6 +28,17 @@ test "a find that's identified more broadly stops dating its species" {
   expect (gap(tab, "Bus two"), gap(tab, "Cus three"), total(tab)) == ("undated", "", "16–25")
 }
 
+test "a find can't be corrected to a group that it doubts" {
+  tab = open_table()
+  tab.click("Edit A1")
+  tab.type("Identification", "Pair (?)")
+  tab.click("Save")
+  expect tab.texts(css(".problems"))
+    == ["“Pair (?)” is doubtful. Name a group that it surely belongs to, as in “Tetrapoda indet.”"]
+  tab.click("Cancel")
+  expect total(tab) == "34–40"
+}
+
 test "a saved find keeps its taxon until its identification is changed" {
   tab = open_table()
   saved = tab.stored(:local, "study") else panic("the study is saved")
