@@ -1,5 +1,6 @@
 // Starts from the taxon that a curator means, writes it in each form and layout that README.md
 // lists, and expects to read that taxon back.
+import unicode
 import ./finds { Taxon }
 import ./pasting { finds_in, read_pasted }
 import ./studies { Study, empty_study }
@@ -240,4 +241,65 @@ test "in a list of any forms, each find is of the taxon that's meant" (
     picks.map(((is_sure, at)) => if is_sure { sure[at % sure.size] } else { all[at % all.size] })
   taxa = filed(List.filled_by(drawn.size, at => "A{at}, {drawn[at].whole()}, 9, 8"), is_one_list)
   for at, it in drawn { expect taxa.get("A{at}") == it.meant }
+}
+
+// A group of each kind. Those with a name like a species' are groups only in a study that has them.
+const groups = ["Tetrapoda", "Ostrea (Lopha)", "Homo sapiens", "Crown group birds", "Clade [N]"]
+
+fn study_with_groups() -> Study {
+  var study = empty_study
+  for name in groups { _ = study.add_group(name) }
+  study
+}
+
+// Each way to put one of these marks after a name, or after another mark.
+fn attached(marks: [Str]) -> List<Text> {
+  frames = [" _", "\u{a0}_", "(_)", " (_)", " ( _ )", "[_]", " [_]", " [ _ ]"]
+  spelled = marks.flat_map(mark => ["{mark}", mark.upper_ascii(), mark.replace(".", "")])
+  frames.flat_map(frame => spelled.map(mark => frame.replace("_", mark)))
+}
+
+fn doubts() -> List<Text> {
+  attached(["?", "cf.", "aff."]) + ["?", "?indet.", " ?sp.", " cf.sp.", " (aff. n. sp.)", " cf.?"]
+}
+
+fn is_refused_as_doubtful(list: Str, study: Study) -> Bool {
+  advice = "is doubtful. Name a group that it surely belongs to, as in “Tetrapoda indet.”"
+  read_pasted(list, study) is [line] and line.outcome is :refused(why) and why.ends_with(advice)
+}
+
+test "a group with doubt after it is refused, however it's written and laid out" {
+  (name, study) = (groups[each(0..groups.size)], study_with_groups())
+  lists = doubts().flat_map(doubt => {
+    joined = layouts(Written { genus: "{name}{doubt}", rest: "", meant: none }, name)
+    repeated = "Genus,Species,Max,Min\n{name},{name}{doubt},9,8"
+    joined + [repeated]
+  })
+
+  expect lists.filter(list => not is_refused_as_doubtful(list, study)) == []
+}
+
+test "of the marks after a group, the first says whether it's doubted" (later: List<u16>) {
+  (marks, study) = (doubts() + attached(broad_marks) + attached(new_marks), study_with_groups())
+  tail = later.map(at => copy marks[at % marks.size]).join("")
+  for name in groups {
+    for doubt in ["?", " (?)", " cf.", " [aff.]"] {
+      expect is_refused_as_doubtful("{name}{doubt}{tail}, 9, 8", study)
+    }
+
+    for rest in ["sp.", "(indet.)", "n. sp. A", "cf. bus", "? bus"] {
+      expect is_read_as("{name} {rest}{tail}, 9, 8", study, group(name))
+    }
+  }
+}
+
+test "doubt in a Species cell is about the genus, unless it's just a question mark" {
+  (name, study) = (groups[each(0..groups.size)], study_with_groups())
+  misread = doubts().filter(doubt => {
+    list = "Genus,Species,Oldest,Youngest\n{name},{doubt},9,8"
+    if unicode.trim(doubt) == "?" { return not is_read_as(list, study, group(name)) }
+    not is_refused_as_doubtful(list, study)
+  })
+
+  expect misread == []
 }
