@@ -47,16 +47,21 @@ each line's taxon and rank before anything is added.
 | Allosaurus fragilis sp. nov. | the species Allosaurus fragilis |
 | Allosaurus, Allosaurus n. sp. | the group Allosaurus |
 | Allosaurus sp., Allosaurus indet., Allosaurus cf. fragilis, Allosaurus fragilis? | the group Allosaurus |
-| Allosaurus (indet.), Allosaurus sp.1, Allosaurus cf.fragilis | the group Allosaurus |
+| Allosaurus (indet.), Allosaurus sp.1, Allosaurus sp.?, Allosaurus cf.fragilis, Allosaurus ? fragilis | the group Allosaurus |
 | Allosaurus fragilis (?), Allosaurus fragilis ?, Allosaurus fragilis cf. | the group Allosaurus |
 | Ostrea (Lopha), Ostrea (Lopha) sp. | the group Ostrea (Lopha) |
 | Crown birds indet. | that group if the study has it, or else refused |
 | cf. Allosaurus fragilis, Allosaurus? fragilis, Allosaurus fragilis indet. | refused |
+| Tetrapoda?, Tetrapoda (?), Tetrapoda cf., Tetrapoda (?) indet., Ostrea (Lopha) (?) | refused |
 
 - **The marks of doubt** are "cf.", "aff.", "sp.", "spp.", "gen.", "indet.", "indeterminate",
   "undetermined", "unidentified", "incertae", and any word with a question mark. A mark counts in
   capitals, in round brackets, without its full stop, or with no space after its full stop.
-- **What comes before a mark of doubt is a group.** But a pasted find never makes a group whose name
+- **A doubted group is refused.** That's a group's name followed by nothing but marks, of which the
+  first is a question mark, "cf." or "aff.", however it's spaced or bracketed. It includes a group of
+  the study's with a name like a species', as in "Homo sapiens?". A species' name with such a mark
+  gives its genus.
+- **Otherwise, what comes before a mark of doubt is a group.** But a pasted find never makes a group whose name
   would be read as a species', since that group would take the species' own finds. If the study has
   no such group and the identification ends in "cf.", "aff." or a question mark, the find is of the
   genus, which is the first word. Otherwise it's refused, so make a group such as "Crown birds"
@@ -75,7 +80,8 @@ as, Identification, Accepted name, Taxon, Species, Name, Identified name and Gen
 counts as a space.
 
 - **With both Genus and Species,** any of the others comes first. If there's none, it's the genus
-  followed by the species cell, which may be blank. A species cell that starts with that genus is
+  followed by the species cell, which may be blank. A species cell of just "?" gives the genus,
+  which is the one case where two columns read differently from one. A species cell that starts with that genus is
   the whole name, except that "Bison" and "bison" are Bison bison. A shortened genus, as in
   "B. bison", isn't understood. A row with no genus is refused, unless its species cell is a
   species' whole name.

@@ -3,7 +3,7 @@ import unicode
 import ./ages { Age, Span, in_millions, read_age }
 import ./branches { is_placeholder }
 import ./finds { Find, Rank, Taxon }
-import ./marks { certain_part, ends_in_doubt, has_hedge, plain_words }
+import ./marks { certain_part, doubted_name, ends_in_doubt, has_hedge, plain_words }
 import ./studies { tidy_name }
 import ./timescale { span_named }
 
@@ -119,12 +119,14 @@ pub fn age_in(cell: Str) -> Age? {
   read_age(number.replace(",", "."))
 }
 
-// With a mark of doubt, it's a group. With none, it's just the taxon that's named. Whatever the
-// study's taxa are called, it's a species only if what's written is a species' name.
+// With a mark of doubt, it's a group, and the doubt isn't about a group. With none, it's just the
+// taxon that's named. Whatever the study's taxa are called, it's a species only if what's written
+// is a species' name.
 pub spec fn is_taxon_of(taxon: Taxon, written: Str, known: Known) -> Bool {
   text = tidy_name(written)
   part = certain_part(text)
   (if has_hedge(text) or text.has('?') { taxon.rank == :group })
+    and not doubts_a_group(text, known)
     and (if part.is_hedged {
       taxon.rank == :group
     } else {
@@ -145,20 +147,22 @@ pub spec fn is_known_or_plain(taxon: Taxon, known: Known) -> Bool {
 pub fn identify(written: Str, known: Known) -> Taxon {
   claim if succeeds { is_taxon_of(result, written, known) }
 
-  // A name with no mark of doubt is read, unless it only stands in for one, or is a group's name
-  // that has been given to a species.
+  // A name with no mark of doubt is read, unless it only stands in for one, is a group's name that
+  // has been given to a species, or is new and like "Tetrapoda [cf.]".
   claim if certain_part(tidy_name(written)) returns part {
     if not part.is_hedged and not part.name.is_empty() and not is_placeholder(part.name) {
       succeeds
         or (rank_of(part.name) == :group
           and known.get(unicode.name_key(part.name))?.rank == :species)
+        or (not known.has(unicode.name_key(part.name))
+          and doubts_a_group(tidy_name(written), known))
     }
   }
 
   text = tidy_name(written)
   if text.is_empty() { fail Mistake { message: "The identification is missing." } }
   certain = certain_part(text)
-  if certain.name.is_empty() {
+  if certain.name.is_empty() or doubts_a_group(text, known) {
     fail Mistake {
       message: "“{text}” is doubtful. Name a group that it surely belongs to, as in “Tetrapoda indet.”",
     }
@@ -183,6 +187,16 @@ pub fn identify(written: Str, known: Known) -> Taxon {
   }
 }
 
+// As in "Tetrapoda (?)". Nothing says what wider group such a find is surely of.
+pub fn doubts_a_group(text: Str, known: Known) -> Bool {
+  name = doubted_name(text) else return false
+
+  // The study may have a taxon whose whole name is "Tetrapoda [cf.]".
+  certain = certain_part(text)
+  if not certain.is_hedged and known.has(unicode.name_key(certain.name)) { return false }
+  rank_of(name) == :group or known.get(unicode.name_key(name))?.rank == :group
+}
+
 pub fn is_species(written: Str, known: Known) -> Bool {
   taxon = identify(written, known) catch Mistake(_) { return false }
   taxon.rank == :species
@@ -190,13 +204,15 @@ pub fn is_species(written: Str, known: Known) -> Bool {
 
 // Puts together a name whose genus and species are written apart.
 pub fn whole_name(genus: Str, species: Str) -> Text {
+  // A question mark alone says that the species isn't known, and doesn't doubt the genus.
+  if species == "?" and not genus.is_empty() and not has_hedge(genus) { return "{genus} sp.?" }
   if repeats_genus(genus, species) { species } else { "{genus} {species}".trim() }
 }
 
 fn repeats_genus(genus: Str, species: Str) -> Bool {
   key = unicode.name_key(species)
   rest = key.strip_prefix(unicode.name_key(genus)) else return false
-  if rest.get(0) is some(next) and next is not (' ' | '?' | '(') { return false }
+  if rest.get(0) is some(next) and next is not (' ' | '?' | '(' | '[' | '{') { return false }
 
   // In Bison bison, only the small letter tells the species' own word from the genus.
   is_small = genus.get(0) is some('A'..='Z') and species.get(0) is some('a'..='z')

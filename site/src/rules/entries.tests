@@ -44,10 +44,35 @@ expect identify(each("", "Node 2", "Node 2 indet."), known()) fails Mistake { ..
 // A mark of a new name needs a name, and doesn't hide a doubt that's inside it or after it.
 expect identify(each("n. sp.", "gen. et sp. nov.", "Node 2 n. sp."), known()) fails Mistake { .. }
 
-expect identify(each("Aus bus sp. nov.?", "Aus (cf. n. sp.)", "Aus sp. nov. A"), known()).rank
-  == :group
+expect identify(each("Aus bus sp. nov.?", "Aus sp. nov. A"), known()).rank == :group
+expect identify("Aus (cf. n. sp.)", known()) fails Mistake { .. }
 
 expect identify("Tiktaalik roseae gen. nov. sp. nov.", known()) == tiktaalik
+
+test doubted_name {
+  "Aus (?) sp."    => "Aus"
+  "Aus “?”"        => "Aus"
+  "Aus (Bus)?"     => "Aus (Bus)"
+  "Aus bus cf."    => "Aus bus"
+  "cf."            => ""
+  "Aus sp.?"       => none
+  "Aus ?bus"       => none
+  "Aus (sp.1) (?)" => none
+  "Aus n. sp. (?)" => none
+  "Aus ? sp. 1"    => none
+}
+
+// A subgenus needn't be in the study to be doubted, and a doubt inside its brackets leaves the
+// genus.
+expect identify(each("Ostrea (Lopha)?", "Ostrea (Lopha) cf."), known()) fails Mistake { .. }
+
+expect identify(each("Ostrea (Lopha?)", "Ostrea (cf. Lopha)"), known())
+  == Taxon { name: "Ostrea", rank: :group }
+
+test "a name that the study has isn't refused for a mark in square brackets" {
+  saved = Taxon { name: "Aus [cf.]", rank: :species }
+  expect identify(saved.name, Map.of([saved], it => (unicode.name_key(it.name), it))) == saved
+}
 
 test whole_name {
   "Aus", "aus bus"   => "aus bus"

@@ -1,4 +1,5 @@
 // The marks that a curator adds to a name, such as "cf.", "indet." and "sp. nov.".
+import unicode
 
 // Each of these says that the identification is certain only as far as the words before it.
 const hedges: List<Text> = [
@@ -16,6 +17,7 @@ const novelties: List<List<Text>> = [
 ]
 
 const punctuation = ascii_set(".()")
+const openings = ascii_set(" ([\{")
 
 // The text is in lower case, and `start` is where it is in the identification.
 data Word { start: Int, text: Text, is_novelty: Bool = false }
@@ -118,4 +120,36 @@ fn name_before(mark: Word, text: Str) -> Str {
   before = text[..mark.start]
   (outside, inside) = before.cut_last('(')
   (if inside?.has(')') == false { outside } else { before }).trim()
+}
+
+// The name that's followed by nothing but marks, if the first of them is one of doubt. That's "Aus"
+// in "Aus (?) sp.", and none in "Aus sp.?" or "Aus ? bus". Spaces and brackets make no difference.
+pub fn doubted_name(text: Str) -> Str? {
+  words = loose_words(text)
+  marks = words[(words.find_last_where(word => not is_in_a_mark(word.text)) else -1) + 1..]
+  first = try marks.first_where(word => hedges.has(word.text))
+  if not is_doubt(first.text) { return none }
+
+  // A name keeps what closes it, as in "Ostrea (Lopha)".
+  (letters, gap) = unicode.split_suffix_where(text[..first.start], it => not unicode.is_word_char(it))
+  name = text[..letters.size + (gap.bytes.find_in(openings) else gap.size)]
+  if has_hedge(name) { none } else { name }
+}
+
+// Any punctuation parts these words, and a question mark is one by itself.
+fn loose_words(text: Str) -> List<Word> {
+  var words = List<Word>(), start = 0
+  for (at, letter) in unicode.char_indices("{text} ") {
+    if unicode.is_word_char(letter) { continue }
+    if start < at { words.push(Word { start, text: text[start..at].lower_ascii() }) }
+    if letter == '?' { words.push(Word { start: at, text: "?" }) }
+    start = at + letter.utf8_size()
+  }
+
+  words
+}
+
+// "Incertae sedis" is the one hedge with a second word.
+fn is_in_a_mark(word: Str) -> Bool {
+  hedges.has(word) or word == "sedis" or novelties.any(mark => mark.has(word))
 }

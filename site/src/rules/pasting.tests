@@ -401,7 +401,7 @@ test "a doubtful find doesn't date the group that it doubts" {
   expect described(text, study: study)[2] == refused_as_doubtful("Tetrapoda (?)", line: 3)
   study.add_finds(finds_in(read_pasted(text, study)))
   expect first_appearance(study, "Tetrapoda") == "365–361"
-  expect gap_of(study, "Tetrapoda") == "10–18" and gap_of(study, "Tiktaalik roseae") is none
+  expect gap_of(study, "Tetrapoda") == "10–18" and gap_of(study, "Tiktaalik roseae") == "0"
 }
 
 test "a group's name with only doubt after it is refused" {
