@@ -436,3 +436,25 @@ test "a Species cell of just a question mark doesn't doubt the genus" {
     refused_as_doubtful("Allosaurus (?) ?", line: 5),
   ]
 }
+
+test "a doubtful find doesn't date a group, whichever column has the doubt" {
+  (columns, doubt) = each(
+    ("Taxon,Name,Max,Min\nTetrapoda,Tetrapoda (?)", "Tetrapoda (?)"),
+    ("Taxon,Genus,Max,Min\nAllosaurus sp.,cf. Allosaurus", "cf. Allosaurus"),
+    ("Taxon,Name,Genus,Max,Min\nAus bus,Aus sp.,Aus?", "Aus?"),
+    ("Taxon,Qualifier,Max,Min\nTetrapoda,?", "?"),
+  )
+  expect described("{columns},9,8") == [refused_as_doubtful(doubt, line: 2)]
+}
+
+test "a group keeps a find whose other columns only doubt something narrower" {
+  columns = each(
+    "Taxon,Genus,Species,Max,Min\nAus indet.,?,?",
+    "Taxon,Genus,Species,Max,Min\nAus,Aus,?",
+    "Taxon,Genus,Max,Min\nAus,Bus?",
+    "Taxon,Qualifier,Max,Min\nAus,cf. bus",
+    "Taxon,Qualifier,Max,Min\nAus,sp.?",
+    "Taxon,Qualifier,Max,Min\nAus cf. bus,cf.",
+  )
+  expect described("{columns},9,8") == ["Find 1|Aus indet.|9–8|"]
+}
