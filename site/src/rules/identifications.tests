@@ -303,3 +303,25 @@ test "doubt in a Species cell is about the genus, unless it's just a question ma
 
   expect misread == []
 }
+
+test "a group is refused if any column doubts it, and read if the doubt is about a member" {
+  (name, study) = (groups[each(0..groups.size)], study_with_groups())
+  headings = ["Identified as", "accepted_name", "identified_name", "Taxon", "Name", "Genus"]
+  doubtful: List<Text> = ["{name} (?)", "{name}?", "cf. {name}", "?{name} sp.", "{name}? bus"]
+  harmless: List<Text> = ["", name, "{name} sp.?", "{name} cf. bus"]
+  var misread = List<Text>()
+  for first in headings {
+    for second in headings[..] + ["Qualifier", "genus_reso"] {
+      bare: List<Text> = if headings.has(second) { [] } else { ["?", "cf.", "(aff.)"] }
+      for sure in ["{name}", "{name} indet."] {
+        for other in doubtful + bare + harmless {
+          list = "{first},{second},Oldest,Youngest\n{sure},{other},9,8"
+          is_dated = is_read_as(list, study, group(name))
+          if is_dated != harmless.has(other) { misread.push(list) }
+        }
+      }
+    }
+  }
+
+  expect misread == []
+}
