@@ -93,6 +93,10 @@ counts as a space.
   The same goes for a column that repeats a heading, or whose heading ends in "qualifier" or "_reso".
   A mark by itself doesn't say which name it's about, so that row is refused. A mark in any other
   column, such as Notes, isn't seen.
+- **A group that another column doubts** is refused too, as "Tetrapoda" is beside "Tetrapoda (?)" or
+  "cf. Tetrapoda". So is one beside a qualifier of just "?", "cf." or "aff.", unless what's read has
+  such a mark already, as "Allosaurus cf. fragilis" has. Doubt about a species or some other name
+  leaves the group its find.
 
 ## How a list is read
 

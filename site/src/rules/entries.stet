@@ -162,11 +162,7 @@ pub fn identify(written: Str, known: Known) -> Taxon {
   text = tidy_name(written)
   if text.is_empty() { fail Mistake { message: "The identification is missing." } }
   certain = certain_part(text)
-  if certain.name.is_empty() or doubts_a_group(text, known) {
-    fail Mistake {
-      message: "“{text}” is doubtful. Name a group that it surely belongs to, as in “Tetrapoda indet.”",
-    }
-  }
+  if certain.name.is_empty() or doubts_a_group(text, known) { fail doubtful(text) }
 
   taxon = taxon_named(certain.name, known)
   if taxon.rank == :group { return taxon }
@@ -245,6 +241,12 @@ pub fn group_named(name: Str, known: Known) -> Taxon {
   taxon = known.get(unicode.name_key(name)) else return Taxon { name, rank: :group }
   if taxon.rank == :species { fail not_a_group(taxon) }
   taxon
+}
+
+pub fn doubtful(text: Str) -> Mistake {
+  Mistake {
+    message: "“{text}” is doubtful. Name a group that it surely belongs to, as in “Tetrapoda indet.”",
+  }
 }
 
 fn not_a_group(taxon: Taxon) -> Mistake {

@@ -308,7 +308,7 @@ test "a group is refused if any column doubts it, and read if the doubt is about
   (name, study) = (groups[each(0..groups.size)], study_with_groups())
   headings = ["Identified as", "accepted_name", "identified_name", "Taxon", "Name", "Genus"]
   doubtful: List<Text> = ["{name} (?)", "{name}?", "cf. {name}", "?{name} sp.", "{name}? bus"]
-  harmless: List<Text> = ["", name, "{name} sp.?", "{name} cf. bus"]
+  harmless: List<Text> = [name, "{name} sp.?", "{name} cf. bus"]
   var misread = List<Text>()
   for first in headings {
     for second in headings[..] + ["Qualifier", "genus_reso"] {

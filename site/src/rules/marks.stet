@@ -136,6 +136,24 @@ pub fn doubted_name(text: Str) -> Str? {
   if has_hedge(name) { none } else { name }
 }
 
+// Whether the doubt falls on one of this name's own words. So "cf. Aus bus" and "Aus (?)" cast doubt
+// on Aus, but "Aus cf. bus" and "Cus?" don't.
+pub fn casts_doubt_on(text: Str, name: Str) -> Bool {
+  doubted = words_as_far_as_doubt(text) else return false
+  not doubted.is_empty() and name_words(name).starts_with(doubted)
+}
+
+fn words_as_far_as_doubt(text: Str) -> List<Text>? {
+  if doubted_name(text) is some(name) { return name_words(name) }
+  if not is_tentative(text) { return none }
+  (words, certain) = (name_words(text), name_words(certain_part(text).name))
+  if certain.size < words.size { words[..certain.size + 1].list() } else { none }
+}
+
+fn name_words(text: Str) -> List<Text> {
+  loose_words(unicode.name_key(text)).map(word => word.text).filter(word => not hedges.has(word))
+}
+
 // Any punctuation parts these words, and a question mark is one by itself.
 fn loose_words(text: Str) -> List<Word> {
   var words = List<Word>(), start = 0

@@ -2,10 +2,11 @@
 import csv
 import unicode
 import ./entries {
-  Entry, Known, Mistake, age_in, is_known_or_plain, is_species, is_subgenus, time_in, whole_name,
+  Entry, Known, Mistake, age_in, doubtful, identify, is_known_or_plain, is_species, is_subgenus,
+  time_in, whole_name,
 }
 import ./finds { Find }
-import ./marks { has_hedge, is_tentative, plain_words }
+import ./marks { casts_doubt_on, doubted_name, has_hedge, is_tentative, plain_words }
 import ./studies { Study, tidy_name }
 
 const name_headings: List<Text> = [
@@ -109,7 +110,7 @@ data Columns {
   count: Size,
 }
 
-type NameColumn = whole(Int) | split(genus: Int, species: Int)
+type NameColumn = whole(Int) | split(genus: Int, species: Int) | qualifier(Int)
 
 fn entry_in(row: [Text], separator: csv.Separator, layout: Layout, known: Known) -> Entry {
   if row.any(cell => holds_a_row(cell, separator)) { fail lines_run_together() }
@@ -214,10 +215,8 @@ fn name_columns(names: [Text]) -> List<NameColumn> {
 fn doubting_columns(names: [Text]) -> List<NameColumn> {
   var columns = List<NameColumn>()
   for at, name in names {
-    is_repeat = name_headings.has(name) and names[..at].has(name)
-    if is_repeat or name.ends_with("qualifier") or name.ends_with(" reso") {
-      columns.push(:whole(at))
-    }
+    if name_headings.has(name) and names[..at].has(name) { columns.push(:whole(at)) }
+    if name.ends_with("qualifier") or name.ends_with(" reso") { columns.push(:qualifier(at)) }
   }
 
   columns
@@ -239,9 +238,11 @@ fn Columns.entry(self, row: [Text], known: Known) -> Entry {
     }
   }
 
+  identification = @identification(row, known)
+  @check_group(identification, row, known)
   Entry {
     label: cell(row, @label),
-    identification: @identification(row, known),
+    identification,
     oldest: cell(row, @oldest),
     youngest: cell(row, @youngest),
     locality: if is_too_long { locality_from(row, @count - 1) } else { cell(row, @locality) },
@@ -269,6 +270,22 @@ fn Columns.identification(self, row: [Text], known: Known) -> Text {
   @other_names.map(other => other.text(row)).first_where(text => has_hedge(text)) else name
 }
 
+// Refuses a find of a group that any of its columns puts in doubt.
+fn Columns.check_group(self, identification: Str, row: [Text], known: Known) {
+  if @other_names.is_empty() { return }
+  taxon = identify(identification, known)
+  if taxon.rank == :species { return }
+  for other in [@name] + @other_names {
+    text = other.text(row)
+
+    // A mark by itself may be about the group, unless the identification shows where it goes. In a
+    // column of names, it only says that one isn't known.
+    is_loose_mark =
+      other is :qualifier(_) and doubted_name(text) == "" and not is_tentative(identification)
+    if is_loose_mark or casts_doubt_on(text, taxon.name) { fail doubtful(text) }
+  }
+}
+
 // Here a mark of a new name isn't doubt, wherever it stands.
 fn is_only_a_group(identified: Str, known: Known) -> Bool {
   plain = plain_words(identified).join(" ")
@@ -282,7 +299,7 @@ fn NameColumn.lacks_genus(self, row: [Text]) -> Bool {
 
 fn NameColumn.text(self, row: [Text]) -> Text {
   match self {
-    :whole(at) => tidy_name(cell(row, at))
+    :whole(at) | :qualifier(at) => tidy_name(cell(row, at))
     :split(genus, species) => whole_name(tidy_name(cell(row, genus)), tidy_name(cell(row, species)))
   }
 }

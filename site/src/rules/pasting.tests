@@ -442,6 +442,7 @@ test "a doubtful find doesn't date a group, whichever column has the doubt" {
     ("Taxon,Name,Max,Min\nTetrapoda,Tetrapoda (?)", "Tetrapoda (?)"),
     ("Taxon,Genus,Max,Min\nAllosaurus sp.,cf. Allosaurus", "cf. Allosaurus"),
     ("Taxon,Name,Genus,Max,Min\nAus bus,Aus sp.,Aus?", "Aus?"),
+    ("Taxon,Genus,Max,Min\nOstrea (Lopha),Ostrea?", "Ostrea?"),
     ("Taxon,Qualifier,Max,Min\nTetrapoda,?", "?"),
   )
   expect described("{columns},9,8") == [refused_as_doubtful(doubt, line: 2)]
@@ -452,6 +453,7 @@ test "a group keeps a find whose other columns only doubt something narrower" {
     "Taxon,Genus,Species,Max,Min\nAus indet.,?,?",
     "Taxon,Genus,Species,Max,Min\nAus,Aus,?",
     "Taxon,Genus,Max,Min\nAus,Bus?",
+    "Taxon,Name,Qualifier,Max,Min\nAus,,",
     "Taxon,Qualifier,Max,Min\nAus,cf. bus",
     "Taxon,Qualifier,Max,Min\nAus,sp.?",
     "Taxon,Qualifier,Max,Min\nAus cf. bus,cf.",
