@@ -460,3 +460,50 @@ test "a group keeps a find whose other columns only doubt something narrower" {
   )
   expect described("{columns},9,8") == ["Find 1|Aus indet.|9–8|"]
 }
+
+fn refused_as_malformed(name: Str, line: Int = 1) -> Text {
+  "{line}: “{name}” isn’t written as a species’ name. Write a species as “Allosaurus fragilis”, and a broader find as “Allosaurus sp.”"
+}
+
+test "a broad find doesn't become a species that doesn't exist" {
+  name = each(
+    "Theropoda [indet.]",
+    "Allosaurus sp1",
+    "Allosaurus Marsh 1877",
+    "Allosaurus [cf.] fragilis",
+    "Taxon A",
+  )
+  expect described("A, {name}, 9, 8") == [refused_as_malformed(name)]
+}
+
+expect described("A2, Aus Marsh, 1877, Kimmeridgian, Tithonian")
+  == [refused_as_malformed("Aus Marsh")]
+
+test "a Species cell that stands for a blank doesn't make a species" {
+  species = each("NA", "-")
+  expect described("Specimen,Genus,Species,Oldest,Youngest\nA,Allosaurus,{species},9,8")
+    == [refused_as_malformed("Allosaurus {species}", line: 2)]
+}
+
+test "a species may have a subgenus, accents, hyphens, a third word or no small letter" {
+  name = each(
+    "Ostrea (Lopha) marshii",
+    "Ichthyostega stensiöi",
+    "Pecten sancti-ludovici",
+    "Homo sapiens idaltu",
+    "TYRANNOSAURUS REX",
+  )
+  expect described("A, {name}, 9, 8") == ["A|{name}|9–8|"]
+}
+
+test "an informal species takes finds once it has come in with its tree" {
+  var study = study_with("(Taxon_A,Taxon_B);")
+  study.add_finds(finds_in(read_pasted("X1, Taxon A, 10, 9\nX2, Taxon B, 6, 4", study)))
+  expect study.finds.map(it => it.taxon.rank) == [:species, :species]
+  expect gap_of(study, "Taxon B") == "3–6"
+}
+
+test "a column's doubt is still read beside a name that could make no species" {
+  expect described("Taxon,Name,Max,Min\nAllosaurus sp1,Allosaurus sp.,9,8")
+    == ["Find 1|Allosaurus indet.|9–8|"]
+}

@@ -39,6 +39,16 @@ test "a find can't be corrected to a group that it doubts" {
   expect total(tab) == "34–40"
 }
 
+test "a find can't be corrected to a species that doesn't exist" {
+  tab = open_table()
+  tab.click("Edit A1")
+  tab.type("Identification", "Aus sp1")
+  tab.click("Save")
+  expect tab.has_text(css(".problems"), "“Aus sp1” isn’t written as a species’ name.")
+  tab.click("Cancel")
+  expect listed(tab)[0] == "A1 Aus one 100–96 North cliff Set aside"
+}
+
 test "a saved find keeps its taxon until its identification is changed" {
   tab = open_table()
   saved = tab.stored(:local, "study") else panic("the study is saved")
