@@ -138,9 +138,10 @@ pub spec fn is_taxon_of(taxon: Taxon, written: Str, known: Known) -> Bool {
 }
 
 // A new taxon has the rank that its name alone would give it. So no find makes a group that would
-// take a species' finds, or a species that would take a group's.
+// take a species' finds, or a species that would take a group's. A new species is written as one.
 pub spec fn is_known_or_plain(taxon: Taxon, known: Known) -> Bool {
-  taxon.rank == rank_of(taxon.name) or (any _, it in known { it == taxon })
+  (taxon.rank == rank_of(taxon.name) and (taxon.rank == :group or has_epithet(taxon.name)))
+    or (any _, it in known { it == taxon })
 }
 
 // "Tetrapoda indet.", "Eusthenopteron sp." and "Eusthenopteron cf. foordi" are all of a group.
@@ -227,6 +228,23 @@ pub fn rank_of(name: Str) -> Rank {
 pub fn is_subgenus(name: Str) -> Bool {
   rest = name.cut(' ').1 else return false
   rest.starts_with("(") and rest.ends_with(")") and not rest.has(' ')
+}
+
+// The epithet is a species' own word, after its genus and any subgenus. It's all letters, apart from
+// hyphens between them, and has capitals only if the whole name is in capitals.
+pub fn has_epithet(name: Str) -> Bool {
+  words = name.split(' ').list()
+  has_subgenus = words.size > 1 and is_subgenus("{words[0]} {words[1]}")
+  epithet = words.get(if has_subgenus { 2 } else { 1 }) else return false
+  unicode.split_where(epithet, it => it is '-' | '\u{2010}' | '\u{2011}').all(part => is_letters(part))
+    and not (epithet.chars.any(unicode.is_upper) and name.chars.any(unicode.is_lower))
+}
+
+// An accent may be a character of its own, after its letter.
+fn is_letters(text: Str) -> Bool {
+  (letters, rest) = unicode.split_prefix_where(text, unicode.is_letter)
+  not letters.is_empty()
+    and rest.chars.all(it => unicode.is_letter(it) or unicode.mark_category(it) is not none)
 }
 
 pub fn taxon_named(name: Str, known: Known) -> Taxon {

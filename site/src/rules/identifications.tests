@@ -1,8 +1,10 @@
 // Starts from the taxon that a curator means, writes it in each form and layout that README.md
 // lists, and expects to read that taxon back.
 import unicode
+import ./entries { Entry, identify }
 import ./finds { Taxon }
 import ./pasting { finds_in, read_pasted }
+import ./samples { find }
 import ./studies { Study, empty_study }
 
 // What's meant is none if the find can't be placed in any taxon, and has to be refused.
@@ -324,4 +326,51 @@ test "a group is refused if any column doubts it, and read if the doubt is about
   }
 
   expect misread == []
+}
+
+type Letter = plain | accented | with_loose_accent | after_hyphen
+
+// What spoils a species' word, wherever in it that goes.
+const blemishes = ["1", "[", "]", "_", "/", "*", "'", "–", "--", "×", "A", "Ö"]
+
+fn epithet_of(letters: [Letter]) -> Text {
+  spelled = letters.map(letter => match letter {
+    :plain => "u"
+    :accented => "ö"
+    :with_loose_accent => "n\u{308}"
+    :after_hyphen => "-s"
+  })
+
+  "b{spelled.join("")}"
+}
+
+test "a new species is made just when its own word is all letters, pasted or edited" (
+  before: List<Letter>,
+  after: List<Letter>,
+  pick: u8,
+) {
+  (genus, more) = (each("Aus", "Aus (Cus)"), each("", " dus", " Marsh 1877"))
+  (start, end, blemish) = (epithet_of(before), epithet_of(after), blemishes[pick % blemishes.size])
+  good = Written { genus, rest: "{start}{end}{more}", meant: species("{genus} {start}{end}{more}") }
+  capitals = Written {
+    genus: unicode.upper(genus),
+    rest: unicode.upper(good.rest),
+    meant: species(unicode.upper(good.whole())),
+  }
+
+  words = ["{blemish}{start}", "{start}{blemish}{end}", "{start}{blemish}", "-{start}", "{start}-"]
+  spoiled = words.map(word => Written { genus, rest: "{word}{more}", meant: none })
+  saved = find("a", 9, 8)
+  for it in spoiled + [good, capitals] {
+    expect layouts(it, it.whole()).filter(list => not is_read_as(list, empty_study, it.meant)) == []
+    entry = Entry { ..Entry.of(saved), identification: it.whole() }
+    expect (some(entry.correct(saved, Map()).taxon) catch _ { none }) == it.meant
+  }
+
+  // A name that the study has is taken however it's written.
+  for it in spoiled {
+    taxon = species(it.whole())
+    expect identify(taxon.name, Map.of([taxon], known => (unicode.name_key(known.name), known)))
+      == taxon
+  }
 }
