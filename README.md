@@ -53,6 +53,8 @@ each line's taxon and rank before anything is added.
 | Crown birds indet. | that group if the study has it, or else refused |
 | cf. Allosaurus fragilis, Allosaurus? fragilis, Allosaurus fragilis indet. | refused |
 | Tetrapoda?, Tetrapoda (?), Tetrapoda cf., Tetrapoda (?) indet., Ostrea (Lopha) (?) | refused |
+| Ostrea (Lopha) marshii, Pecten sancti-ludovici, Homo sapiens idaltu, TYRANNOSAURUS REX | that species |
+| Theropoda [indet.], Allosaurus sp1, Allosaurus Marsh 1877, Allosaurus NA, Taxon A | refused, unless the study has that name |
 
 - **The marks of doubt** are "cf.", "aff.", "sp.", "spp.", "gen.", "indet.", "indeterminate",
   "undetermined", "unidentified", "incertae", and any word with a question mark. A mark counts in
@@ -69,8 +71,13 @@ each line's taxon and rank before anything is added.
 - **The marks of a new name** are "sp. nov.", "n. sp.", "gen. nov.", "n. gen.", "gen. et sp. nov."
   and "n. gen. n. sp.", spelled in those same ways. At the end they're ignored. Anywhere else,
   they're marks of doubt.
-- **Anything else is part of the name,** such as an author, "sp1" or "[indet.]". So it can turn a
-  genus into a species, and is best taken out.
+- **A find makes a new species** only if the word after its genus, and after any subgenus in round
+  brackets, is all letters, apart from hyphens between them. Accented letters count. That word may
+  have capitals only if the name has no small letter at all. A name that the study has is taken as
+  it is, so an informal species such as "Taxon A" can come in with its Newick tree.
+- **Anything else is part of the name.** So an author or "[cf.]" after a species' own word makes it
+  another species, and is best taken out.
+- **These rules hold in every layout,** and when a find's identification is edited.
 - **Any kind of space** counts as a space, including a no-break or a thin one.
 - **A saved find** keeps its taxon until you change its identification or paste its label again. If
   a species was saved as a group, delete that group first, or its name goes on meaning the group.
@@ -172,8 +179,8 @@ rests on it.
 - **The total can be narrower than the sum of the rows,** since each end of it is for one consistent
   choice of true ages.
 - **Branches at the top** of the outline aren't sisters, and **a taxon with no finds** implies no gap.
-- **A name** that the study has keeps its rank. A new one of two words or more is a species, unless
-  it's a subgenus. One word is a group, and so is what comes before "indet.", "sp.", "cf." or "aff.".
+- **A name** that the study has keeps its rank. A new one of two words or more is a species, if it's
+  written as one and isn't a subgenus. One word is a group, and so is what comes before "indet.", "sp.", "cf." or "aff.".
   A name that starts with doubt, such as "cf. Tiktaalik", is refused. So is a find of "Tiktaalik"
   while a species has been renamed to just that.
 - **A stage's name** never gives an exact age. "Famennian" to "Frasnian" is the wrong way round, and

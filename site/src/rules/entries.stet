@@ -149,17 +149,31 @@ pub fn identify(written: Str, known: Known) -> Taxon {
   claim if succeeds { is_taxon_of(result, written, known) }
 
   // A name with no mark of doubt is read, unless it only stands in for one, is a group's name that
-  // has been given to a species, or is new and like "Tetrapoda [cf.]".
+  // has been given to a species, or is new and like "Tetrapoda [cf.]" or "Allosaurus sp1".
   claim if certain_part(tidy_name(written)) returns part {
     if not part.is_hedged and not part.name.is_empty() and not is_placeholder(part.name) {
       succeeds
         or (rank_of(part.name) == :group
           and known.get(unicode.name_key(part.name))?.rank == :species)
         or (not known.has(unicode.name_key(part.name))
-          and doubts_a_group(tidy_name(written), known))
+          and (doubts_a_group(tidy_name(written), known)
+            or (rank_of(part.name) == :species and not has_epithet(part.name))))
     }
   }
 
+  taxon = taxon_written(written, known)
+  is_informal = taxon.rank == :species and not has_epithet(taxon.name)
+  if is_informal and not known.any((_, it) => it == taxon) {
+    fail Mistake {
+      message: "“{taxon.name}” isn’t written as a species’ name. Write a species as “Allosaurus fragilis”, and a broader find as “Allosaurus sp.”",
+    }
+  }
+
+  taxon
+}
+
+// The taxon that an identification names, whether or not a find may add it to the study.
+fn taxon_written(written: Str, known: Known) -> Taxon {
   text = tidy_name(written)
   if text.is_empty() { fail Mistake { message: "The identification is missing." } }
   certain = certain_part(text)
@@ -195,7 +209,7 @@ pub fn doubts_a_group(text: Str, known: Known) -> Bool {
 }
 
 pub fn is_species(written: Str, known: Known) -> Bool {
-  taxon = identify(written, known) catch Mistake(_) { return false }
+  taxon = taxon_written(written, known) catch Mistake(_) { return false }
   taxon.rank == :species
 }
 
@@ -230,13 +244,15 @@ pub fn is_subgenus(name: Str) -> Bool {
   rest.starts_with("(") and rest.ends_with(")") and not rest.has(' ')
 }
 
-// The epithet is a species' own word, after its genus and any subgenus. It's all letters, apart from
-// hyphens between them, and has capitals only if the whole name is in capitals.
+// The epithet is a species' own word, after its genus and any subgenus. It's all letters, apart
+// from hyphens between them, and has capitals only if the whole name is in capitals.
 pub fn has_epithet(name: Str) -> Bool {
   words = name.split(' ').list()
   has_subgenus = words.size > 1 and is_subgenus("{words[0]} {words[1]}")
   epithet = words.get(if has_subgenus { 2 } else { 1 }) else return false
-  unicode.split_where(epithet, it => it is '-' | '\u{2010}' | '\u{2011}').all(part => is_letters(part))
+  unicode
+      .split_where(epithet, it => it is '-' | '\u{2010}' | '\u{2011}')
+      .all(part => is_letters(part))
     and not (epithet.chars.any(unicode.is_upper) and name.chars.any(unicode.is_lower))
 }
 

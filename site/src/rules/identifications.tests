@@ -348,8 +348,11 @@ test "a new species is made just when its own word is all letters, pasted or edi
   before: List<Letter>,
   after: List<Letter>,
   pick: u8,
+  ending: u8,
+  has_subgenus: Bool,
 ) {
-  (genus, more) = (each("Aus", "Aus (Cus)"), each("", " dus", " Marsh 1877"))
+  genus = if has_subgenus { "Aus (Cus)" } else { "Aus" }
+  more = ["", " dus", " Marsh 1877"][ending % 3]
   (start, end, blemish) = (epithet_of(before), epithet_of(after), blemishes[pick % blemishes.size])
   good = Written { genus, rest: "{start}{end}{more}", meant: species("{genus} {start}{end}{more}") }
   capitals = Written {
