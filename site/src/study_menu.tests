@@ -8,6 +8,11 @@ fn choose(tab: BrowserTab, item: Str) {
   tab.click(item)
 }
 
+fn last_row(tab: BrowserTab) -> Text? {
+  choose(tab, "Download the gaps as CSV")
+  copy (try (try tab.downloads().last()).text().lines().last())
+}
+
 test "a saved copy opens in another browser, and any other file is refused" {
   tab = open_small_study()
   choose(tab, "Save a copy")
@@ -32,6 +37,22 @@ test "the gaps are downloaded with their total" {
     "Cus three,species,62,60,13,20,C1",
     "Whole tree,,,,34,40,",
   ]
+}
+
+test "the download doesn't call the total of two pieces the whole tree's" {
+  tab = open_tab("/")
+  choose(tab, "Start an empty study")
+  tab.click("Trees")
+  tab.click("Paste a Newick tree…")
+  tab.type("Newick", "(Aus_one,Bus_two);")
+  tab.click("Add the tree")
+  tab.paste(css("h1"), "A1, Aus one, 100, 96\nB1, Bus two, 80, 75\nC1, Cus three, 62, 60")
+  tab.click("Add 3 finds")
+  expect tab.has_text(css(".pieces"), "is in 2 pieces, with no gaps counted between them.")
+  expect last_row(tab) == `"2 pieces, with no gaps counted between them",,,,16,25,`
+  tab.click("All finds (3)")
+  tab.click("Set aside C1")
+  expect tab.count(css(".pieces")) == 0 and last_row(tab) == "Whole tree,,,,16,25,"
 }
 
 test "a curator's own study isn't replaced without asking" {
