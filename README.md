@@ -36,6 +36,10 @@ changed. One that you have changed stays, unless you tick the box. If the saved 
 the page says so and offers its text, until you discard that. Undo lasts until the page is reloaded,
 or another tab changes the study or shows another tree.
 
+The CSV's last row is the total, and is called "Whole tree". But whenever the page warns that the
+outline is in pieces, it's called "2 pieces, with no gaps counted between them", with the page's
+number of pieces.
+
 ## How an identification is read
 
 No rule can read every way of writing a name. These forms are understood, and the paste dialog shows

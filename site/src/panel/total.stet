@@ -16,7 +16,7 @@ pub view Total() {
           "The least and the most that the finds’ ages allow."
         }
       </p>
-      if state.survey.pieces > 1 {
+      if state.survey.is_in_pieces() {
         <p class="pieces">
           "The outline is in {state.survey.pieces} pieces, with no gaps counted between them. "
           "Drag one onto another to join them."

@@ -18,7 +18,13 @@ pub fn report(tree: Tree, survey: Survey) -> Text {
   }
 
   total = survey.total
-  out.write_row(["Whole tree", "", "", "", in_millions(total.least), in_millions(total.most), ""])
+  title = if survey.is_in_pieces() {
+    "{survey.pieces} pieces, with no gaps counted between them"
+  } else {
+    "Whole tree"
+  }
+
+  out.write_row([title, "", "", "", in_millions(total.least), in_millions(total.most), ""])
   out.take_text()
 }
 

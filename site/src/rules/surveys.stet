@@ -32,6 +32,9 @@ pub fn survey(tree: Tree, evidence: Evidence) -> Survey {
   Survey { readings, total: total_of(clades), key_finds: key_finds(clades), pieces: clades.size }
 }
 
+// The total is then only a part of what's missing, so whatever shows it has to say so.
+pub fn Survey.is_in_pieces(self) -> Bool { @pieces > 1 }
+
 // The one or two finds that a taxon's date rests on, if there are any.
 pub fn Survey.supports_of(self, name: Str) -> List<(Find, Reliance)> {
   claim every it in result {
