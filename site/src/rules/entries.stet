@@ -250,9 +250,8 @@ pub fn has_epithet(name: Str) -> Bool {
   words = name.split(' ').list()
   has_subgenus = words.size > 1 and is_subgenus("{words[0]} {words[1]}")
   epithet = words.get(if has_subgenus { 2 } else { 1 }) else return false
-  unicode
-      .split_where(epithet, it => it is '-' | '\u{2010}' | '\u{2011}')
-      .all(part => is_letters(part))
+  parts = unicode.split_where(epithet, it => it is '-' | '\u{2010}' | '\u{2011}')
+  parts.all(part => is_letters(part))
     and not (epithet.chars.any(unicode.is_upper) and name.chars.any(unicode.is_lower))
 }
 

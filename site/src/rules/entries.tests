@@ -74,6 +74,15 @@ test "a name that the study has isn't refused for a mark in square brackets" {
   expect identify(saved.name, Map.of([saved], it => (unicode.name_key(it.name), it))) == saved
 }
 
+test has_epithet {
+  "Aus sancti\u{2011}ludovici" => true
+  "AUS (BUS) CUS"              => true
+  "AUS (Bus) CUS"              => false
+  "Aus (Bus) (Cus)"            => false
+  "Aus (Marsh 1877)"           => false
+  "Aus \u{308}bus"             => false
+}
+
 test whole_name {
   "Aus", "aus bus"   => "aus bus"
   "AUS", "Aus bus"   => "Aus bus"

@@ -131,13 +131,14 @@ pub fn doubted_name(text: Str) -> Str? {
   if not is_doubt(first.text) { return none }
 
   // A name keeps what closes it, as in "Ostrea (Lopha)".
-  (letters, gap) = unicode.split_suffix_where(text[..first.start], it => not unicode.is_word_char(it))
+  before = text[..first.start]
+  (letters, gap) = unicode.split_suffix_where(before, it => not unicode.is_word_char(it))
   name = text[..letters.size + (gap.bytes.find_in(openings) else gap.size)]
   if has_hedge(name) { none } else { name }
 }
 
-// Whether the doubt falls on one of this name's own words. So "cf. Aus bus" and "Aus (?)" cast doubt
-// on Aus, but "Aus cf. bus" and "Cus?" don't.
+// Whether the doubt falls on one of this name's own words. So "cf. Aus bus" and "Aus (?)" cast
+// doubt on Aus, but "Aus cf. bus" and "Cus?" don't.
 pub fn casts_doubt_on(text: Str, name: Str) -> Bool {
   doubted = words_as_far_as_doubt(text) else return false
   not doubted.is_empty() and name_words(name).starts_with(doubted)
