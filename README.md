@@ -34,7 +34,8 @@ and opens copies, and downloads the gaps as CSV. The two examples have real spec
 are approximate and their labels are made up. Your first finds replace an example that you haven't
 changed. One that you have changed stays, unless you tick the box. If the saved study can't be read,
 the page says so and offers its text, until you discard that. Undo lasts until the page is reloaded,
-or another tab changes the study or shows another tree.
+or another tab changes the study or shows another tree. A browser that's killed can lose its latest
+saves, so save a copy of work that matters.
 
 The CSV's last row is the total, and is called "Whole tree". But whenever the page warns that the
 outline is in pieces, it's called "2 pieces, with no gaps counted between them", with the page's
@@ -51,7 +52,8 @@ each line's taxon and rank before anything is added.
 | Allosaurus fragilis sp. nov. | the species Allosaurus fragilis |
 | Allosaurus, Allosaurus n. sp. | the group Allosaurus |
 | Allosaurus sp., Allosaurus indet., Allosaurus cf. fragilis, Allosaurus fragilis? | the group Allosaurus |
-| Allosaurus (indet.), Allosaurus sp.1, Allosaurus sp.?, Allosaurus cf.fragilis, Allosaurus ? fragilis | the group Allosaurus |
+| Allosaurus (indet.), Allosaurus sp.1, Allosaurus cf.fragilis | the group Allosaurus |
+| Allosaurus sp.?, Allosaurus ? fragilis | the group Allosaurus |
 | Allosaurus fragilis (?), Allosaurus fragilis ?, Allosaurus fragilis cf. | the group Allosaurus |
 | Ostrea (Lopha), Ostrea (Lopha) sp. | the group Ostrea (Lopha) |
 | Crown birds indet. | that group if the study has it, or else refused |
@@ -66,12 +68,13 @@ each line's taxon and rank before anything is added.
 - **A doubted group is refused.** That's a group's name followed by nothing but marks, of which the
   first is a question mark, "cf." or "aff.", however it's spaced or bracketed. It includes a group of
   the study's with a name like a species', as in "Homo sapiens?". A species' name with such a mark
-  gives its genus.
-- **Otherwise, what comes before a mark of doubt is a group.** But a pasted find never makes a group whose name
-  would be read as a species', since that group would take the species' own finds. If the study has
-  no such group and the identification ends in "cf.", "aff." or a question mark, the find is of the
-  genus, which is the first word. Otherwise it's refused, so make a group such as "Crown birds"
-  first, with **New group** or in Newick.
+  gives its genus. "Tetrapoda indet. (?)" still dates Tetrapoda, since its first mark is only broad,
+  and so does "Tetrapoda (?) sp. 1", which has more than marks.
+- **Otherwise, what comes before a mark of doubt is a group.** But a pasted find never makes a group
+  whose name would be read as a species', since that group would take the species' own finds. If the
+  study has no such group and the identification ends in "cf.", "aff." or a question mark, the find
+  is of the genus, which is the first word. Otherwise it's refused, so make a group such as
+  "Crown birds" first, with **New group** or in Newick.
 - **The marks of a new name** are "sp. nov.", "n. sp.", "gen. nov.", "n. gen.", "gen. et sp. nov."
   and "n. gen. n. sp.", spelled in those same ways. At the end they're ignored. Anywhere else,
   they're marks of doubt.
@@ -92,10 +95,10 @@ counts as a space.
 
 - **With both Genus and Species,** any of the others comes first. If there's none, it's the genus
   followed by the species cell, which may be blank. A species cell of just "?" gives the genus,
-  which is the one case where two columns read differently from one. A species cell that starts with that genus is
-  the whole name, except that "Bison" and "bison" are Bison bison. A shortened genus, as in
-  "B. bison", isn't understood. A row with no genus is refused, unless its species cell is a
-  species' whole name.
+  which is the one case where two columns read differently from one. A species cell that starts with
+  that genus is the whole name, except that "Bison" and "bison" are Bison bison. A shortened genus, as
+  in "B. bison", is refused. A row with no genus is refused, unless its species cell is a species'
+  whole name.
 - **With both `identified_name` and `accepted_name`,** as the Paleobiology Database has, it's the
   accepted name. But an identified name with "cf.", "aff." or a question mark is read in its place.
 - **No column hides another's doubt.** Where the column that's read names a species, and another of
@@ -118,6 +121,8 @@ counts as a space.
 - **A row with more cells than its header** is refused, unless they're the rest of a locality in the
   last column. So is one with no header and a third number, as "372,2, 359" has. A decimal comma
   among commas still goes unnoticed if it only pushes an age into a column that the row leaves off.
+- **With no header, an author's year** after a comma can be read as an age. So
+  "A1, Aus bus Marsh, 1877, Kimmeridgian, Tithonian" starts at 1877 Ma. Take the author out.
 - **A quoted cell** may have several lines, unless one has two ages. That's refused, since it's what
   a pair of ditto marks makes of the finds between them.
 - **A line with no label** is taken for a saved find with the same taxon, ages and locality, unless
@@ -136,8 +141,10 @@ call that panics or never ends.
 | Uncertain ages remain ranges. | A row's gap runs from the date of all its sisters' finds to its own date, and a branch at the top has none. Whatever the finds' true ages are, its true first appearance and its true gap are inside their ranges. A stretch that's called certain is then all missing. | `readings.stet`, `ghosts.stet` |
 | Each missing stretch is counted once. | Whatever the true ages are, the total holds the sum of every branch's gap, each taken from its split to its own first appearance. So do the totals inside a group and for an offered move. A member's certain gap never starts before its group has appeared. | `surveys.stet`, `outlines.stet`, `ghosts.stet` |
 | A key find is one that matters. | The list has just the finds without which some branch would have another date, once each. Each has just those dates, and what each would become. Those with the most dates come first, and then the oldest. | `key_finds.stet` |
-| A doubtful find isn't filed as a species. | An identification in which a mark of doubt is found gives a group, or is refused. A question mark is found wherever it is. One word is never filed as a species, whatever the study's taxa are called. A name with no mark gives the study's taxon of that name, or else a new one. It's refused only if it's blank, is like "Node 1", or is a group's name that a species has been given. If any column that was found to identify it has a mark, what's read has one too, or isn't a species. | `entries.stet`, `marks.stet`, `pasting.stet` |
+| A doubtful find isn't filed as a species. | An identification in which a mark of doubt is found gives a group, or is refused. A question mark is found wherever it is. One word is never filed as a species, whatever the study's taxa are called. A name with no mark gives the study's taxon of that name, or else a new one. It's refused only if it's blank, is like "Node 1", is a group's name that a species has been given, or is new and is either a doubted group, like "Tetrapoda [cf.]", or a species that fails the test of its own word. If any column that was found to identify it has a mark, what's read has one too, or isn't a species. | `entries.stet`, `marks.stet`, `pasting.stet` |
+| A doubted group isn't dated. | An identification that's found to be a group's name with only doubt after it is never read as a find, whether it's pasted or edited. Finding that is only tested, and so is doubt in another column. | `entries.stet`, `pasting.stet` |
 | No find makes a group out of a species. | In any pasted list, each find that's read is of a taxon that the study has, or of one with the rank that its name alone would give it. | `pasting.stet` |
+| No find makes a species out of a broad name. | In any pasted list, and when an identification is edited, a species that the study lacks has passed the test of its own word. That this test is the rule above is only tested. | `entries.stet`, `pasting.stet` |
 | A stage is never an exact age. | A find's range runs from the start of its oldest cell to the end of its youngest. It's exact only if both are that number. Two times that leave a range are accepted. | `entries.stet` |
 | A find is saved as it was read. | Adding finds keeps each one's taxon and ages, and loses none but to a later find with its label. After finds or a tree are added, every find has a place in every tree. | `studies.stet` |
 | A saved find isn't refiled unasked. | A correction that leaves the Identification field as it was keeps the find's taxon. Renaming a taxon changes no find's rank or ages. | `entries.stet`, `studies.stet` |
@@ -156,9 +163,11 @@ The rest is only tested.
   compared with a slow model. Where a bar is drawn as certain is checked against worked examples.
 - **Finding the marks of doubt,** other than a question mark, and where the name before one ends.
   The claims use the same code for that as the page does, and for tidying spaces, comparing names,
-  telling a subgenus or an unnamed group, and reading a number or a stage. The forms of
-  identification above are tried in ten layouts, and in lists of several lines in any order. Every
-  pair of names in the time scale is tried as a find's ages.
+  telling a subgenus, an unnamed group, a doubted group or a species' own word, and reading a number
+  or a stage. The forms of identification above are tried in ten layouts, and in lists of several
+  lines in any order. Each kind of group is doubted with each mark, and from each column. Species'
+  words are generated, and spoiled at each place. Every pair of names in the time scale is tried as a
+  find's ages.
 - **That each pasted line is read or refused,** and which are already in the study. The same goes
   for splitting a list into cells, telling which column is which, and reading Newick.
 - **That a move, an ungrouping or a renaming is made at all,** since their claims only say what's
@@ -166,7 +175,8 @@ The rest is only tested.
   slow model. The same goes for the total without a key find.
 - **That a study with the curator's work in it isn't replaced unasked,** for each kind of edit.
 - All that the page shows, and the CSV that it writes. Page tests compare its figures and lists with
-  answers worked out by hand, and measure its bars against its axis.
+  answers worked out by hand, and measure its bars against its axis. The CSV's last row is tried on
+  outlines of any number of pieces.
 
 The time scale follows the International Chronostratigraphic Chart of 2023. It was entered from
 memory, and only its consistency is tested, so check a boundary before you publish a figure that
@@ -184,9 +194,9 @@ rests on it.
   choice of true ages.
 - **Branches at the top** of the outline aren't sisters, and **a taxon with no finds** implies no gap.
 - **A name** that the study has keeps its rank. A new one of two words or more is a species, if it's
-  written as one and isn't a subgenus. One word is a group, and so is what comes before "indet.", "sp.", "cf." or "aff.".
-  A name that starts with doubt, such as "cf. Tiktaalik", is refused. So is a find of "Tiktaalik"
-  while a species has been renamed to just that.
+  written as one and isn't a subgenus. One word is a group, and so is what comes before "indet." or
+  "sp.". A name that starts with doubt, such as "cf. Tiktaalik", is refused. So is a find of
+  "Tiktaalik" while a species has been renamed to just that.
 - **A stage's name** never gives an exact age. "Famennian" to "Frasnian" is the wrong way round, and
   would leave only the boundary between them, so it's refused. So is "Famennian" to 372.2.
 - **A Newick tip** is a name just as it's written, so "Allosaurus_sp." isn't the group Allosaurus, and
