@@ -160,7 +160,10 @@ fn loose_words(text: Str) -> List<Word> {
   var words = List<Word>(), start = 0
   for (at, letter) in unicode.char_indices("{text} ") {
     if unicode.is_word_char(letter) { continue }
-    if start < at { words.push(Word { start, text: text[start..at].lower_ascii() }) }
+    if start < at {
+      words.push(Word { start, text: text[start..at].lower_ascii() })
+    }
+
     if letter == '?' { words.push(Word { start: at, text: "?" }) }
     start = at + letter.utf8_size()
   }
