@@ -25,7 +25,8 @@ server, and the study stays in your browser.
 
 2. **Build a tree.** Drag a name onto a group to put it inside, or onto a species to make the two
    sisters. Alt, Shift and an arrow move it too. **Move…** lists each place with the total that it
-   would give, and the **Trees** menu takes a whole tree in Newick.
+   would give, and the **Trees** menu takes a whole tree in Newick. Pasting places nothing, but
+   **Place by genus…** then puts the waiting species and their genera together.
 3. **Question it.** Select a row to see why it has its gap. Set a doubtful find aside, or duplicate
    the tree and compare the two totals. Click a stage to zoom in.
 
@@ -69,7 +70,8 @@ each line's taxon and rank before anything is added.
   first is a question mark, "cf." or "aff.", however it's spaced or bracketed. It includes a group of
   the study's with a name like a species', as in "Homo sapiens?". A species' name with such a mark
   gives its genus. "Tetrapoda indet. (?)" still dates Tetrapoda, since its first mark is only broad,
-  and so does "Tetrapoda (?) sp. 1", which has more than marks.
+  and so does "Tetrapoda (?) sp. 1", which has more than marks. The refusal asks for a wider group
+  that the find surely belongs to.
 - **Otherwise, what comes before a mark of doubt is a group.** But a pasted find never makes a group
   whose name would be read as a species', since that group would take the species' own finds. If the
   study has no such group and the identification ends in "cf.", "aff." or a question mark, the find
@@ -127,6 +129,44 @@ counts as a space.
   a pair of ditto marks makes of the finds between them.
 - **A line with no label** is taken for a saved find with the same taxon, ages and locality, unless
   another line of the list already stands for that find.
+
+## Placing by genus
+
+**Place by genus…** is in the Trees menu, and beside the warning of pieces when it could place
+something. It goes by names alone, and changes only the tree on show.
+
+A taxon *waits* if it's at the top of the outline with no members, and any other is *placed*. A
+*genus* is a group with a one-word name. Its *kin* are the other taxa with that first word, whatever
+their capitals or later words. An unnamed group is nobody's kin. No genus is made, but one from
+**New group** counts.
+
+1. **Each waiting genus** looks for the smallest branch that holds all its placed kin.
+   - If every named taxon in that branch is kin, the branch itself included, the genus takes its
+     place, with the branch inside. An unnamed group is replaced, and the genus takes its members.
+   - If the branch has any other name, or no one branch holds them all, the genus is held back. So
+     are all its waiting species, even one whose subgenus is placed.
+   - With no placed kin, the genus stays at the top, and takes its waiting species there.
+2. **Each waiting species,** in the outline's order, becomes the last member of the group with the
+   longest name that its own begins with, word for word. So a subgenus comes before its genus. A
+   waiting group of several words is never moved or filled, so its species go to the genus. A
+   species with no such group goes on waiting.
+
+If the changes for one first word would make the tree too deep, none of them is made.
+
+A dialog comes first, with a ticked line for each first word that has something to place. Unticking
+a line leaves those taxa as they are. A genus that's held back has a line with the reason: the first
+other name in that branch as it stands, or that its kin are in different pieces, or the depth. The
+dialog shows the total now, and the total and the pieces that the ticked lines would give. **Place**
+is one step of Undo.
+
+Dates and gaps follow as if each had been dragged. So three species in a genus split all at once,
+each with its own gap, and nesting them can lower the total.
+
+- **It always holds** that no relationship changes among the taxa that were already placed, and that
+  no named taxon is lost or repeated. A genus that's moved holds only its own kin. No find changes,
+  nor any species' first appearance, and the total is just the one that the dialog showed.
+- **Nothing checks that a species really belongs to its genus.** Only the names are compared.
+- **Subgenera are placed by hand.** One that's placed takes its species, but one that waits stays.
 
 ## The rules, and what's proved
 
