@@ -278,7 +278,7 @@ pub fn group_named(name: Str, known: Known) -> Taxon {
 
 pub fn doubtful(text: Str) -> Mistake {
   Mistake {
-    message: "“{text}” is doubtful. Name a group that it surely belongs to, as in “Tetrapoda indet.”",
+    message: "“{text}” is doubtful. Name a wider group that it surely belongs to.",
   }
 }
 

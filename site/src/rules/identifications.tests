@@ -266,7 +266,7 @@ fn doubts() -> List<Text> {
 }
 
 fn is_refused_as_doubtful(list: Str, study: Study) -> Bool {
-  advice = "is doubtful. Name a group that it surely belongs to, as in “Tetrapoda indet.”"
+  advice = "is doubtful. Name a wider group that it surely belongs to."
   read_pasted(list, study) is [line] and line.outcome is :refused(why) and why.ends_with(advice)
 }
 

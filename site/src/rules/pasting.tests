@@ -164,7 +164,7 @@ test "an accepted name is used, unless the find was identified with doubt" {
   expect described(text) == [
     "1|Allosaurus indet.|161–157|",
     "2|Allosaurus fragilis|155–150|",
-    "4: “cf. Allosaurus fragilis” is doubtful. Name a group that it surely belongs to, as in “Tetrapoda indet.”",
+    "4: “cf. Allosaurus fragilis” is doubtful. Name a wider group that it surely belongs to.",
     "4|Allosaurus europaeus|152–148|",
   ]
 }
@@ -388,7 +388,7 @@ fn gap_of(study: Study, name: Str) -> Text? {
 }
 
 fn refused_as_doubtful(name: Str, line: Int = 1) -> Text {
-  "{line}: “{name}” is doubtful. Name a group that it surely belongs to, as in “Tetrapoda indet.”"
+  "{line}: “{name}” is doubtful. Name a wider group that it surely belongs to."
 }
 
 test "a doubtful find doesn't date the group that it doubts" {

@@ -34,7 +34,7 @@ test "a find can't be corrected to a group that it doubts" {
   tab.type("Identification", "Pair (?)")
   tab.click("Save")
   expect tab.texts(css(".problems"))
-    == ["“Pair (?)” is doubtful. Name a group that it surely belongs to, as in “Tetrapoda indet.”"]
+    == ["“Pair (?)” is doubtful. Name a wider group that it surely belongs to."]
   tab.click("Cancel")
   expect total(tab) == "34–40"
 }
