@@ -27,6 +27,18 @@ test "finds and gaps are drawn at their ages" {
   expect drawn(tab, "Elpistostegalia", "date") == ["391–389"]
 }
 
+test "a key find's diamond stands clear of it, in its own row, however short or broad it is" {
+  tab = open_small_study(more_finds: "R1, Root indet., 110, 110\nB2, Bus two, 90, 90")
+  tab.resize(each(1280, 390), 800)
+  expect tab.count(css("{row("Root")} .key.broad")) == 1
+  for name in ["Root", "Bus two"] {
+    find = tab.bounding_box(css("{row(name)} .key"))
+    diamond = tab.bounding_box(css("{row(name)} .diamond"))
+    expect not diamond.overlaps(find) and diamond.y >= tab.bounding_box(css(row(name))).y
+    expect find.x < diamond.x + diamond.width / 2.0 < find.x + find.width
+  }
+}
+
 test "a folded group says what it hides" {
   tab = open_tab("/")
   tab.click(css("{row("Tristichopteridae")} .tree-arrow"))

@@ -24,13 +24,14 @@
 
 .find.key { z-index: 1 }
 
-.find.key::after {
-  content: "";
+/* It stands above the find, whose bar may be no wider than it is. */
+.diamond {
   position: absolute;
-  top: 50%;
+  top: calc(50% - 8.5px);
   left: 50%;
-  width: 8px;
-  height: 8px;
+  box-sizing: border-box;
+  width: 6px;
+  height: 6px;
   translate: -50% -50%;
   rotate: 45deg;
   background: var(--gold);

@@ -34,8 +34,8 @@ pub view Track(
         span={find.age}
         kind="find"
         tip={find.label}
+        is_key={key_labels.has(find.label)}
         class.broad={find.taxon.rank == :group}
-        class.key={key_labels.has(find.label)}
         class.aside={find.is_set_aside}
       />
     }
@@ -52,16 +52,19 @@ fn known_line(reading: Reading, finds: [Find]) -> Span {
   Span { oldest: reading.first.oldest, youngest }
 }
 
-view Bar(frame: Frame, span: Span?, kind: Literal, tip: Str, ...span) {
+view Bar(frame: Frame, span: Span?, kind: Literal, tip: Str, is_key: Bool = false, ...span) {
   ages = span else return
   extent = frame.extent(ages) else return
   <span
     class="mark {kind}"
+    class.key={is_key}
     style.left="{extent.left}%"
     style.width="{extent.width}%"
     data-tip="{tip}: {ages.text()} Ma"
     ...
-  ></span>
+  >
+    if is_key { <span class="diamond"></span> }
+  </span>
 }
 
 view Upright(frame: Frame, age: Age?, kind: Literal) {
@@ -74,13 +77,18 @@ pub view Legend() {
   <ul class="legend" aria-label="Legend">
     <Key kind="find">"A find’s possible ages"</Key>
     <Key kind="find broad">"Of a group only"</Key>
-    <Key kind="find key">"A group’s date rests on it"</Key>
+    <Key kind="find" is_key>"A group’s date rests on it"</Key>
     <Key kind="date">"A group appears"</Key>
     <Key kind="certain">"Missing"</Key>
     <Key kind="possible">"Maybe missing"</Key>
   </ul>
 }
 
-view Key(kind: Literal, children: view()) {
-  <li><span class="swatch"><span class="mark {kind}"></span></span>children()</li>
+view Key(kind: Literal, children: view(), is_key: Bool = false) {
+  <li>
+    <span class="swatch">
+      <span class="mark {kind}">if is_key { <span class="diamond"></span> }</span>
+    </span>
+    children()
+  </li>
 }
