@@ -3,6 +3,7 @@ import json { Json }
 import unicode
 import ./branches { Branch, Place, Tree, has_distinct_names, has_same_taxa, is_placeholder, tally }
 import ./finds { Find, Taxon }
+import ./placing { placed_by_genus }
 
 // The fields have no defaults, or any JSON file at all would open as an empty study.
 pub data Study {
@@ -166,6 +167,10 @@ pub fn Study.move_branch(edit self, name: Str, place: Place) {
   }
 
   @trees[@shown] = @tree().moved(name, place)
+}
+
+pub fn Study.place_by_genus(edit self, unticked: Set<Text>) {
+  @trees[@shown] = placed_by_genus(@tree(), unticked)
 }
 
 // Returns the group's name, as it's spelled in any other tree that has it.
