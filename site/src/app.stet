@@ -7,6 +7,7 @@ import widgets/tooltips
 import ./dialogs/naming { Naming }
 import ./dialogs/paste_finds { PasteFinds }
 import ./dialogs/paste_tree { PasteTree }
+import ./dialogs/place_by_genus { PlaceByGenus }
 import ./figure/figure { Figure }
 import ./panel/guide { Guide }
 import ./panel/inspector { Inspector }
@@ -53,6 +54,7 @@ view Page() {
     </main>
     if paste_finds.is_open { <PasteFinds/> }
     if paste_tree.is_open { <PasteTree/> }
+    if place_by_genus.is_open { <PlaceByGenus/> }
     if naming.subject is some(subject) { <Naming about={subject}/> }
     <dialog.ConfirmDialog/>
     <toasts.ToastList/>

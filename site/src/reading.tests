@@ -21,6 +21,10 @@ pub fn open_small_study(more_finds: Str = "") -> BrowserTab {
 
   var study = Study { ..empty_study, title: "Small", trees: [Tree { name: "First tree", tops }] }
   study.add_finds(finds_in(read_pasted("{specimens}\n{more_finds}", study)))
+  open_study(study)
+}
+
+pub fn open_study(study: Study) -> BrowserTab {
   tab = open_blank_tab()
   tab.store(:local, "study", write_study(study))
   tab.visit("/")

@@ -5,6 +5,7 @@ import widgets/tabs
 import widgets/toasts
 import ./dialogs/naming
 import ./dialogs/paste_tree
+import ./dialogs/place_by_genus
 import ./rules/ages { Length }
 import ./rules/newick { write_newick }
 import ./rules/surveys { survey }
@@ -62,6 +63,7 @@ view TreeMenu() {
       "Duplicate this tree"
     </menus.MenuItem>
     <menus.MenuItem on.click={paste_tree.open()}>"Paste a Newick tree…"</menus.MenuItem>
+    <menus.MenuItem on.click={place_by_genus.open()}>"Place by genus…"</menus.MenuItem>
     <menus.MenuItem on.click={copy_newick()}>"Copy as Newick"</menus.MenuItem>
     <menus.MenuItem on.click={naming.ask(:tree)}>"Rename this tree…"</menus.MenuItem>
     <menus.MenuItem

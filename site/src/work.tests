@@ -1,6 +1,7 @@
 // Whatever a curator has made, the page doesn't throw it away unless they say so.
-import test_tabs { BrowserTab, css, open_blank_tab }
+import test_tabs { BrowserTab, css }
 import ./examples
+import ./reading { open_study }
 import ./rules/branches { Tree }
 import ./rules/studies { Study, empty_study, read_study, write_study }
 
@@ -22,13 +23,6 @@ fn worked_on(work: Work) -> Study {
   }
 
   study
-}
-
-fn open_study(study: Study) -> BrowserTab {
-  tab = open_blank_tab()
-  tab.store(:local, "study", write_study(study))
-  tab.visit("/")
-  tab
 }
 
 fn saved_in(tab: BrowserTab) -> Study? { read_study(try tab.stored(:local, "study")) }

@@ -1,0 +1,118 @@
+import test_tabs { BrowserTab, css, role }
+import ../reading { gap, open_study, outline, total }
+import ../rules/branches { Tree }
+import ../rules/genera { buried }
+import ../rules/placing { finds_of, horses, pasted }
+import ../rules/samples { group, species }
+import ../rules/studies { Study, empty_study, write_study }
+
+with test_tabs
+
+const of_genera = "(Mesohippus,(Parahippus,Equus));"
+
+fn open_dialog(tab: BrowserTab) {
+  tab.click("Trees")
+  tab.click(role(:menuitem, "Place by genus…"))
+}
+
+fn lines(tab: BrowserTab) -> List<Text> { tab.texts(css(".proposals p")) }
+
+fn boxes(tab: BrowserTab) -> List<Text> { tab.texts(css(".proposals label:has(:checked)")) }
+
+fn offer(tab: BrowserTab) -> Text { tab.texts(css(".totals p")).join(" / ") }
+
+test "a pasted tree of genera takes its species, as one step of Undo" {
+  tab = open_study(empty_study)
+  tab.click("Trees")
+  tab.click("Paste a Newick tree…")
+  tab.type("Newick", of_genera)
+  tab.click("Add the tree")
+  tab.paste(css("h1"), horses)
+  tab.click("Add 6 finds")
+  expect tab.texts(css(".rival-total")) == ["0 Myr, in 6 pieces", "0 Myr, in 6 pieces"]
+
+  open_dialog(tab)
+  expect boxes(tab) == ["Mesohippus", "Parahippus", "Equus"]
+  expect lines(tab) == [
+    "Into Mesohippus: Mesohippus bairdi, Mesohippus westoni.",
+    "Into Parahippus: Parahippus leonensis.",
+    "Into Equus: Equus simplicidens, Equus ferus.",
+  ]
+  expect offer(tab) == "Now: 0 Myr, in 6 pieces / With the ticked lines: 40–47 Myr, in 1 piece"
+  expect tab.has_text(role(:dialog), "nesting them afterward can lower the total")
+  tab.click("Place")
+  expect outline(tab)
+    == "Node 2 .Mesohippus ..Mesohippus bairdi ..Mesohippus westoni .Node 1 ..Parahippus ...Parahippus leonensis ..Equus ...Equus simplicidens ...Equus ferus"
+  expect (total(tab), gap(tab, "Equus")) == ("40–47", "14–16")
+  expect tab.texts(css(".rival-total")) == ["0 Myr, in 6 pieces", "40–47 Myr"]
+
+  open_dialog(tab)
+  expect tab.is_visible("There’s nothing to place.") and tab.is_disabled("Place")
+  tab.click("Cancel")
+  tab.click("Undo")
+  expect tab.texts(css(".rival-total")) == ["0 Myr, in 6 pieces", "0 Myr, in 6 pieces"]
+}
+
+test "the offer follows the ticks, which start afresh each time" {
+  tab = open_study(pasted(of_genera, horses))
+  open_dialog(tab)
+  for genus in ["Mesohippus", "Parahippus", "Equus"] { tab.click(role(:checkbox, genus)) }
+  expect tab.is_disabled("Place") and offer(tab).ends_with("lines: 0 Myr, in 6 pieces")
+  tab.click(role(:checkbox, "Mesohippus"))
+  expect not tab.is_disabled("Place") and offer(tab).ends_with("lines: 2–6 Myr, in 4 pieces")
+  tab.click("Cancel")
+  expect tab.is_disabled("Undo")
+
+  open_dialog(tab)
+  tab.click(role(:checkbox, "Equus"))
+  expect offer(tab).ends_with("lines: 23–30 Myr, in 3 pieces")
+  tab.click("Place")
+  expect total(tab) == "23–30" and tab.has_text(css(".pieces"), "is in 3 pieces")
+  expect outline(tab).ends_with("..Equus Equus simplicidens Equus ferus")
+}
+
+test "a genus that's held back has no tick box, and one from New group is offered" {
+  newick = "(Mesohippus_westoni,(Mesohippus_bairdi,(Parahippus_leonensis,Equus_ferus)));"
+  tab = open_study(pasted(newick, horses))
+  open_dialog(tab)
+  expect tab.texts(css(".held")) == ["Mesohippus"] and tab.count(role(:checkbox)) == 0
+  expect lines(tab) == [
+    "Held back, since the smallest branch with all its kin has another name: Parahippus leonensis.",
+  ]
+  expect tab.is_disabled("Place")
+  tab.click("Cancel")
+
+  tab.click("New group")
+  tab.type("Name", "Equus")
+  tab.click("Save")
+  open_dialog(tab)
+  expect lines(tab)[1..] == ["Equus goes around Equus ferus. Into Equus: Equus simplicidens."]
+  tab.click("Place")
+  expect outline(tab).ends_with("...Equus ....Equus ferus ....Equus simplicidens Mesohippus")
+}
+
+test "a line names the group that's replaced, and each place that species go to" {
+  finds = finds_of(["Aus sp.", "Aus two", "Aus (Bus) three", "Aus four", "Dus sp."])
+  tab = open_study(pasted("(('Aus (Bus)',Aus_one),Dus_one);(Dus_two,Eus);", finds))
+  open_dialog(tab)
+  expect lines(tab) == [
+    "Aus replaces the unnamed group of Aus (Bus), Aus one. Into Aus: Aus two, Aus four. Into Aus (Bus): Aus (Bus) three.",
+    "Held back, since its kin are in different pieces.",
+  ]
+}
+
+test "a genus can be held back by the depth" {
+  tops = [buried(group("Aus", []), max_levels), species("Aus one")]
+  tab = open_study(Study { ..empty_study, trees: [Tree { name: "Deep", tops }] })
+  open_dialog(tab)
+  expect lines(tab) == ["Held back, since the tree would be more than 100 levels deep."]
+}
+
+test "what's offered follows another tab's change, and is what's placed" {
+  tab = open_study(pasted(of_genera, horses))
+  open_dialog(tab)
+  tab.store(:local, "study", write_study(pasted("", horses)))
+  expect boxes(tab) == ["Mesohippus"] and offer(tab).ends_with("lines: 2–6 Myr, in 4 pieces")
+  tab.click("Place")
+  expect total(tab) == "2–6" and tab.has_text(css(".pieces"), "is in 4 pieces")
+}
