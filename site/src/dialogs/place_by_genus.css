@@ -19,6 +19,7 @@ li {
 }
 
 li + li { border-top: 1px solid var(--hairline) }
+label { display: flex; align-items: start; gap: 0.5rem }
 p { margin: 0 }
 .held { padding-left: 1.5rem }
 .totals b { color: var(--ghost); font-variant-numeric: tabular-nums }

@@ -11,7 +11,7 @@ import ../state
 pub var is_open = false
 
 live proposals = proposals_for(state.tree.tops)
-live can_place = @proposals.any(proposal => proposal.outcome is :moves(_))
+pub live can_place = @proposals.any(proposal => proposal.outcome is :moves(_))
 
 pub fn open() { @is_open = true }
 

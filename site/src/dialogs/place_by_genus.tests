@@ -116,3 +116,41 @@ test "what's offered follows another tab's change, and is what's placed" {
   tab.click("Place")
   expect total(tab) == "2–6" and tab.has_text(css(".pieces"), "is in 4 pieces")
 }
+
+test "the warning of pieces has the button only while it could place something" {
+  button = css(".total button", text: "Place by genus…")
+  tab = open_study(pasted("(Aus_one,Bus_one,Aus_two);", finds_of(["Aus sp.", "Bus sp."])))
+  tab.click(button)
+  tab.click("Place")
+  expect tab.has_text(css(".pieces"), "is in 2 pieces") and tab.count(button) == 0
+
+  // The button had the focus, and the keys still work now that it's gone.
+  tab.press("ctrl+z")
+  expect tab.count(button) == 1
+}
+
+// Each genus has a find of its own, and its species' finds are a million years apart.
+fn crowded(genera: Int) -> Study {
+  letters = "abcdefghijklmnopqrstuvwxyz"
+  words = List.filled_by(500, at => "{Char(letters[at / 26])}{Char(letters[at % 26])}us")
+  broad = words[..genera].map(word => "G{word} sp., 900, 900")
+  exact = List.filled_by(500, at => "G{words[at % genera]} {words[at]}, {at}, {at}")
+  pasted("", (broad + exact).join("\n"))
+}
+
+test "with 500 waiting species, the totals and the buttons stay in sight on a phone" {
+  set_time_limit(120s)
+  (genera, before, after) = each(
+    (1, "124750 Myr, in 1 piece", "0 Myr, in 501 pieces"),
+    (250, "62500 Myr, in 250 pieces", "62250 Myr, in 252 pieces"),
+  )
+
+  tab = open_study(crowded(genera))
+  tab.resize(390, 700)
+  open_dialog(tab)
+  expect lines(tab).size == genera and offer(tab).ends_with("lines: {before}")
+  expect not tab.overflows_horizontally(css("dialog, .proposals"))
+  expect tab.bounding_boxes(css(".totals, dialog footer")).all(box => box.y + box.height < 700.0)
+  tab.click(css(".proposals li:last-child input"))
+  expect offer(tab).ends_with("lines: {after}")
+}

@@ -12,3 +12,8 @@ p { margin: 0 }
 .amount span { white-space: nowrap }
 .change, .pieces { font-size: 0.82rem; color: var(--muted-foreground) }
 .pieces { margin-top: 0.4rem; color: var(--ink); font-weight: 600 }
+button { margin-top: 0.5rem }
+
+@media print {
+  button { display: none }
+}

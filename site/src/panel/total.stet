@@ -1,4 +1,5 @@
 // The headline: how much history the tree on show says is missing.
+import ../dialogs/place_by_genus
 import ../rules/ages { Length }
 import ../state
 
@@ -23,6 +24,9 @@ pub view Total() {
         </p>
       }
     </div>
+    if state.survey.is_in_pieces() and place_by_genus.can_place {
+      <button class="small" on.click={place_by_genus.open()}>"Place by genus…"</button>
+    }
   </section>
 }
 
