@@ -87,7 +87,9 @@ pub view Legend() {
 view Key(kind: Literal, children: view(), is_key: Bool = false) {
   <li>
     <span class="swatch">
-      <span class="mark {kind}">if is_key { <span class="diamond"></span> }</span>
+      <span class="mark {kind}">
+        if is_key { <span class="diamond"></span> }
+      </span>
     </span>
     children()
   </li>

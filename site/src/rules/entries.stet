@@ -277,9 +277,7 @@ pub fn group_named(name: Str, known: Known) -> Taxon {
 }
 
 pub fn doubtful(text: Str) -> Mistake {
-  Mistake {
-    message: "“{text}” is doubtful. Name a wider group that it surely belongs to.",
-  }
+  Mistake { message: "“{text}” is doubtful. Name a wider group that it surely belongs to." }
 }
 
 fn not_a_group(taxon: Taxon) -> Mistake {
