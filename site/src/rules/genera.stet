@@ -1,14 +1,29 @@
 // Works out, from names alone, where the waiting species and genera would go. Taxa with different
 // first words never get in each other's way, so each word is planned on the tree as it stands.
 import unicode
-import ./branches { Branch, is_placeholder, levels, max_levels }
+import ./branches { Branch, is_placeholder, levels, max_levels, tally }
 import ./finds { Taxon }
 import ./studies { tidy_name }
 
 // A genus goes around a branch, and a species goes inside a group.
 pub type Goal = around(Branch) | inside(Taxon)
 
-pub data Move { taxon: Taxon, goal: Goal }
+pub type Move { pub readonly taxon: Taxon, pub readonly goal: Goal }
+  claim match @goal {
+    :around(branch) => are_all_called([branch], first_word(@taxon))
+    :inside(host) => host.rank == :group and is_called(host, first_word(@taxon))
+  }
+
+pub spec fn is_called(taxon: Taxon, word: Text) -> Bool {
+  not is_placeholder(taxon.name) and first_word(taxon) == word
+}
+
+// Every named taxon in the branches, at any depth, has this first word.
+pub spec fn are_all_called(branches: [Branch], word: Text) -> Bool {
+  every taxon: Taxon {
+    tally(branches, taxon) == 0 or is_placeholder(taxon.name) or first_word(taxon) == word
+  }
+}
 
 pub type Obstacle = other_name(Taxon) | different_pieces | too_deep
 
@@ -28,7 +43,7 @@ pub fn proposals_for(tops: [Branch]) -> List<Proposal> {
 
 fn key_of(taxon: Taxon) -> Text { unicode.name_key(tidy_name(taxon.name)) }
 
-fn first_word(taxon: Taxon) -> Text { key_of(taxon).cut(' ').0 }
+pub fn first_word(taxon: Taxon) -> Text { key_of(taxon).cut(' ').0 }
 
 fn is_genus(taxon: Taxon) -> Bool { taxon.rank == :group and not key_of(taxon).has(' ') }
 
@@ -37,27 +52,40 @@ data Placed { taxon: Taxon, path: List<Int> }
 
 // The named taxa that have one first word, in the outline's order.
 type Kin { word: Text, waiting: List<Taxon> = [], placed: List<Placed> = [] }
+  claim every taxon in @waiting { is_called(taxon, @word) }
+  claim every it in @placed { is_called(it.taxon, @word) }
 
 // Leaves out the words for which nothing waits.
 fn kin_by_word(tops: [Branch]) -> Map<Text, Kin> {
   var by_word = Map<Text, Kin>()
   for top in tops {
+    invariant is_by_word(by_word)
+
     if not top.members.is_empty() or is_placeholder(top.taxon.name) { continue }
     word = first_word(top.taxon)
     by_word.get_or_insert(word, Kin { word }).waiting.push(top.taxon)
   }
 
   for at, top in tops {
+    invariant is_by_word(by_word)
+
     if not top.members.is_empty() { add_placed(top, [at], edit by_word) }
   }
 
   by_word
 }
 
-fn add_placed(branch: Branch, path: List<Int>, edit by_word: Map<Text, Kin>) {
+spec fn is_by_word(by_word: Map<Text, Kin>) -> Bool {
+  every word, kin in by_word { kin.word == word }
+}
+
+fn add_placed(branch: Branch, path: [Int], edit by_word: Map<Text, Kin>) {
+  proved require is_by_word(by_word)
+  claim is_by_word(by_word)
+
   if not is_placeholder(branch.taxon.name) {
     if edit by_word.get(first_word(branch.taxon)) is some(kin) {
-      kin.placed.push(Placed { taxon: branch.taxon, path: copy path })
+      kin.placed.push(Placed { taxon: branch.taxon, path: path.list() })
     }
   }
 
@@ -92,6 +120,8 @@ fn Kin.moves(self, tops: [Branch]) -> List<Move> fails Obstacle {
   }
 
   for it in @placed {
+    invariant every _, host in hosts { host.taxon.rank == :group and is_called(host.taxon, @word) }
+
     if it.taxon.rank == :species { continue }
     hosts[key_of(it.taxon)] = Host { taxon: it.taxon, level: it.path.size + added_levels }
   }
@@ -121,12 +151,16 @@ fn branch_at(branches: [Branch], path: [Int]) -> read Branch {
 }
 
 // The first named taxon, in the outline's order, that has another first word.
-fn other_name_in(branch: Branch, word: Str) -> Taxon? {
+fn other_name_in(branch: Branch, word: Text) -> Taxon? {
+  claim (result is none) == are_all_called([branch], word)
+
   if not is_placeholder(branch.taxon.name) and first_word(branch.taxon) != word {
     return branch.taxon
   }
 
-  for member in branch.members {
+  for at, member in branch.members {
+    invariant are_all_called(branch.members[..at], word)
+
     if other_name_in(member, word) is some(other) { return other }
   }
 
@@ -135,6 +169,10 @@ fn other_name_in(branch: Branch, word: Str) -> Taxon? {
 
 // Takes words off the end of a name until it's one of the hosts'.
 fn longest_match(name: Str, hosts: Map<Text, Host>) -> Host? {
+  claim if result is some(host) {
+    any _, it in hosts { it == host }
+  }
+
   var rest = name
   while rest.cut_last(' ') is (start, some(_)) {
     if hosts.get(start) is some(host) { return host }

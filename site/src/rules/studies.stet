@@ -170,6 +170,12 @@ pub fn Study.move_branch(edit self, name: Str, place: Place) {
 }
 
 pub fn Study.place_by_genus(edit self, unticked: Set<Text>) {
+  claim @finds == old @finds and @shown == old @shown and @trees.size == old @trees.size
+  claim every at, tree in old @trees { at == @shown or @trees[at] == tree }
+
+  // That's the tree whose total the dialog shows.
+  claim @tree() == placed_by_genus((old self).tree(), unticked)
+
   @trees[@shown] = placed_by_genus(@tree(), unticked)
 }
 
