@@ -104,9 +104,6 @@ fn with_genera(branches: [Branch], edit left: List<Move>) -> List<Branch> {
   for at, branch in branches {
     invariant gains(changed, branches[..at], left, old left)
     invariant relates_alike(changed, branches[..at], old left)
-    invariant every genus: Taxon {
-      if is_bare(branches, genus) { holds_only_kin(changed, genus) }
-    }
 
     changed.push(with_genus(branch, edit left))
   }
