@@ -189,6 +189,8 @@ call that panics or never ends.
 | A find is saved as it was read. | Adding finds keeps each one's taxon and ages, and loses none but to a later find with its label. After finds or a tree are added, every find has a place in every tree. | `studies.stet` |
 | A saved find isn't refiled unasked. | A correction that leaves the Identification field as it was keeps the find's taxon. Renaming a taxon changes no find's rank or ages. | `entries.stet`, `studies.stet` |
 | A move keeps every taxon. | If no name is in a tree twice, a move keeps each taxon once, and only unnamed groups come or go. It touches no find and no other tree. It's refused only if it's into itself, into a species, to nowhere or too deep. Ungrouping keeps the named members. | `branches.stet`, `studies.stet` |
+| Placing by genus keeps what was there. | Whichever lines are ticked, no named taxon is lost or repeated. Those that weren't waiting are related as before: a branch holds two of them without a third just when one did. It touches no find and no other tree, so each species has the finds that dated it. That each taxon which leaves the top reaches its place is checked on every call. | `placing.stet`, `studies.stet` |
+| A genus that's placed holds only its kin. | If a waiting taxon is in the tree once, every named taxon that's inside it afterward has its first word. Telling a name's first word is only tested. | `placing.stet`, `genera.stet` |
 
 **Checked whenever a study is opened or saved:** that no name is in a tree twice, that it means the
 same taxon in every tree, that labels differ, and that every find still has a place in every tree.
@@ -213,6 +215,10 @@ The rest is only tested.
 - **That a move, an ungrouping or a renaming is made at all,** since their claims only say what's
   kept. Where a move puts a branch, and that it changes no other relationship, are compared with a
   slow model. The same goes for the total without a key find.
+- **What placing by genus moves, where to, and what it holds back,** including for the depth. The
+  trees and the reasons are compared with a slow model that drags one taxon at a time, on generated
+  outlines of up to 100 levels. Species' first appearances are compared before and after. The dialog
+  surveys the very tree that Place makes, and page tests check that it then has the offered total.
 - **That a study with the curator's work in it isn't replaced unasked,** for each kind of edit.
 - All that the page shows, and the CSV that it writes. Page tests compare its figures and lists with
   answers worked out by hand, and measure its bars against its axis. The CSV's last row is tried on
@@ -241,8 +247,11 @@ rests on it.
   would leave only the boundary between them, so it's refused. So is "Famennian" to 372.2.
 - **A Newick tip** is a name just as it's written, so "Allosaurus_sp." isn't the group Allosaurus, and
   gets none of its finds.
+- **A key find** that dates a group has a diamond above its bar, so that the bar still shows how short
+  or broad the find is.
 - **A tree** can be 100 levels deep. With 500 species and 5,000 finds, a move took about half a
-  second in a test build.
+  second in a test build. With 500 of them waiting, Place by genus opened in about the same time,
+  and a tick took a tenth of a second.
 
 ## The code
 
@@ -253,4 +262,5 @@ The views are in `figure`, `panel`, `tables` and `dialogs`, and `app.stet` puts 
 The page uses Stet's look, tree_view, data_table, undo, uploads, icons and widgets. It leaves out
 zoomable, which would scale the names along with the time axis, and sortable, since tree_view moves
 its own rows. It leaves out panes too, since the whole page scrolls as one and the side panel
-becomes a sheet on a phone.
+becomes a sheet on a phone. The lines of Place by genus are a plain list and not a data_table, since
+each is a sentence, and some have no tick box.
