@@ -42,6 +42,33 @@ The CSV's last row is the total, and is called "Whole tree". But whenever the pa
 outline is in pieces, it's called "2 pieces, with no gaps counted between them", with the page's
 number of pieces.
 
+## How figures are shortened
+
+Each end of a gap or a total is shown with at most one decimal place. An end below 1 has at most two
+significant figures instead. Trailing zeros are left off. That goes for every length of missing time
+on the page, so the same gap or total reads the same wherever it's shown.
+
+**The least is rounded down and the most is rounded up,** so a figure never claims more than the
+finds' ages allow. Rounding to the nearest would cut off lengths that are possible, and could make a
+range look exact.
+
+| In full | Shown as |
+|-|-|
+| 16.13–25.27 | 16.1–25.3 |
+| 58.8909–115.4696 | 58.8–115.5 |
+| 0.0313–0.0338 | 0.031–0.034 |
+| 0.432–1.27 | 0.43–1.3 |
+| 2.51–2.54 | 2.5–2.6 |
+| exactly 2.5 | 2.5 |
+| exactly 2.53 | 2.5–2.6 |
+
+- **A figure is only shortened as it's shown.** A total is worked out from the full ages, and so is
+  whether a gap is certain. So the rows as shown needn't add up to the total as shown.
+- **If a change alters the total but it reads the same,** the line under the headline says "The last
+  change made only a slight difference."
+- **Ages keep every digit:** those of finds, first appearances and stages, the ends of a bar, and the
+  axis. So does all that's saved or downloaded, and the CSV is where to find the full figures.
+
 ## How an identification is read
 
 No rule can read every way of writing a name. These forms are understood, and the paste dialog shows
@@ -167,6 +194,7 @@ each with its own gap, and nesting them can lower the total.
   nor any species' first appearance, and the total is just the one that the dialog showed.
 - **Nothing checks that a species really belongs to its genus.** Only the names are compared.
 - **Subgenera are placed by hand.** One that's placed takes its species, but one that waits stays.
+  A species that's already in its genus has to be dragged into a subgenus.
 
 ## The rules, and what's proved
 
