@@ -1,5 +1,5 @@
 // Geological ages, and the ranges that stand for uncertain ones. Everything is counted in whole
-// years, so no sum is ever rounded.
+// years, so no sum is rounded until it's shown.
 import json { Json }
 
 pub const million = 1_000_000
@@ -66,7 +66,27 @@ pub fn in_millions(years: Int) -> Text {
 // A range is written with its oldest end first, as geologists do.
 pub fn Span.text(self) -> Text { range_text(@oldest, @youngest) }
 
-pub fn Length.text(self) -> Text { range_text(@least, @most) }
+// A gap or a total is always shown shortened, since no fossil is dated as well as its digits imply.
+pub fn Length.text(self) -> Text {
+  short = @shortened()
+  range_text(short.least, short.most)
+}
+
+// Each end is rounded away from the other, so the range still holds the true length.
+fn Length.shortened(self) -> Length {
+  (down, up) = (last_place(@least), last_place(@most))
+  Length { least: @least.floor_div(down) * down, most: @most.ceil_div(up) * up }
+}
+
+// How many years the last digit that's shown stands for.
+table last_place(years: Int) -> Int {
+  ..100       => 1
+  ..1_000     => 10
+  ..10_000    => 100
+  ..100_000   => 1_000
+  ..1_000_000 => 10_000
+  else        => 100_000
+}
 
 fn range_text(from: Int, to: Int) -> Text {
   if from == to { in_millions(from) } else { "{in_millions(from)}–{in_millions(to)}" }

@@ -2,6 +2,7 @@ import random
 import ./branches { Tree }
 import ./finds { Evidence }
 import ./newick { read_newick }
+import ./samples { in_full }
 import ./studies { empty_study }
 import ./surveys { survey }
 
@@ -384,7 +385,7 @@ fn study_with(newick: Str) -> Study {
 }
 
 fn gap_of(study: Study, name: Str) -> Text? {
-  survey(study.tree(), Evidence(study.finds)).readings.get(name)?.ghost?.length().text()
+  in_full(try survey(study.tree(), Evidence(study.finds)).readings.get(name)?.ghost?.length())
 }
 
 fn refused_as_doubtful(name: Str, line: Int = 1) -> Text {

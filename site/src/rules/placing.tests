@@ -3,7 +3,7 @@ import ./finds { Evidence }
 import ./genera { buried, described }
 import ./newick { read_newick, write_newick }
 import ./pasting { finds_in, read_pasted }
-import ./samples { group, species }
+import ./samples { group, in_full, species }
 import ./studies { Study, empty_study, read_study, write_study }
 import ./surveys { Survey, survey }
 
@@ -37,7 +37,7 @@ fn newick_of(study: Study) -> Text { write_newick(study.tree().tops).replace("\n
 fn survey_of(study: Study) -> Survey { survey(study.tree(), Evidence(study.finds)) }
 
 fn score(study: Study) -> Text {
-  "{survey_of(study).total.text()} in {survey_of(study).pieces}"
+  "{in_full(survey_of(study).total)} in {survey_of(study).pieces}"
 }
 
 fn lines(study: Study) -> List<Text> { proposals_for(study.tree().tops).map(described) }
@@ -48,7 +48,7 @@ test "a tree of genera takes its species" {
   expect (score(before), lines(before).size, score(after)) == ("0 in 6", 3, "40–47 in 1")
   expect newick_of(after)
     == "((Mesohippus_bairdi,Mesohippus_westoni)Mesohippus,((Parahippus_leonensis)Parahippus,(Equus_simplicidens,Equus_ferus)Equus));"
-  expect survey_of(after).readings.get("Equus")?.ghost?.length().text() == "14–16"
+  expect survey_of(after).readings.get("Equus")?.ghost.map(it => in_full(it.length())) == "14–16"
   expect lines(after) == [] and after.trees[0] == before.trees[0]
 }
 

@@ -1,6 +1,6 @@
 // Short ways to write finds and trees in tests, and a generator of small, crowded ones.
 import random
-import ./ages { Age, Span }
+import ./ages { Age, Length, Span, in_millions }
 import ./branches { Branch }
 import ./clades { Clade, date }
 import ./finds { Evidence, Find, Taxon }
@@ -50,4 +50,10 @@ pub fn sample(seed: u32) -> Sample {
   }
 
   Sample { tree: group("Root", loose), finds }
+}
+
+// A length with every digit, so that a test of the rules isn't blunted by the page's shortening.
+pub fn in_full(length: Length) -> Text {
+  (least, most) = (in_millions(length.least), in_millions(length.most))
+  if least == most { least } else { "{least}–{most}" }
 }
