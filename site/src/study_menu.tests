@@ -3,12 +3,12 @@ import ./reading { gap, open_small_study, total }
 
 with test_tabs
 
-fn choose(tab: BrowserTab, item: Str) {
+pub fn choose(tab: BrowserTab, item: Str) {
   tab.click(css(".study-menu"))
   tab.click(item)
 }
 
-fn last_row(tab: BrowserTab) -> Text? {
+pub fn last_row(tab: BrowserTab) -> Text? {
   choose(tab, "Download the gaps as CSV")
   copy (try (try tab.downloads().last()).text().lines().last())
 }
