@@ -74,6 +74,18 @@ fn correct(tab: BrowserTab, line: Str) {
   tab.click("Add 1 find")
 }
 
+fn headline(tab: BrowserTab) -> (Text, Text) { (total(tab), tab.texts(css(".change")).join("")) }
+
+test "a change that doesn't show in the total is called slight, unless it made no difference" {
+  tab = open_study(pasted(sisters, precise))
+  correct(tab, "A1, Aus one, 100.28, 96.12")
+  expect headline(tab) == ("16.1–25.3", "The last change made only a slight difference.")
+  correct(tab, "A1, Aus one, 90.98, 86.02")
+  expect headline(tab) == ("6–16", "It was 16.1–25.3 before the last change.")
+  correct(tab, "A1, Aus one, 90.98, 86.02, North cliff")
+  expect headline(tab) == ("6–16", "The last change made no difference.")
+}
+
 test "an Ice Age study keeps two figures" {
   tab = open_study(pasted(sisters, "A1, Aus one, 0.0458, 0.0443\nB1, Bus two, 0.013, 0.012"))
   expect total(tab) == "0.031–0.034"

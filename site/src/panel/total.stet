@@ -32,5 +32,6 @@ pub view Total() {
 
 fn comparison(earlier: Length, now: Length) -> Text {
   if earlier == now { return "The last change made no difference." }
+  if earlier.text() == now.text() { return "The last change made only a slight difference." }
   "It was {earlier.text()} before the last change."
 }
