@@ -209,6 +209,7 @@ call that panics or never ends.
 | Uncertain ages remain ranges. | A row's gap runs from the date of all its sisters' finds to its own date, and a branch at the top has none. Whatever the finds' true ages are, its true first appearance and its true gap are inside their ranges. A stretch that's called certain is then all missing. | `readings.stet`, `ghosts.stet` |
 | Each missing stretch is counted once. | Whatever the true ages are, the total holds the sum of every branch's gap, each taken from its split to its own first appearance. So do the totals inside a group and for an offered move. A member's certain gap never starts before its group has appeared. | `surveys.stet`, `outlines.stet`, `ghosts.stet` |
 | A key find is one that matters. | The list has just the finds without which some branch would have another date, once each. Each has just those dates, and what each would become. Those with the most dates come first, and then the oldest. | `key_finds.stet` |
+| A shortened figure still holds the true length. | Shortening takes each end outward to the nearest figure with one decimal place, or two significant figures below 1, and leaves one that's already that short. It rules out no length that was possible, never makes a range exact, and never takes an end to or from zero. Writing out the digits is only tested. | `ages.stet` |
 | A doubtful find isn't filed as a species. | An identification in which a mark of doubt is found gives a group, or is refused. A question mark is found wherever it is. One word is never filed as a species, whatever the study's taxa are called. A name with no mark gives the study's taxon of that name, or else a new one. It's refused only if it's blank, is like "Node 1", is a group's name that a species has been given, or is new and is either a doubted group, like "Tetrapoda [cf.]", or a species that fails the test of its own word. If any column that was found to identify it has a mark, what's read has one too, or isn't a species. | `entries.stet`, `marks.stet`, `pasting.stet` |
 | A doubted group isn't dated. | An identification that's found to be a group's name with only doubt after it is never read as a find, whether it's pasted or edited. Finding that is only tested, and so is doubt in another column. | `entries.stet`, `pasting.stet` |
 | No find makes a group out of a species. | In any pasted list, each find that's read is of a taxon that the study has, or of one with the rank that its name alone would give it. | `pasting.stet` |
@@ -228,9 +229,10 @@ moves, renamings and deletions are saved and read back after each step.
 
 The rest is only tested.
 
-- **That the ranges are no wider than they need be.** On 400 small trees, both ends of the total
-  match a search of every choice of true ages. Single gaps, and the sisters that each names, are
-  compared with a slow model. Where a bar is drawn as certain is checked against worked examples.
+- **That the ranges are no wider than they need be,** before they're shortened. On 400 small trees,
+  both ends of the total match a search of every choice of true ages. Single gaps, and the sisters
+  that each names, are compared with a slow model. Where a bar is drawn as certain is checked
+  against worked examples.
 - **Finding the marks of doubt,** other than a question mark, and where the name before one ends.
   The claims use the same code for that as the page does, and for tidying spaces, comparing names,
   telling a subgenus, an unnamed group, a doubted group or a species' own word, and reading a number
@@ -250,7 +252,8 @@ The rest is only tested.
 - **That a study with the curator's work in it isn't replaced unasked,** for each kind of edit.
 - All that the page shows, and the CSV that it writes. Page tests compare its figures and lists with
   answers worked out by hand, and measure its bars against its axis. The CSV's last row is tried on
-  outlines of any number of pieces.
+  outlines of any number of pieces. Each place that shows a gap or a total is read back shortened,
+  and ages, the CSV and a saved copy are read back in full.
 
 The time scale follows the International Chronostratigraphic Chart of 2023. It was entered from
 memory, and only its consistency is tested, so check a boundary before you publish a figure that

@@ -74,8 +74,31 @@ pub fn Length.text(self) -> Text {
 
 // Each end is rounded away from the other, so the range still holds the true length.
 fn Length.shortened(self) -> Length {
+  // Each end goes outward as far as the first short figure, and no further.
+  claim if @least >= 0 { is_short(result.least) }, if @most >= 0 { is_short(result.most) }
+  claim every years: Int {
+    if is_short(years) {
+      (years <= @least) == (years <= result.least) and (years >= @most) == (years >= result.most)
+    }
+  }
+
+  // No possible length is ruled out, a range never looks exact, and no gap looks like none.
+  claim every years: Int {
+    if @has(years) { result.has(years) }
+  }
+
+  claim if @least < @most { result.least < result.most }
+  claim (result.least > 0) == (@least > 0) and (result.most > 0) == (@most > 0)
+
   (down, up) = (last_place(@least), last_place(@most))
   Length { least: @least.floor_div(down) * down, most: @most.ceil_div(up) * up }
+}
+
+// In millions, it has at most one decimal place, or at most two significant figures if it's
+// below 1.
+spec fn is_short(years: Int) -> Bool {
+  if years >= million { return years % (million / 10) == 0 }
+  any unit in [1, 10, 100, 1_000, 10_000] { years % unit == 0 and 0 <= years / unit <= 99 }
 }
 
 // How many years the last digit that's shown stands for.
