@@ -198,34 +198,48 @@ each with its own gap, and nesting them can lower the total.
 
 ## The rules, and what's proved
 
-These are proved for every outline and every set of finds, in `site/src/rules`. The first five are
-about the survey of the whole outline, which is what the page draws from. A proof says nothing of a
-call that panics or never ends.
+The middle column is proved for every outline and every set of finds, in `site/src/rules`. A proof
+says nothing of a call that panics or never ends. What's only tested is listed after the tables.
+
+**Dates and gaps.** These hold for the figures that the page draws from. A find's *true age* is any
+one age within its range.
 
 | Rule | What's proved | Where |
 |-|-|-|
-| No group is dated younger than its oldest member. | Just the branches that have finds get a date, at any depth. Each end of it is the oldest that any find in the branch has. Finds that are set aside don't count. | `readings.stet`, `clades.stet` |
+| No group is dated younger than its oldest member. | A branch has a date just when it has finds, at any depth. Each end of that date is the oldest that any of those finds has. Finds that are set aside don't count. | `readings.stet`, `clades.stet` |
 | A broad find never dates a species. | A species' date comes only from finds that are filed as that species. With none, it has no date. | `readings.stet`, `finds.stet` |
-| Uncertain ages remain ranges. | A row's gap runs from the date of all its sisters' finds to its own date, and a branch at the top has none. Whatever the finds' true ages are, its true first appearance and its true gap are inside their ranges. A stretch that's called certain is then all missing. | `readings.stet`, `ghosts.stet` |
-| Each missing stretch is counted once. | Whatever the true ages are, the total holds the sum of every branch's gap, each taken from its split to its own first appearance. So do the totals inside a group and for an offered move. A member's certain gap never starts before its group has appeared. | `surveys.stet`, `outlines.stet`, `ghosts.stet` |
-| A key find is one that matters. | The list has just the finds without which some branch would have another date, once each. Each has just those dates, and what each would become. Those with the most dates come first, and then the oldest. | `key_finds.stet` |
-| A shortened figure still holds the true length. | Shortening takes each end outward to the nearest figure with one decimal place, or two significant figures below 1, and leaves one that's already that short. It rules out no length that was possible, never makes a range exact, and never takes an end to or from zero. Writing out the digits is only tested. | `ages.stet` |
-| A doubtful find isn't filed as a species. | An identification in which a mark of doubt is found gives a group, or is refused. A question mark is found wherever it is. One word is never filed as a species, whatever the study's taxa are called. A name with no mark gives the study's taxon of that name, or else a new one. It's refused only if it's blank, is like "Node 1", is a group's name that a species has been given, or is new and is either a doubted group, like "Tetrapoda [cf.]", or a species that fails the test of its own word. If any column that was found to identify it has a mark, what's read has one too, or isn't a species. | `entries.stet`, `marks.stet`, `pasting.stet` |
-| A doubted group isn't dated. | An identification that's found to be a group's name with only doubt after it is never read as a find, whether it's pasted or edited. Finding that is only tested, and so is doubt in another column. | `entries.stet`, `pasting.stet` |
-| No find makes a group out of a species. | In any pasted list, each find that's read is of a taxon that the study has, or of one with the rank that its name alone would give it. | `pasting.stet` |
-| No find makes a species out of a broad name. | In any pasted list, and when an identification is edited, a species that the study lacks has passed the test of its own word. That this test is the rule above is only tested. | `entries.stet`, `pasting.stet` |
-| A stage is never an exact age. | A find's range runs from the start of its oldest cell to the end of its youngest. It's exact only if both are that number. Two times that leave a range are accepted. | `entries.stet` |
-| A find is saved as it was read. | Adding finds keeps each one's taxon and ages, and loses none but to a later find with its label. After finds or a tree are added, every find has a place in every tree. | `studies.stet` |
-| A saved find isn't refiled unasked. | A correction that leaves the Identification field as it was keeps the find's taxon. Renaming a taxon changes no find's rank or ages. | `entries.stet`, `studies.stet` |
-| A move keeps every taxon. | If no name is in a tree twice, a move keeps each taxon once, and only unnamed groups come or go. It touches no find and no other tree. It's refused only if it's into itself, into a species, to nowhere or too deep. Ungrouping keeps the named members. | `branches.stet`, `studies.stet` |
-| Placing by genus keeps what was there. | Whichever lines are ticked, no named taxon is lost or repeated. Those that weren't waiting are related as before: a branch holds two of them without a third just when one did. It touches no find and no other tree, so each species has the finds that dated it. That each taxon which leaves the top reaches its place is checked on every call. | `placing.stet`, `studies.stet` |
-| A genus that's placed holds only its kin. | If a waiting taxon is in the tree once, every named taxon that's inside it afterward has its first word. Telling a name's first word is only tested. | `placing.stet`, `genera.stet` |
+| Uncertain ages remain ranges. | A row's gap runs from its sisters' first appearance to its own, and a branch at the top has none. Whatever the true ages are, the row's date and gap are ranges that hold the truth, and a stretch that's called certain is all missing. | `readings.stet`, `ghosts.stet` |
+| Each missing stretch is counted once. | Whatever the true ages are, the sum of the gaps, each counted once, is within the total's range. That also holds inside a group, and for an offered move. So the lower end counts nothing twice, but that the upper end doesn't is only tested. A member's certain gap never starts before its group has appeared. | `surveys.stet`, `outlines.stet`, `ghosts.stet` |
+| A key find is one that matters. | A find is listed, once, just when some date would change without it. It's listed with just those dates, and what each would become. Finds with the most dates come first, and then the oldest. | `key_finds.stet` |
+| A shortened figure still holds the true length. | Each end goes outward to the nearest figure with one decimal place, or two significant figures below 1, unless it's that short already. No possible length is ruled out, no range becomes exact, and no end goes to or from zero. Writing out the digits is only tested. | `ages.stet` |
+
+**Reading finds.** These go only by spelling, and by the marks of doubt that the page finds. So
+"Theropod tooth" and "Allosaurus ex gr. fragilis" are still read as species. Check the rank in the
+paste dialog.
+
+| Rule | What's proved | Where |
+|-|-|-|
+| A doubtful find isn't filed as a species. | An identification with a mark of doubt gives a group, or is refused. Which group is only tested. A question mark is always found, and one word never gives a species. A mark in another identifying column isn't passed over in favor of a species. | `entries.stet`, `marks.stet`, `pasting.stet` |
+| A plain name is taken as it's written. | A name with no mark gives the study's taxon of that name, or else a new one. It's refused only if it's blank, is like "Node 1", is a group's name that a species has been given, or is new and like "Tetrapoda [cf.]" or "Allosaurus sp1". | `entries.stet` |
+| A doubted group isn't dated. | An identification that's seen to be a doubted group, as "Tetrapoda (?)" is, is refused, whether it's pasted or edited. Doubt about a group in another column is only tested. | `entries.stet`, `pasting.stet` |
+| No find makes a group out of a species. | A pasted find is of a taxon that the study has, or of a new one with the rank that its name alone would give it. | `pasting.stet` |
+| A new species is spelled like one. | A pasted or edited find makes a new species only if the name passes the page's spelling check. That this check follows the rule under "How an identification is read" is only tested. | `entries.stet`, `pasting.stet` |
+| A stage is never an exact age. | A find's range runs from the start of its oldest time to the end of its youngest. It's exact only if both are written as that number. Two times that leave a range are accepted. | `entries.stet` |
+
+**Editing a study.**
+
+| Rule | What's proved | Where |
+|-|-|-|
+| A find is added as it was read. | Adding finds keeps each one's taxon and ages. None is lost, except to a later find with its label. After finds or a tree are added, every find has a place in every tree. | `studies.stet` |
+| A saved find isn't refiled unasked. | A correction that leaves the Identification field as it was keeps the find's taxon. Renaming a taxon changes no find's rank or ages. That each find stays with its own taxon through a renaming is only tested. | `entries.stet`, `studies.stet` |
+| A move keeps every taxon. | If no name is in a tree twice, a move loses or repeats no named taxon, and changes no find or other tree. A move to a place that makes sense is refused only as too deep, but judging the depth is only tested. Ungrouping keeps the named members. | `branches.stet`, `studies.stet` |
+| Placing by genus keeps what was there. | Whichever lines are ticked, no named taxon is lost or repeated, and those that weren't waiting are related just as before. No find or other tree changes. That each taxon which leaves the top reaches its place is checked on every call. | `placing.stet`, `studies.stet` |
+| A genus that's placed holds only its kin. | If no name is in the tree twice, every named taxon inside a genus that was waiting has that genus's first word. Telling a name's first word is only tested. | `placing.stet`, `genera.stet` |
 
 **Checked whenever a study is opened or saved:** that no name is in a tree twice, that it means the
 same taxon in every tree, that labels differ, and that every find still has a place in every tree.
 An edit that failed that check would be undone. Rows are looked up by name, so a row's proved
-figures are its own only while names differ. Generated series of pastes, corrections, Newick trees,
-moves, renamings and deletions are saved and read back after each step.
+figures are its own only while names differ.
 
 The rest is only tested.
 
@@ -234,14 +248,18 @@ The rest is only tested.
   that each names, are compared with a slow model. Where a bar is drawn as certain is checked
   against worked examples.
 - **Finding the marks of doubt,** other than a question mark, and where the name before one ends.
-  The claims use the same code for that as the page does, and for tidying spaces, comparing names,
-  telling a subgenus, an unnamed group, a doubted group or a species' own word, and reading a number
-  or a stage. The forms of identification above are tried in ten layouts, and in lists of several
-  lines in any order. Each kind of group is doubted with each mark, and from each column. Species'
-  words are generated, and spoiled at each place. Every pair of names in the time scale is tried as a
-  find's ages.
+  The claims share that code with the page, so they wouldn't catch a slip in it. The same goes for
+  tidying spaces, comparing names, reading a number or a stage, and recognizing a subgenus, an unnamed
+  group or a doubted group. The forms of identification above are tried in ten layouts, and in lists
+  of several lines in any order. Each kind of group is doubted with each mark, and from each column.
+  Species' names are generated, with a wrong character at each place. Every pair of names in the time
+  scale is tried as a find's ages.
 - **That each pasted line is read or refused,** and which are already in the study. The same goes
-  for splitting a list into cells, telling which column is which, and reading Newick.
+  for splitting a list into cells, telling which column is which, handing the finds that were read to
+  the study, and reading Newick.
+- **That a study comes back as it was saved,** in the browser or as a copy. Generated series of
+  pastes, corrections, Newick trees, moves, renamings and deletions are saved and read back after
+  each step.
 - **That a move, an ungrouping or a renaming is made at all,** since their claims only say what's
   kept. Where a move puts a branch, and that it changes no other relationship, are compared with a
   slow model. The same goes for the total without a key find.
