@@ -24,6 +24,14 @@ pub fn open_small_study(more_finds: Str = "") -> BrowserTab {
   open_study(study)
 }
 
+// Opens the page on two sisters, Aus one and Bus two, with any finds that are given.
+pub fn open_sisters(finds: Str = "") -> BrowserTab {
+  tops = read_newick("(Aus_one,Bus_two);", Map()) catch _ { panic("it's Newick") }
+  var study = Study { ..empty_study, trees: [Tree { name: "First tree", tops }] }
+  study.add_finds(finds_in(read_pasted(finds, study)))
+  open_study(study)
+}
+
 pub fn open_study(study: Study) -> BrowserTab {
   tab = open_blank_tab()
   tab.store(:local, "study", write_study(study))

@@ -1,15 +1,16 @@
-import test_tabs { css, open_tab, role }
-import ../reading { gap, name_of, open_small_study, outline, total }
+import test_tabs { BrowserTab, css, open_tab, role }
+import ../reading { gap, name_of, open_sisters, open_small_study, outline, total }
 
 with test_tabs
+
+fn preview(tab: BrowserTab) -> List<Text> { tab.texts(css(".preview tbody tr:has(td + td)")) }
 
 test "pasted finds are checked, and then change the dates" {
   tab = open_small_study()
   tab.click("Paste finds")
   expect tab.is_disabled("Add 0 finds")
   tab.paste("Finds", "C2\tCus three\t78\t77\nX\tPair sp.\t90\t88\nY\tBus two\t5\t9")
-  expect tab.texts(css(".preview tbody tr:has(td + td)"))
-    == ["C2 Cus three species 78–77 New", "X Pair group 90–88 New"]
+  expect preview(tab) == ["C2 Cus three species 78–77 New", "X Pair group 90–88 New"]
   expect tab.texts(css(".problems li"))
     == ["Line 3: The oldest age, 5 Ma, is younger than the youngest, 9 Ma."]
   tab.click("Add 2 finds, skip 1 line")
@@ -64,7 +65,7 @@ test "a catalogue with Genus and Species columns gives the right taxa and gaps" 
     S3,Protoceratops,sp.,75,71
     """
   tab.paste(css("h1"), catalogue)
-  expect tab.texts(css(".preview tbody tr:has(td + td)")) == [
+  expect preview(tab) == [
     "S1 Velociraptor mongoliensis species 75–71 New",
     "S2 Psittacosaurus mongoliensis species 125–100 New",
     "S3 Protoceratops group 75–71 New",
@@ -83,8 +84,7 @@ test "neither a doubtful find nor stages in the wrong order change a species' da
     css("h1"),
     "D1, Dus four (?), 160, 158\nD2, Dus four, 70, 68\nD3, Dus four, Famennian, Frasnian",
   )
-  expect tab.texts(css(".preview tbody tr:has(td + td)"))
-    == ["D1 Dus group 160–158 New", "D2 Dus four species 70–68 New"]
+  expect preview(tab) == ["D1 Dus group 160–158 New", "D2 Dus four species 70–68 New"]
   expect tab.texts(css(".problems li"))
     == ["Line 3: “Famennian” to “Frasnian” leaves no range of ages. Put the older one first."]
   tab.click("Add 2 finds, skip 1 line")
@@ -101,7 +101,7 @@ test "a group of two words takes finds once it has been made" {
   tab.type("Name", "Crown birds")
   tab.click("Save")
   tab.click("Paste finds")
-  expect tab.texts(css(".preview tbody tr:has(td + td)")) == ["E1 Crown birds group 67–66 New"]
+  expect preview(tab) == ["E1 Crown birds group 67–66 New"]
 }
 
 test "a tree that's pasted beside the example outlasts the finds that are pasted for it" {
@@ -114,4 +114,18 @@ test "a tree that's pasted beside the example outlasts the finds that are pasted
   tab.click("Add 2 finds")
   tab.reload()
   expect tab.texts(css(".rival-name")).last() == "Pasted tree" and gap(tab, "Bus two") == "3–5"
+}
+
+const no_labels = "No column is read as labels, so this list can’t correct saved finds."
+
+test "the dialog says when a header has no column of labels, and the list can still be added" {
+  tab = open_sisters()
+  tab.paste(css("h1"), "Specimen No.,ID,Taxon,Oldest,Youngest\nA1,7,Aus one,100,96")
+  expect preview(tab) == ["7 Aus one species 100–96 New"] and not tab.is_visible(no_labels)
+  tab.type("Finds", "Aus one,100,96")
+  expect preview(tab) == ["Find 1 Aus one species 100–96 New"] and not tab.is_visible(no_labels)
+  tab.type("Finds", "Sample,Taxon,Oldest,Youngest\nA1,Aus one,100,96")
+  expect preview(tab) == ["Find 1 Aus one species 100–96 New"] and tab.is_visible(no_labels)
+  tab.click("Add 1 find")
+  expect tab.is_visible("All finds (1)")
 }

@@ -508,3 +508,11 @@ test "a column's doubt is still read beside a name that could make no species" {
   expect described("Taxon,Name,Max,Min\nAllosaurus sp1,Allosaurus sp.,9,8")
     == ["Find 1|Allosaurus indet.|9–8|"]
 }
+
+test "a list that's pasted again corrects the finds that are labeled under Specimen No." {
+  heading = each("Specimen No.", "Catalog number", "catalogNumber", "specimen_id", "Specimen #")
+  list = "{heading},Taxon,Oldest,Youngest\nA1,Aus one,100,96\nB1,Bus two,80,75"
+  var study = study_of(list)
+  study.add_finds(finds_in(read_pasted(list.replace("100,96", "90,86"), study)))
+  expect study.finds.map(it => "{it.label} {it.age.text()}") == ["A1 90–86", "B1 80–75"]
+}
