@@ -147,6 +147,13 @@ counts as a space.
   Max age or `max_ma`, and likewise Youngest or Min, with or without "(Ma)". A header that has only
   some of the three is refused with all of its rows, since "Oldest (ka)" would be read as millions.
   One with none of them is skipped as a bad line, and its rows are read by position.
+- **The labels** are under the first of these headings that the list has: Find, Label, Specimen,
+  Catalog, Catalogue, ID and `occurrence_no`. Failing those, they're under the leftmost that is Find,
+  Specimen, Catalog, Catalogue or Occurrence followed by No, Number, ID or #, whatever its capitals,
+  spaces, underscores and full stops. No other heading is guessed at. If a header has none, the
+  dialog says so, and the list can be added but can't correct saved finds.
+- **A saved find keeps its label.** So one that was saved as "Find 1" isn't corrected by a line that
+  calls it A1. Edit it, or delete it and paste the line.
 - **A row with more cells than its header** is refused, unless they're the rest of a locality in the
   last column. So is one with no header and a third number, as "372,2, 359" has. A decimal comma
   among commas still goes unnoticed if it only pushes an age into a column that the row leaves off.

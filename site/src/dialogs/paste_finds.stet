@@ -27,10 +27,10 @@ var replaces_example: Bool? = none
 
 live is_example = examples.has_only_example_finds(state.study)
 live starts_afresh = @is_example and (@replaces_example else (not state.holds_work))
-live lines = read_pasted(@text, if @starts_afresh { empty_study } else { state.study })
-live finds = finds_in(@lines)
+live pasted = read_pasted(@text, if @starts_afresh { empty_study } else { state.study })
+live finds = finds_in(@pasted)
 
-live problems = @lines.filter_map(line => {
+live problems = @pasted.lines.filter_map(line => {
   :refused(why) = line.outcome else return none
   "Line {line.number}: {why}"
 })
@@ -40,8 +40,8 @@ pub fn open() {
   @is_open = true
 }
 
-pub fn open_with(pasted: Str) {
-  @text = pasted
+pub fn open_with(list: Str) {
+  @text = list
   open()
 }
 
@@ -90,7 +90,12 @@ pub view PasteFinds() {
         </small>
       </label>
       if not @problems.is_empty() { <Problems/> }
-      if @problems.size < @lines.size { <Preview/> }
+      if @pasted.has_header_without_labels {
+        <p class="alert warning" role="status">
+          "No column is read as labels, so this list can’t correct saved finds."
+        </p>
+      }
+      if @problems.size < @pasted.lines.size { <Preview/> }
       if @is_example {
         <label>
           <input type="checkbox" checked={@starts_afresh} on.change={@replaces_example = checked}/>
@@ -158,8 +163,12 @@ view Preview() {
     data_table.column("age", "Age, Ma", sortable: false, width: 120),
     data_table.column("outcome", "Status", width: 110),
   ]
-  live table =
-    data_table.table(@lines.filter_map(preview_row), row => "{row.line}", @columns, is_paged: false)
+  live table = data_table.table(
+    @pasted.lines.filter_map(preview_row),
+    row => "{row.line}",
+    @columns,
+    is_paged: false,
+  )
 
   <data_table.Table
     table={@table}

@@ -108,8 +108,8 @@ fn studies(genus: Str, epithet: Str) -> List<Study> {
 }
 
 fn is_read_as(list: Str, study: Study, meant: Taxon?) -> Bool {
-  lines = read_pasted(list, study)
-  lines.size == 1 and finds_in(lines).first()?.taxon == meant
+  pasted = read_pasted(list, study)
+  pasted.lines.size == 1 and finds_in(pasted).first()?.taxon == meant
 }
 
 test "a find is of the taxon that's meant, however it's written and laid out" {
@@ -267,7 +267,9 @@ fn doubts() -> List<Text> {
 
 fn is_refused_as_doubtful(list: Str, study: Study) -> Bool {
   advice = "is doubtful. Name a wider group that it surely belongs to."
-  read_pasted(list, study) is [line] and line.outcome is :refused(why) and why.ends_with(advice)
+  read_pasted(list, study).lines is [line]
+    and line.outcome is :refused(why)
+    and why.ends_with(advice)
 }
 
 test "a group with doubt after it is refused, however it's written and laid out" {

@@ -60,4 +60,5 @@ test "labels come from the best plain heading, or the leftmost numbered one, or 
   pasted = read_pasted(list_under(texts, "100,96"), empty_study)
   expect finds_in(pasted).map(it => it.label)
     == [if meant is some(at) { "Column {at}" } else { "Find 1" }]
+  expect pasted.has_header_without_labels == (meant is none)
 }

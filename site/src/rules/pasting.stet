@@ -18,10 +18,21 @@ const oldest_headings: List<Text> = ["oldest", "oldest age", "max ma", "max age"
 const youngest_headings: List<Text> = ["youngest", "youngest age", "min ma", "min age", "min"]
 const needed_headings = name_headings + oldest_headings + youngest_headings
 
+const label_headings: List<Text> = [
+  "find", "label", "specimen", "catalog", "catalogue", "id", "occurrence no",
+]
+
+// One of each, as in "Specimen No.", also heads the labels.
+const numbered_things: List<Text> = ["find", "specimen", "catalog", "catalogue", "occurrence"]
+const number_words: List<Text> = ["no", "number", "id", "#"]
+
 pub type Outcome = added(Find) | corrected(Find) | unchanged(Find) | refused(Text)
 
 // What a pasted line would do to the study.
 pub data Line { key number: Int, outcome: Outcome }
+
+// What a whole list would do.
+pub data Pasted { lines: List<Line>, has_header_without_labels: Bool }
 
 // The find that the line was read as, unless it was refused.
 pub spec fn Outcome.find(self) -> Find? {
@@ -38,15 +49,16 @@ fn Line.find(self) -> Find? {
   }
 }
 
-pub fn read_pasted(text: Str, study: Study) -> List<Line> {
+pub fn read_pasted(text: Str, study: Study) -> Pasted {
   // Whatever is pasted, in whatever order, no line changes the rank that a later one is read with.
   claim if study.known_taxa() returns known {
-    every line in result {
+    every line in result.lines {
       if line.outcome.find() is some(find) { is_known_or_plain(find.taxon, known) }
     }
   }
 
   var intake = Intake(study), layout = Layout.by_position, lines = List<Line>()
+  var has_header_without_labels = false
   separator = separator_of(text)
   leniency = csv.Leniency { quotes: :allow_bare, trim_around_quotes: true }
   repaired = csv.repair(text, separator, leniency)
@@ -68,6 +80,7 @@ pub fn read_pasted(text: Str, study: Study) -> List<Line> {
     if reader.row.all(cell => cell.is_blank()) { continue }
     names = reader.row.map(heading_in)
     if columns_named(names) is some(columns) {
+      if columns.label is none { has_header_without_labels = true }
       layout = :under(columns)
       continue
     }
@@ -82,7 +95,7 @@ pub fn read_pasted(text: Str, study: Study) -> List<Line> {
   }
 
   intake.label_the_rest(edit lines)
-  lines
+  Pasted { lines, has_header_without_labels }
 }
 
 // The library's guess goes by a header, and a list may have none. So it gives way to a separator
@@ -172,9 +185,7 @@ fn locality_from(row: [Text], start: Int) -> Text {
 fn columns_named(names: [Text]) -> Columns? {
   identifying = name_columns(names)
   Columns {
-    label: column(names, [
-      "find", "label", "specimen", "catalog", "catalogue", "id", "occurrence no",
-    ]),
+    label: label_column(names),
     name: try identifying.first(),
     other_names: identifying[1..] + doubting_columns(names),
     identified_name: column(names, ["identified name"]),
@@ -199,6 +210,16 @@ fn is_like_a_header(names: [Text], layout: Layout) -> Bool {
 
 fn heading_in(cell: Text) -> Text {
   tidy_name(cell.lower_ascii().replace("_", " ").replace("(ma)", ""))
+}
+
+fn label_column(names: [Text]) -> Int? {
+  if column(names, label_headings) is some(at) { return at }
+  names.find_where(name => {
+    joined = name.replace(" ", "").replace(".", "")
+    numbered_things.any(
+      thing => joined.strip_prefix(thing) is some(rest) and number_words.has(rest)
+    )
+  })
 }
 
 // The columns that identify a find, with the best first.
@@ -375,4 +396,4 @@ fn Intake.unclaimed_finds(self) -> Map<Find, Int> {
 }
 
 // The finds that are new or corrected.
-pub fn finds_in(lines: [Line]) -> List<Find> { lines.filter_map(line => line.find()) }
+pub fn finds_in(pasted: Pasted) -> List<Find> { pasted.lines.filter_map(line => line.find()) }

@@ -7,7 +7,7 @@ import ./studies { empty_study }
 import ./surveys { survey }
 
 fn described(text: Str, study: Study = empty_study) -> List<Text> {
-  read_pasted(text, study).map(line => match line.outcome {
+  read_pasted(text, study).lines.map(line => match line.outcome {
     :added(it) => "{it.label}|{it.taxon.identification()}|{it.age.text()}|{it.locality}"
     :corrected(it) => "corrected {it.label}"
     :unchanged(_) => "unchanged"
@@ -305,8 +305,8 @@ test "wherever quote marks fall, each line is read or the curator is told" (
     rows.insert(0, ["Find", "Taxon", "Max", "Min", each("Site", "Box")])
   }
 
-  lines = read_pasted(rows.map(row => row.join(separator)).join("\n"), empty_study)
-  expect finds_in(lines).size == 4 or lines.any(line => line.outcome is :refused(_))
+  pasted = read_pasted(rows.map(row => row.join(separator)).join("\n"), empty_study)
+  expect finds_in(pasted).size == 4 or pasted.lines.any(line => line.outcome is :refused(_))
 }
 
 expect study_of("A,Aus bus,9,8,\"\n\",Aus bus,99,88,Cliff").finds == []
@@ -364,9 +364,9 @@ test "each line that's read has a find of its own in the study, and a second pas
   rows: List<(Label, Bool)>,
 ) {
   var study = study_of(list_of(earlier))
-  lines = read_pasted(list_of(rows), study)
-  study.add_finds(finds_in(lines))
-  ages = lines.filter_map(line => match line.outcome {
+  pasted = read_pasted(list_of(rows), study)
+  study.add_finds(finds_in(pasted))
+  ages = pasted.lines.filter_map(line => match line.outcome {
     :added(it) | :corrected(it) | :unchanged(it) => it.age
     :refused(_) => none
   })

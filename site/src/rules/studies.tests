@@ -149,8 +149,8 @@ fn Study.take_step(edit self, step: Step) {
   listed = @tree().taxa().map(taxon => taxon.name) + ["gone"]
   match step {
     :paste(label, name) => {
-      lines = read_pasted("{label?.name else ""}, {name.text()}, 9, 8", self)
-      @add_finds(finds_in(lines))
+      pasted = read_pasted("{label?.name else ""}, {name.text()}, 9, 8", self)
+      @add_finds(finds_in(pasted))
     }
     :correct(at, name) => {
       saved = @finds.get(at % max(1, @finds.size)) else return
