@@ -129,3 +129,35 @@ test "the dialog says when a header has no column of labels, and the list can st
   tab.click("Add 1 find")
   expect tab.is_visible("All finds (1)")
 }
+
+test "a list with one age corrected replaces just that find" {
+  tab = open_sisters()
+  list = "Specimen No.,Taxon,Oldest,Youngest\nA1,Aus one,100,96\nB1,Bus two,80,75"
+  tab.paste(css("h1"), list)
+  tab.click("Add 2 finds")
+  expect total(tab) == "16–25"
+  tab.paste(css("h1"), list.replace("100,96", "90,86"))
+  tab.click("Replace 1 find")
+  expect total(tab) == "6–15" and tab.is_visible("All finds (2)")
+}
+
+test "the curator is told of a find that a second spreadsheet's label would replace" {
+  tab = open_sisters(finds: "ID,Taxon,Oldest,Youngest\n1,Aus one,100,96\n2,Bus two,80,75")
+  second = """
+    ID,Taxon,Oldest,Youngest
+    1,Cus three,60,55
+    2,Bus two,80,75
+    3,Bus two,90,85
+    4,Bus two,,
+    """
+  tab.paste(css("h1"), second)
+  expect preview(tab) == [
+    "1 Cus three species 60–55 Replaces Aus one, 100–96",
+    "2 Bus two species 80–75 Already here",
+    "3 Bus two species 90–85 New",
+  ]
+  tab.click("Add 1 find, replace 1, skip 1 line")
+  expect tab.is_visible("All finds (3)") and gap(tab, "Aus one") == "undated"
+  tab.click("Undo")
+  expect total(tab) == "16–25"
+}
