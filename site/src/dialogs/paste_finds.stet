@@ -116,10 +116,7 @@ pub view PasteFinds() {
           "Choose a CSV file"
         </uploads.FileButton>
         <button type="button" on.click={@is_open = false}>"Cancel"</button>
-        <button class="primary" disabled={@finds.is_empty()}>
-          "Add {@finds.size.with_noun("find", "finds")}"
-          if not @problems.is_empty() { ", skip {@problems.size.with_noun("line", "lines")}" }
-        </button>
+        <button class="primary" disabled={@finds.is_empty()}>{@pasted.offer()}</button>
       </footer>
     </form>
   </dialog.Dialog>

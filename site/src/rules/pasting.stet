@@ -397,3 +397,11 @@ fn Intake.unclaimed_finds(self) -> Map<Find, Int> {
 
 // The finds that are new or corrected.
 pub fn finds_in(pasted: Pasted) -> List<Find> { pasted.lines.filter_map(line => line.find()) }
+
+// The words on the button that takes the list into the study.
+pub fn Pasted.offer(self) -> Text {
+  skipped = @lines.count(line => line.outcome is :refused(_))
+  var text = "Add {finds_in(self).size.with_noun("find", "finds")}"
+  if skipped > 0 { text.add(", skip {skipped.with_noun("line", "lines")}") }
+  text
+}

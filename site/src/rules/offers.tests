@@ -1,0 +1,45 @@
+// Before a list is added, its button says truly what will become of the study and of each line.
+import ./pasting { finds_in, read_pasted }
+import ./studies { Study, empty_study }
+
+// The finds that are added, those that are replaced and the lines that are skipped, as a curator
+// would read them from the button.
+fn promised(offer: Str) -> (Int, Int, Int) {
+  counts = Map.of(offer.lower_ascii().split(',').list(), part => {
+    words = part.words().list()
+    (Text(words[0]), words[1].to_int() else panic("a number follows each verb"))
+  })
+
+  (counts.get("add") else 0, counts.get("replace") else 0, counts.get("skip") else 0)
+}
+
+fn with_list(study: Study, text: Str) -> Study {
+  var after = copy study
+  after.add_finds(finds_in(read_pasted(text, study)))
+  after
+}
+
+// There are few of each part, so that lists often share a label or a whole find.
+data Specimen { label: u8, is_aus: Bool, is_old: Bool, has_locality: Bool }
+
+fn Specimen.line(self) -> Text {
+  labels = ["", "1", "A1", "a1", "Find 1", "find  2"]
+  taxon = if @is_aus { "Aus one" } else { "Bus sp." }
+  ages = if @is_old { "100,96" } else { "80,75" }
+  "{labels[@label % labels.size]},{taxon},{ages},{if @has_locality { "Ohio" } else { "" }}"
+}
+
+fn list_of(specimens: [Specimen]) -> Text { specimens.map(it => it.line()).join("\n") }
+
+test "the button counts the finds that the study gains, and the saved ones that it loses" (
+  earlier: List<Specimen>,
+  specimens: List<Specimen>,
+) {
+  var before = with_list(empty_study, list_of(earlier))
+  if each(false, true) { before.set_aside("A1", true) }
+  pasted = read_pasted(list_of(specimens), before)
+  after = with_list(before, list_of(specimens))
+  lost = before.finds.filter(find => not after.finds.has(find))
+  (added, replaced, _) = promised(pasted.offer())
+  expect (added, replaced) == (after.finds.size - before.finds.size, lost.size)
+}
