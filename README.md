@@ -16,8 +16,9 @@ server, and the study stays in your browser.
 ## Using it
 
 1. **Paste finds,** one to a line, or as cells from a spreadsheet. Ages are in millions of years or
-   are the names of stages. The label and the locality are optional. Pasting a label again corrects
-   that find.
+   are the names of stages. The label and the locality are optional. Pasting a label again replaces
+   that whole find. The preview first gives the taxon and ages of each find that would go, and the
+   button counts them apart from the new ones, as in "Add 2 finds, replace 1, skip 1 line".
 
        T-06, Tiktaalik roseae, 379, 375, Ellesmere Island
        T-07, Tetrapoda indet., 391, 389, Zachełmie

@@ -71,7 +71,7 @@ test "a total from stages is shortened, and the stages' ages aren't" {
 
 fn correct(tab: BrowserTab, line: Str) {
   tab.paste(css("h1"), line)
-  tab.click("Add 1 find")
+  tab.click("Replace 1 find")
 }
 
 fn headline(tab: BrowserTab) -> (Text, Text) { (total(tab), tab.texts(css(".change")).join("")) }

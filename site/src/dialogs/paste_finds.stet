@@ -137,7 +137,7 @@ PreviewRow is fields.Fields
 fn preview_row(line: Line) -> PreviewRow? {
   (find, outcome) = match line.outcome {
     :added(find) => (find, "New")
-    :corrected(find) => (find, "Correction")
+    :replacing(find, saved) => (find, "Replaces {saved.taxon.identification()}, {saved.age.text()}")
     :unchanged(find) => (find, "Already here")
     :refused(_) => return none
   }
@@ -154,11 +154,11 @@ fn preview_row(line: Line) -> PreviewRow? {
 
 view Preview() {
   live columns = [
-    data_table.column("label", "Find", width: 130),
-    data_table.column("taxon", "Identified as", width: 240),
+    data_table.column("label", "Find", width: 100, cell_class: "wrap"),
+    data_table.column("taxon", "Identified as", width: 180, cell_class: "wrap"),
     data_table.column("rank", "Rank", width: 80),
     data_table.column("age", "Age, Ma", sortable: false, width: 120),
-    data_table.column("outcome", "Status", width: 110),
+    data_table.column("outcome", "Status", width: 200, cell_class: "wrap"),
   ]
   live table = data_table.table(
     @pasted.lines.filter_map(preview_row),

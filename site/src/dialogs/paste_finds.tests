@@ -161,3 +161,11 @@ test "the curator is told of a find that a second spreadsheet's label would repl
   tab.click("Undo")
   expect total(tab) == "16–25"
 }
+
+test "the preview doesn't cut off the name or the ages of a find that would be replaced" {
+  tab = open_sisters(finds: "1, Psittacosaurus mongoliensis, 125.77, 100.5")
+  tab.paste(css("h1"), "1, Aus one, 9, 8")
+  expect preview(tab)
+    == ["1 Aus one species 9–8 Replaces Psittacosaurus mongoliensis, 125.77–100.5"]
+  expect not tab.overflows_horizontally(css(".preview, .preview td"))
+}

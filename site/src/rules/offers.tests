@@ -42,4 +42,24 @@ test "the button counts the finds that the study gains, and the saved ones that 
   lost = before.finds.filter(find => not after.finds.has(find))
   (added, replaced, _) = promised(pasted.offer())
   expect (added, replaced) == (after.finds.size - before.finds.size, lost.size)
+
+  // The preview shows each of them.
+  shown = pasted.lines.filter_map(line => {
+    :replacing(_, saved) = line.outcome else return none
+    saved
+  })
+
+  expect Set.of(shown) == Set.of(lost)
+}
+
+test "the button leaves out a count of none, unless it would do nothing" {
+  study = with_list(empty_study, "A,Aus one,9,8\nB,Aus one,9,8")
+  (list, offer) = each(
+    ("", "Add 0 finds"),
+    ("A,Aus one,9,8\nbad", "Add 0 finds, skip 1 line"),
+    ("A,Aus one,7,6\nB,Aus one,7,6", "Replace 2 finds"),
+    ("A,Aus one,7,6\nbad\nworse", "Replace 1 find, skip 2 lines"),
+    ("A,Aus one,7,6\nC,Aus one,9,8\nAus one,5,4\nbad", "Add 2 finds, replace 1, skip 1 line"),
+  )
+  expect read_pasted(list, study).offer() == offer
 }

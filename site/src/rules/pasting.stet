@@ -26,7 +26,11 @@ const label_headings: List<Text> = [
 const numbered_things: List<Text> = ["find", "specimen", "catalog", "catalogue", "occurrence"]
 const number_words: List<Text> = ["no", "number", "id", "#"]
 
-pub type Outcome = added(Find) | corrected(Find) | unchanged(Find) | refused(Text)
+pub type Outcome =
+  | added(Find)
+  | replacing(find: Find, saved: Find)
+  | unchanged(Find)
+  | refused(Text)
 
 // What a pasted line would do to the study.
 pub data Line { key number: Int, outcome: Outcome }
@@ -37,14 +41,14 @@ pub data Pasted { lines: List<Line>, has_header_without_labels: Bool }
 // The find that the line was read as, unless it was refused.
 pub spec fn Outcome.find(self) -> Find? {
   match self {
-    :added(find) | :corrected(find) | :unchanged(find) => find
+    :added(find) | :replacing(find, _) | :unchanged(find) => find
     :refused(_) => none
   }
 }
 
 fn Line.find(self) -> Find? {
   match @outcome {
-    :added(find) | :corrected(find) => find
+    :added(find) | :replacing(find, _) => find
     :unchanged(_) | :refused(_) => none
   }
 }
@@ -356,7 +360,11 @@ fn Intake.admit(edit self, entry: Entry) -> Outcome {
   @known[unicode.name_key(find.taxon.name)] = find.taxon
   if label.is_empty() { return :added(find) }
   held = @held.get(label) else return :added(find)
-  if find == (Find { ..held, is_set_aside: false }) { :unchanged(find) } else { :corrected(find) }
+  if find == (Find { ..held, is_set_aside: false }) {
+    :unchanged(find)
+  } else {
+    :replacing(find, held)
+  }
 }
 
 // A line with no label is a saved find that's just like it, or else gets a label. This comes last,
@@ -395,13 +403,20 @@ fn Intake.unclaimed_finds(self) -> Map<Find, Int> {
   counts
 }
 
-// The finds that are new or corrected.
+// The finds that are new, or that replace saved ones.
 pub fn finds_in(pasted: Pasted) -> List<Find> { pasted.lines.filter_map(line => line.find()) }
 
 // The words on the button that takes the list into the study.
 pub fn Pasted.offer(self) -> Text {
+  added = @lines.count(line => line.outcome is :added(_))
+  replaced = @lines.count(line => line.outcome is :replacing(_, _))
   skipped = @lines.count(line => line.outcome is :refused(_))
-  var text = "Add {finds_in(self).size.with_noun("find", "finds")}"
+  var text = match (added, replaced) {
+    (_, 0) => "Add {added.with_noun("find", "finds")}"
+    (0, _) => "Replace {replaced.with_noun("find", "finds")}"
+    else => "Add {added.with_noun("find", "finds")}, replace {replaced}"
+  }
+
   if skipped > 0 { text.add(", skip {skipped.with_noun("line", "lines")}") }
   text
 }

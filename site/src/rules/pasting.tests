@@ -9,7 +9,7 @@ import ./surveys { survey }
 fn described(text: Str, study: Study = empty_study) -> List<Text> {
   read_pasted(text, study).lines.map(line => match line.outcome {
     :added(it) => "{it.label}|{it.taxon.identification()}|{it.age.text()}|{it.locality}"
-    :corrected(it) => "corrected {it.label}"
+    :replacing(it, _) => "corrected {it.label}"
     :unchanged(_) => "unchanged"
     :refused(why) => "{line.number}: {why}"
   })
@@ -367,7 +367,7 @@ test "each line that's read has a find of its own in the study, and a second pas
   pasted = read_pasted(list_of(rows), study)
   study.add_finds(finds_in(pasted))
   ages = pasted.lines.filter_map(line => match line.outcome {
-    :added(it) | :corrected(it) | :unchanged(it) => it.age
+    :added(it) | :replacing(it, _) | :unchanged(it) => it.age
     :refused(_) => none
   })
 
