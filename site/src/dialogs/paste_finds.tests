@@ -169,3 +169,35 @@ test "the preview doesn't cut off the name or the ages of a find that would be r
     == ["1 Aus one species 9–8 Replaces Psittacosaurus mongoliensis, 125.77–100.5"]
   expect not tab.overflows_horizontally(css(".preview, .preview td"))
 }
+
+test "a cell that starts with a quoted word is read as written, and so is the rest of the list" {
+  tab = open_sisters()
+  rows = [
+    ["A1", "Aus one", "100", "96", `"Cliff, north"`],
+    ["B1", "Bus two", "80", "75", `"The Pit" north`],
+    ["C1", `"Cus" three`, "60", "55", "Ohio"],
+    ["B2", "Bus two", "90", "85", "Ohio"],
+  ]
+  separator = each(", ", "\t")
+  tab.paste(css("h1"), rows.map(row => row.join(separator)).join("\n"))
+  expect preview(tab).has(`C1 "Cus" three species 60–55 New`)
+  tab.click("Add 4 finds")
+  tab.click("All finds (4)")
+  expect tab.texts(css(".finds-table tbody td:nth-child(4)"))
+    == ["Cliff, north", `"The Pit" north`, "Ohio", "Ohio"]
+  expect total(tab) == "6–15"
+}
+
+test "the button counts each line that an unclosed quote makes unreadable" {
+  tab = open_sisters()
+  list = """
+    A1, Aus one, 100, 96, Utah
+    B1, Bus two, 80, 75, "The Pit
+    B2, Bus two, 90, 85, Ohio
+
+    B3, Bus two, 70, 65, Iowa
+    """
+  tab.paste(css("h1"), list)
+  tab.click("Add 1 find, skip 3 lines")
+  expect tab.is_visible("All finds (1)")
+}
