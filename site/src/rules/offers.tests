@@ -1,6 +1,6 @@
 // Before a list is added, its button says truly what will become of the study and of each line.
 import ./pasting { finds_in, read_pasted }
-import ./studies { Study, empty_study }
+import ./studies { Study, empty_study, tidy_name }
 
 // The finds that are added, those that are replaced and the lines that are skipped, as a curator
 // would read them from the button.
@@ -62,4 +62,64 @@ test "the button leaves out a count of none, unless it would do nothing" {
     ("A,Aus one,7,6\nC,Aus one,9,8\nAus one,5,4\nbad", "Add 2 finds, replace 1, skip 1 line"),
   )
   expect read_pasted(list, study).offer() == offer
+}
+
+type Quote = alone | opening | closing | around | around_a_word | doubled
+
+fn Quote.put_on(self, cell: Str) -> Text {
+  match self {
+    :alone => `"`
+    :opening => "\"{cell}"
+    :closing => "{cell}\""
+    :around => "\"{cell}\""
+    :around_a_word => "\"{cell}\" too"
+    :doubled => "\"\"{cell}"
+  }
+}
+
+test "wherever quote marks fall, each line that isn't blank is added or is counted as skipped" (
+  quotes: List<(u8, u8, Quote)>,
+  blank_lines: List<u8>,
+) {
+  separator = each(",", ", ", "\t", ";")
+  var rows = List.filled_by(6, at => ["L{at}", "Aus one", "9{at}", "8{at}", "Cliff"].list())
+  for (row, column, quote) in quotes[..min(quotes.size, 4)] {
+    edit cell = rows[row % 6][column % 5]
+    cell = quote.put_on(copy cell)
+  }
+
+  var lines = rows.map(row => row.join(separator))
+  for at in blank_lines {
+    lines.insert(at % lines.size, ["", " ", separator.repeat(4)][at % 3])
+  }
+
+  if each(false, true) {
+    lines.insert(0, ["Find", "Taxon", "Max", "Min", "Site"].join(separator))
+  }
+
+  text = lines.join(each("\n", "\r\n", "\r"))
+  (added, _, skipped) = promised(read_pasted(text, empty_study).offer())
+  expect added == with_list(empty_study, text).finds.size and added + skipped == 6
+}
+
+test "a quote that's closed on its own line costs no line, and no character of its cell" (
+  inside: List<u8>,
+  after: u8,
+) {
+  separator = each(",", ", ", "\t", ";")
+  pieces = ["The", " Pit", separator, `""`]
+  ending = [" north", "north", "'s", ` or "Hole"`, ` 6"`][after % 5]
+  cell = "\"{inside.map(at => "{pieces[at % pieces.size]}").join("")}\"{ending}"
+  rows = [
+    ["Site", "Find", "Taxon", "Max", "Min"],
+    [cell, "A1", "Aus one", "9", "8"],
+    ["Ohio", "A2", "Aus one", "7", "6"],
+  ]
+  study = with_list(empty_study, rows.map(row => row.join(separator)).join("\n"))
+  expect study.finds.map(it => it.locality) == [tidy_name(cell), "Ohio"]
+}
+
+test "the lines that a quote mark in a header takes in are counted as skipped" {
+  list = "Find,Taxon,Max,Min,\"Site\nA,Aus one,9,8\nB,Aus one,9,8,Cliff\"\nC,Aus one,9,8"
+  expect read_pasted(list, empty_study).offer() == "Add 1 find, skip 2 lines"
 }
