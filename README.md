@@ -162,6 +162,11 @@ counts as a space.
   "A1, Aus bus Marsh, 1877, Kimmeridgian, Tithonian" starts at 1877 Ma. Take the author out.
 - **A quoted cell** may have several lines, unless one has two ages. That's refused, since it's what
   a pair of ditto marks makes of the finds between them.
+- **A cell that only starts with a quote,** as `"The Pit" north` does, is read as it's written, quote
+  marks included. If a quote is never closed, or closes on a later line with more text after it,
+  nothing from its row on is read.
+- **The button counts every skipped line** that isn't blank, including those that a quote mark took
+  in. A line of nothing but separators is blank.
 - **A line with no label** is taken for a saved find with the same taxon, ages and locality, unless
   another line of the list already stands for that find.
 

@@ -7,6 +7,7 @@ import ./entries {
 }
 import ./finds { Find }
 import ./marks { casts_doubt_on, doubted_name, has_hedge, is_tentative, plain_words }
+import ./rows { Row, rows_in }
 import ./studies { Study, tidy_name }
 
 const name_headings: List<Text> = [
@@ -32,8 +33,9 @@ pub type Outcome =
   | unchanged(Find)
   | refused(Text)
 
-// What a pasted line would do to the study.
-pub data Line { key number: Int, outcome: Outcome }
+// What a pasted line would do to the study. A quote mark may have joined later lines to it, and
+// `line_count` includes those that aren't blank.
+pub data Line { key number: Int, line_count: Int, outcome: Outcome }
 
 // What a whole list would do.
 pub data Pasted { lines: List<Line>, has_header_without_labels: Bool }
@@ -64,38 +66,42 @@ pub fn read_pasted(text: Str, study: Study) -> Pasted {
   var intake = Intake(study), layout = Layout.by_position, lines = List<Line>()
   var has_header_without_labels = false
   separator = separator_of(text)
-  leniency = csv.Leniency { quotes: :allow_bare, trim_around_quotes: true }
-  repaired = csv.repair(text, separator, leniency)
-  var reader = csv.reader(repaired, separator)
   spec known = intake.known
-  loop {
+  for row in rows_in(text, separator) {
     invariant every _, taxon in intake.known { is_known_or_plain(taxon, known) }
     invariant every line in lines {
       if line.outcome.find() is some(find) { is_known_or_plain(find.taxon, known) }
     }
 
-    has_row = reader.next() catch e {
-      message = "Nothing from here on can be read, because {e.kind.message()}."
-      lines.push(Line { number: e.line, outcome: :refused(message) })
+    Row { number, line_count, .. } = row
+    cells = row.cells else {
+      why = "Nothing from here on can be read, because a quote isn’t closed on its line."
+      lines.push(Line { number, line_count, outcome: :refused(why) })
       break
     }
 
-    if not has_row { break }
-    if reader.row.all(cell => cell.is_blank()) { continue }
-    names = reader.row.map(heading_in)
+    if cells.all(cell => cell.is_blank()) { continue }
+    names = cells.map(heading_in)
     if columns_named(names) is some(columns) {
       if columns.label is none { has_header_without_labels = true }
       layout = :under(columns)
+
+      // The header is still of use, but the lines that it took in aren't.
+      if holds_a_row(cells, separator) {
+        outcome = Outcome.refused(lines_run_together().message)
+        lines.push(Line { number, line_count: line_count - 1, outcome })
+      }
+
       continue
     }
 
     if is_like_a_header(names, layout) { layout = :under_unknown_header }
 
-    outcome = intake.admit(entry_in(reader.row, separator, layout, intake.known)) catch e {
+    outcome = intake.admit(entry_in(cells, separator, layout, intake.known)) catch e {
       Outcome.refused(e.message)
     }
 
-    lines.push(Line { number: reader.line, outcome })
+    lines.push(Line { number, line_count, outcome })
   }
 
   intake.label_the_rest(edit lines)
@@ -130,7 +136,7 @@ data Columns {
 type NameColumn = whole(Int) | split(genus: Int, species: Int) | qualifier(Int)
 
 fn entry_in(row: [Text], separator: csv.Separator, layout: Layout, known: Known) -> Entry {
-  if row.any(cell => holds_a_row(cell, separator)) { fail lines_run_together() }
+  if holds_a_row(row, separator) { fail lines_run_together() }
 
   match layout {
     :by_position => entry_by_position(row)
@@ -142,8 +148,8 @@ fn entry_in(row: [Text], separator: csv.Separator, layout: Layout, known: Known)
 }
 
 // A quoted cell may have several lines, but so does all that lies between two ditto marks.
-fn holds_a_row(cell: Str, separator: csv.Separator) -> Bool {
-  cell.has('\n') and cell.lines().any(line => has_two_ages(line, separator))
+fn holds_a_row(row: [Text], separator: csv.Separator) -> Bool {
+  row.any(cell => cell.has('\n') and cell.lines().any(line => has_two_ages(line, separator)))
 }
 
 fn has_two_ages(line: Str, separator: csv.Separator) -> Bool {
@@ -410,7 +416,7 @@ pub fn finds_in(pasted: Pasted) -> List<Find> { pasted.lines.filter_map(line => 
 pub fn Pasted.offer(self) -> Text {
   added = @lines.count(line => line.outcome is :added(_))
   replaced = @lines.count(line => line.outcome is :replacing(_, _))
-  skipped = @lines.count(line => line.outcome is :refused(_))
+  skipped = @lines.sum(line => if line.outcome is :refused(_) { line.line_count } else { 0 })
   var text = match (added, replaced) {
     (_, 0) => "Add {added.with_noun("find", "finds")}"
     (0, _) => "Replace {replaced.with_noun("find", "finds")}"
