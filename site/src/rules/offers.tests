@@ -123,3 +123,9 @@ test "the lines that a quote mark in a header takes in are counted as skipped" {
   list = "Find,Taxon,Max,Min,\"Site\nA,Aus one,9,8\nB,Aus one,9,8,Cliff\"\nC,Aus one,9,8"
   expect read_pasted(list, empty_study).offer() == "Add 1 find, skip 2 lines"
 }
+
+test "blank lines at the top of a list don't hide what parts its cells" {
+  blank = each("\n", ";;;;\n", ";;;;\r")
+  list = "{blank.repeat(25)}A;Aus one;9;8;Cliff, north, top, east, bed 3, layer 2"
+  expect read_pasted(list, empty_study).offer() == "Add 1 find"
+}
