@@ -109,9 +109,9 @@ pub fn read_pasted(text: Str, study: Study) -> Pasted {
 }
 
 // The library's guess goes by a header, and a list may have none. So it gives way to a separator
-// that parts the ages in more of the first lines.
+// that parts the ages in more of the first lines that have any words.
 fn separator_of(text: Str) -> csv.Separator {
-  lines = text.lines()
+  lines = text.replace("\r", "\n").lines().filter(line => line.chars.any(unicode.is_letter))
   sample = lines[..min(lines.size, 20)].map(line => line.replace("\"", ""))
   choices: List<csv.Separator> = [csv.guess_separator(text), '\t', ',', ';']
   choices.max_by(it => sample.count(line => has_two_ages(line, it))) else panic("there are choices")
