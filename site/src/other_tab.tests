@@ -1,6 +1,8 @@
 // A dialog never changes anything but what it showed, whatever another tab does meanwhile.
 import test_tabs { BrowserTab, css, open_tab }
-import ./reading { open_sisters, total }
+import ./examples
+import ./reading { name_of, open_sisters, open_study, total }
+import ./rules/studies { Study, empty_study, write_study }
 
 with test_tabs
 
@@ -35,4 +37,80 @@ test "Paste finds stays open with its text, and says what it would do to the stu
   correct_a1(open_tab("/"))
   expect first.value("Finds") == "A1, Aus one, 100, 96" and first.is_visible(notice)
   expect first.is_visible("Replaces Aus one, 120–110") and first.is_enabled("Replace 1 find")
+}
+
+type Dialog =
+  | edit_find
+  | move_branch
+  | place_by_genus
+  | rename_branch
+  | new_group
+  | rename_tree
+  | rename_study
+  | delete_taxon
+  | replace_study
+  | discard_unread
+
+fn Dialog.open_in(self, tab: BrowserTab) {
+  hyneria = name_of("Hyneria lindae")
+  clicks: List<Text> = match self {
+    :edit_find => ["All finds (12)", "Edit T-03"]
+    :move_branch => [hyneria, "Move…"]
+    :place_by_genus => ["Trees", "Place by genus…"]
+    :rename_branch => [name_of("Node 1"), "Rename"]
+    :new_group => ["New group"]
+    :rename_tree => ["Trees", "Rename this tree…"]
+    :rename_study => [css(".study-menu"), "Rename the study…"]
+    :delete_taxon => [hyneria, "Delete"]
+    :replace_study => [css(".study-menu"), "Start an empty study"]
+    :discard_unread => ["Discard it"]
+  }
+
+  for target in clicks { tab.click(target) }
+}
+
+// The page hears this as another tab's save.
+fn save_elsewhere(tab: BrowserTab, study: Study) { tab.store(:local, "study", write_study(study)) }
+
+test "every other dialog closes without acting, whatever another tab does, and stays closed" {
+  set_time_limit(120s)
+  dialog = Dialog.all[each(0..Dialog.all.size)]
+  study = Study { ..examples.tetrapods(), title: "Mine" }
+  tab = open_study(study)
+  tab.store(:local, "study.unread", "damaged")
+  var corrected = copy study
+  corrected.finds[2].locality = "Ohio"
+  for next in [corrected, Study { ..study, shown: 1 }, empty_study] {
+    dialog.open_in(tab)
+    expect tab.count(css("dialog")) == 1
+    save_elsewhere(tab, next)
+    expect tab.count(css("dialog")) == 0 and tab.is_visible(notice)
+    expect tab.stored(:local, "study") == write_study(next)
+    expect tab.stored(:local, "study.unread") == "damaged"
+
+    // The other tab undoes its change, which brings back whatever the dialog was about.
+    save_elsewhere(tab, study)
+    expect tab.count(css("dialog")) == 0
+  }
+}
+
+test "Paste a tree stays open with its text, and adds to what the other tab saved" {
+  first = open_sisters(finds: two_finds)
+  first.click("Trees")
+  first.click("Paste a Newick tree…")
+  first.type("Newick", "(Bus_two,Aus_one)Both;")
+  correct_a1(open_tab("/"))
+  expect first.value("Newick") == "(Bus_two,Aus_one)Both;"
+  first.click("Add the tree")
+  expect first.is_visible("Both") and total(first) == "30–45"
+}
+
+test "a box that was ticked to replace the example doesn't take another tab's later work too" {
+  study = Study { ..examples.tetrapods(), title: "Mine" }
+  tab = open_study(study)
+  tab.paste(css("h1"), "Aus one, 9, 8")
+  tab.click("Replace the example and your changes to it")
+  save_elsewhere(tab, Study { ..study, title: "Theirs" })
+  tab.click("Add 1 find")
+  expect tab.is_visible("Theirs") and tab.is_visible("All finds (13)")
 }
