@@ -39,6 +39,12 @@ the page says so and offers its text, until you discard that. Undo lasts until t
 or another tab changes the study or shows another tree. A browser that's killed can lose its latest
 saves, so save a copy of work that matters.
 
+When another tab changes the study or shows another tree, any open dialog closes without acting, and
+the page says "The study changed in another tab." That notice shows whether or not a dialog was open,
+and stays until you dismiss it or make a change. Only the two dialogs for pasting stay open, with
+their text, and they show what it would do to the study as it now is. A box that you'd ticked to
+replace a changed example has to be ticked again.
+
 The CSV's last row is the total, and is called "Whole tree". But whenever the page warns that the
 outline is in pieces, it's called "2 pieces, with no gaps counted between them", with the page's
 number of pieces.

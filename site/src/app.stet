@@ -8,6 +8,7 @@ import ./dialogs/naming { Naming }
 import ./dialogs/paste_finds { PasteFinds }
 import ./dialogs/paste_tree { PasteTree }
 import ./dialogs/place_by_genus { PlaceByGenus }
+import ./dialogs/study_dialog
 import ./figure/figure { Figure }
 import ./panel/guide { Guide }
 import ./panel/inspector { Inspector }
@@ -17,6 +18,9 @@ import ./state
 import ./study_menu { StudyMenu }
 import ./tables/tables { Tables }
 import ./unread { Unread }
+
+// No question is left open while another tab changes what it's about.
+claim never uses dialog.confirm except [study_dialog.confirm]
 
 type Shortcut = undo | redo
 

@@ -1,7 +1,7 @@
 // A dialog never changes anything but what it showed, whatever another tab does meanwhile.
-import test_tabs { BrowserTab, css, open_tab }
+import test_tabs { BrowserTab, css, open_blank_tab, open_tab, wait }
 import ./examples
-import ./reading { name_of, open_sisters, open_study, total }
+import ./reading { in_panel, name_of, open_sisters, open_study, total }
 import ./rules/studies { Study, empty_study, write_study }
 
 with test_tabs
@@ -113,4 +113,24 @@ test "a box that was ticked to replace the example doesn't take another tab's la
   save_elsewhere(tab, Study { ..study, title: "Theirs" })
   tab.click("Add 1 find")
   expect tab.is_visible("Theirs") and tab.is_visible("All finds (13)")
+}
+
+test "the notice shows once, and waits until it's dismissed or this tab makes a change" {
+  tab = open_sisters(finds: two_finds)
+  for title in ["One", "Two"] { save_elsewhere(tab, Study { ..examples.tetrapods(), title }) }
+  tab.click(name_of("Tetrapoda"))
+  wait(10m)
+  expect tab.screen().split_text(notice).list().size == 2
+  tab.click(each("OK", in_panel("Set aside T-07")))
+  wait(1s)
+  expect not tab.is_visible(notice)
+}
+
+test "discarding a study that can't be read isn't taken for another tab's change" {
+  tab = open_blank_tab()
+  tab.store(:local, "study", "damaged")
+  tab.visit("/")
+  tab.click("Discard it")
+  tab.click("Discard the study")
+  expect tab.count(css(".unread")) == 0 and not tab.is_visible(notice)
 }

@@ -19,7 +19,7 @@ live saved = storage.slot(
   examples.tetrapods(),
   from_text: read_study,
   to_text: write_study,
-  on.outside_change: forget_history(),
+  on.outside_change: hear_other_tab(),
 )
 
 live unread = storage.slot(unread_key, "", from_text: as_saved, to_text: as_text)
@@ -41,6 +41,8 @@ pub var history = undo.History<Study>.new(max_steps: 100)
 pub var earlier_total: Length? = none
 
 var chosen_name: Text? = none
+
+var outside_changes = 0
 
 // The branch that's selected, for as long as the tree has it.
 pub live selected = @tree.branch(try @chosen_name)
@@ -75,12 +77,28 @@ fn keep(next: Study) {
   is_same_tree = next.title == @study.title and next.tree().name == @tree.name
   @earlier_total = if is_same_tree { @survey.total } else { none }
   @saved.set(next)
+  tell_of_other_tab.stop()
 }
 
-// Otherwise Undo would erase what another tab has done.
-fn forget_history() {
+fn hear_other_tab() {
+  // Otherwise Undo would erase what the other tab has done.
   @history.clear()
   @earlier_total = none
+  @outside_changes += 1
+  tell_of_other_tab()
+}
+
+// The curator is in the other tab just now, so this stays until they dismiss it or make a change.
+action tell_of_other_tab() {
+  restart if running
+
+  _ = await toasts.show_with_button("The study changed in another tab.", "OK", duration: 0s)
+}
+
+// Waits until another tab changes the study or shows another tree.
+pub fn next_outside_change() {
+  heard = @outside_changes
+  await until @outside_changes > heard
 }
 
 fn as_saved(text: Str) -> Text? { text }
@@ -93,6 +111,10 @@ pub fn unread_text() -> Text {
 
 pub fn discard_unread() {
   _ = Storage.set(:local, if @saved.is_unreadable { study_key } else { unread_key }, none)
+
+  // The slot hears of that as if another tab had done it.
+  @saved.read_again()
+  tell_of_other_tab.stop()
 }
 
 pub fn move_branch(name: Str, place: Place) {

@@ -1,10 +1,10 @@
 // The study's title, as a menu for starting, opening and saving studies.
 import browser
 import icons { Icon }
-import widgets/dialog
 import widgets/menus
 import widgets/toasts
 import ./dialogs/naming
+import ./dialogs/study_dialog
 import ./examples
 import ./rules/reports { report }
 import ./rules/studies { Study, empty_study, read_study, write_study }
@@ -70,11 +70,10 @@ action switch_to(next: Study) {
   skip if running
 
   if state.holds_work {
-    is_sure = await dialog.confirm(
+    is_sure = await study_dialog.confirm(
       "Replace “{state.study.title}”?",
       detail: "This browser keeps one study at a time. Save a copy first if you’ll want this one again.",
       accept: "Replace it",
-      is_destructive: true,
     )
     if not is_sure { return }
   }

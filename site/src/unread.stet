@@ -1,6 +1,6 @@
 // Tells the curator of a saved study that can't be read, and lets them take its text away.
 import browser
-import widgets/dialog
+import ./dialogs/study_dialog
 import ./state
 
 pub view Unread() {
@@ -23,11 +23,10 @@ fn download() {
 action discard() {
   skip if running
 
-  is_sure = await dialog.confirm(
+  is_sure = await study_dialog.confirm(
     "Discard the study that can’t be read?",
     detail: "This can’t be undone. Download it first if someone might mend it.",
     accept: "Discard the study",
-    is_destructive: true,
   )
   if is_sure { state.discard_unread() }
 }

@@ -1,8 +1,8 @@
 // The dialog in which one find is corrected or deleted.
-import widgets/dialog
 import ../rules/entries { Entry }
 import ../rules/finds { Find }
 import ../state
+import ./study_dialog { StudyDialog }
 
 pub view EditFind(find: Find, on.close) {
   var entry = Entry.of(find)
@@ -24,7 +24,7 @@ pub view EditFind(find: Find, on.close) {
     state.change(study => study.remove_find(label))
   }
 
-  <dialog.Dialog aria-label="Correct {find.label}" on.close={on.close()}>
+  <StudyDialog aria-label="Correct {find.label}" on.close={on.close()}>
     <form on.submit={save()} on.input={@problem = ""}>
       <h2>"Correct {find.label}"</h2>
       <label>"Identification" <input autofocus value={edit @entry.identification}/></label>
@@ -42,5 +42,5 @@ pub view EditFind(find: Find, on.close) {
         <button class="primary">"Save"</button>
       </footer>
     </form>
-  </dialog.Dialog>
+  </StudyDialog>
 }

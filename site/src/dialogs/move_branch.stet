@@ -1,12 +1,12 @@
 // The dialog that offers each place for a branch, with the total that it would give.
 import unicode
 import widgets/combobox
-import widgets/dialog
 import ../names { TaxonName }
 import ../rules/branches { Branch, Place, taxa_in }
 import ../rules/finds { Taxon }
 import ../rules/surveys { missing_in }
 import ../state
+import ./study_dialog { StudyDialog }
 
 // Each offer dates a whole tree, so only a screenful or two are worked out at a time.
 const max_offers = 40
@@ -39,7 +39,7 @@ pub view MoveBranch(branch: Branch, on.close) {
   var search = ""
   live offers = offers_for(branch, state.tree.taxa(), @search)
 
-  <dialog.Dialog aria-label="Move {branch.taxon.name}" class="mover" on.close={on.close()}>
+  <StudyDialog aria-label="Move {branch.taxon.name}" class="mover" on.close={on.close()}>
     <h2>"Move "<TaxonName taxon={branch.taxon}/></h2>
     <p class="muted">
       "Beside each place is the total that it would give."
@@ -66,7 +66,7 @@ pub view MoveBranch(branch: Branch, on.close) {
       }
       <button type="button" on.click={on.close()}>"Cancel"</button>
     </footer>
-  </dialog.Dialog>
+  </StudyDialog>
 }
 
 view OfferRow(name: Str, offer: Offer) {

@@ -1,8 +1,8 @@
 // The dialog that asks for a name.
-import widgets/dialog
 import ../rules/branches { is_placeholder }
 import ../rules/studies { NameError, Study }
 import ../state
+import ./study_dialog { StudyDialog }
 
 pub type Subject = taxon(Text) | new_group | tree | study
 
@@ -64,7 +64,7 @@ pub view Naming(about: Subject) {
     close()
   }
 
-  <dialog.Dialog aria-label={about.heading()} on.close={close()}>
+  <StudyDialog aria-label={about.heading()} on.close={close()}>
     <form on.submit={save()}>
       <h2>{about.heading()}</h2>
       <label>"Name" <input autofocus value={edit @typed} on.input={@problem = ""}/></label>
@@ -74,5 +74,5 @@ pub view Naming(about: Subject) {
         <button class="primary">"Save"</button>
       </footer>
     </form>
-  </dialog.Dialog>
+  </StudyDialog>
 }

@@ -67,6 +67,14 @@ fn add() {
 }
 
 pub view PasteFinds() {
+  // A tick gives up the work that was there, and not what another tab has done since.
+  task withdraw_tick {
+    loop {
+      await state.next_outside_change()
+      if @replaces_example == true { @replaces_example = none }
+    }
+  }
+
   <dialog.Dialog aria-label="Paste finds" class="wide" on.close={@is_open = false}>
     <form on.submit={add()}>
       <h2>"Paste finds"</h2>

@@ -1,5 +1,4 @@
 // The dialog that says where the waiting species and genera would go, before they're placed.
-import widgets/dialog
 import ../names { TaxonName }
 import ../rules/branches { is_placeholder, max_levels, taxa_in }
 import ../rules/finds { Taxon }
@@ -7,6 +6,7 @@ import ../rules/genera { Move, Obstacle, Proposal, proposals_for }
 import ../rules/placing { placed_by_genus }
 import ../rules/surveys { Survey, survey }
 import ../state
+import ./study_dialog { StudyDialog }
 
 pub var is_open = false
 
@@ -28,7 +28,7 @@ pub view PlaceByGenus() {
     @is_open = false
   }
 
-  <dialog.Dialog aria-label="Place by genus" class="wide" on.close={@is_open = false}>
+  <StudyDialog aria-label="Place by genus" class="wide" on.close={@is_open = false}>
     <form on.submit={place()}>
       <h2>"Place by genus"</h2>
       if @proposals.is_empty() {
@@ -60,7 +60,7 @@ pub view PlaceByGenus() {
         <button class="primary" disabled={@placed == state.tree}>"Place"</button>
       </footer>
     </form>
-  </dialog.Dialog>
+  </StudyDialog>
 }
 
 view Score(found: Survey, children: view()) {

@@ -1,8 +1,8 @@
 // All about the branch that's selected.
 import icons { Icon }
-import widgets/dialog
 import ../dialogs/move_branch { MoveBranch }
 import ../dialogs/naming
+import ../dialogs/study_dialog
 import ../figure/zoom
 import ../names { TaxonName }
 import ../rules/branches { Branch }
@@ -58,11 +58,10 @@ action remove(name: Text) {
 
   count = state.study.finds_of(name).size
   if count > 0 {
-    is_sure = await dialog.confirm(
+    is_sure = await study_dialog.confirm(
       "Delete {name} and its {count.with_noun("find", "finds")}?",
       detail: "They’ll go from every tree in the study. Any members will stay.",
       accept: "Delete them",
-      is_destructive: true,
     )
     if not is_sure { return }
   }

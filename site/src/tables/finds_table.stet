@@ -23,7 +23,7 @@ fn row_of(find: Find) -> FindRow {
 }
 
 pub view FindsTable() {
-  var editing: Text? = none
+  var editing: Find? = none
   live columns = [
     data_table.column("label", "Find"),
     data_table.column("identification", "Identified as", cell_class: "wrap"),
@@ -42,12 +42,12 @@ pub view FindsTable() {
   >
     view cell(row, field) {
       find = @by_label.get(row.label) else return
-      <Cell find={find} field={field} on.edit={@editing = find.label}/>
+      <Cell find={find} field={field} on.edit={@editing = find}/>
     }
   </data_table.Table>
   if @table.page_count > 1 { <data_table.Footer table={@table}/> }
-  if @editing is some(label) and @by_label.get(label) is some(find) {
-    <EditFind key={label} find={find} on.close={@editing = none}/>
+  if @editing is some(find) {
+    <EditFind key={find.label} find={find} on.close={@editing = none}/>
   }
 }
 
