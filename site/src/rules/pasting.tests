@@ -516,3 +516,23 @@ test "a list that's pasted again corrects the finds that are labeled under Speci
   study.add_finds(finds_in(read_pasted(list.replace("100,96", "90,86"), study)))
   expect study.finds.map(it => "{it.label} {it.age.text()}") == ["A1 90–86", "B1 80–75"]
 }
+
+const third_stage = "There are more than two ages. A header would tell which is which."
+
+test "with no header, a third stage isn't taken for the locality" {
+  text = """
+    A1, Aus one, Cretaceous, Campanian, Maastrichtian
+    A2, Aus bus Marsh, 1877, Kimmeridgian, Tithonian
+    A3, Aus one, 425, 423, Ludlow
+    A4, Aus one, Gorstian, Ludfordian, Much Wenlock
+    Specimen,Taxon,Oldest,Youngest,Locality
+    A5,Aus one,Gorstian,Ludfordian,Ludlow
+    """
+  expect described(text) == [
+    "1: {third_stage}",
+    "2: {third_stage}",
+    "A3|Aus one|425–423|Ludlow",
+    "A4|Aus one|427.4–423|Much Wenlock",
+    "A5|Aus one|427.4–423|Ludlow",
+  ]
+}
