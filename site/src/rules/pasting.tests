@@ -5,6 +5,7 @@ import ./newick { read_newick }
 import ./samples { in_full }
 import ./studies { empty_study }
 import ./surveys { survey }
+import ./timescale { epochs, periods, stages }
 
 fn described(text: Str, study: Study = empty_study) -> List<Text> {
   read_pasted(text, study).lines.map(line => match line.outcome {
@@ -535,4 +536,20 @@ test "with no header, a third stage isn't taken for the locality" {
     "A4|Aus one|427.4–423|Much Wenlock",
     "A5|Aus one|427.4–423|Ludlow",
   ]
+}
+
+test "a range that's written in names is never cut short at a cell that might be its end" (
+  one: u8,
+  other: u8,
+) {
+  times = periods + epochs + stages
+  (second, third) = (times[one % times.size], times[other % times.size])
+  label = each("", "A1,")
+  written = each(copy third.name, " {third.name.upper_ascii().replace(" ", "\u{a0}")} ")
+  row = "{label}Aus one,{each("Hadean", "4600")},{second.name},{written}{each("", ",Cliff")}"
+  expect described(row) == ["1: {third_stage}"]
+
+  // A header says which cells are the ages.
+  header = "{if label.is_empty() { "" } else { "Find," }}Taxon,Oldest,Youngest,Locality"
+  expect study_of("{header}\n{row}").finds.map(it => it.age.youngest) == [second.span.youngest]
 }
