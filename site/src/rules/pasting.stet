@@ -9,6 +9,7 @@ import ./finds { Find }
 import ./marks { casts_doubt_on, doubted_name, has_hedge, is_tentative, plain_words }
 import ./rows { Row, rows_in }
 import ./studies { Study, tidy_name }
+import ./timescale { span_named }
 
 const name_headings: List<Text> = [
   "identified as", "identification", "accepted name", "taxon", "species", "name", "identified name",
@@ -166,6 +167,12 @@ fn entry_by_position(row: [Text]) -> Entry {
   // The label is optional, so the place of the first age says if there is one.
   has_label = row.size > 3 and time_in(row[1]) is none
   first = if has_label { 1 } else { 0 }
+
+  // After an age that's a number, a name such as Ludlow is more likely a place.
+  if names_a_time(cell(row, first + 2)) and names_a_time(cell(row, first + 3)) {
+    fail Mistake { message: "There are more than two ages. A header would tell which is which." }
+  }
+
   Entry {
     label: if has_label { row[0] } else { "" },
     identification: cell(row, first),
@@ -174,6 +181,8 @@ fn entry_by_position(row: [Text]) -> Entry {
     locality: locality_from(row, first + 3),
   }
 }
+
+fn names_a_time(cell: Str) -> Bool { span_named(tidy_name(cell)) is not none }
 
 // A locality at the end of a row may have commas. If it starts with a number, one of the commas was
 // an age's, as in "372,2".

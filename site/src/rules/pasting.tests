@@ -478,8 +478,8 @@ test "a broad find doesn't become a species that doesn't exist" {
   expect described("A, {name}, 9, 8") == [refused_as_malformed(name)]
 }
 
-expect described("A2, Aus Marsh, 1877, Kimmeridgian, Tithonian")
-  == [refused_as_malformed("Aus Marsh")]
+expect described("A2, Aus Marsh, 1877, Kimmeridgian, Tithonian") == ["1: {third_stage}"]
+expect described("A2, Aus Marsh, 1877, Kimmeridgian") == [refused_as_malformed("Aus Marsh")]
 
 test "a Species cell that stands for a blank doesn't make a species" {
   species = each("NA", "-")
