@@ -25,19 +25,26 @@ server, and the study stays in your browser.
        T-13, Ventastega curonica, Famennian, Famennian
 
 2. **Build a tree.** Drag a name onto a group to put it inside, or onto a species to make the two
-   sisters. Alt, Shift and an arrow move it too. **Move…** lists each place with the total that it
-   would give, and the **Trees** menu takes a whole tree in Newick. Pasting places nothing, but
-   **Place by genus…** then puts the waiting species and their genera together.
+   sisters. Alt, Shift and an arrow move it too. **Move…** offers places, each with the total that
+   it would give. It shows only the first 40 whose names contain what you've typed, so in a large
+   tree a name such as "Node 1" may be out of its reach, and you'll have to drag. The **Trees** menu
+   takes a whole tree in Newick. Pasting places nothing, but **Place by genus…** then puts the
+   waiting species and their genera together.
 3. **Question it.** Select a row to see why it has its gap. Set a doubtful find aside, or duplicate
    the tree and compare the two totals. Click a stage to zoom in.
 
-Every edit can be undone. The browser keeps one study at a time, and the menu under its title saves
-and opens copies, and downloads the gaps as CSV. The two examples have real species, but their ages
-are approximate and their labels are made up. Your first finds replace an example that you haven't
-changed. One that you have changed stays, unless you tick the box. If the saved study can't be read,
-the page says so and offers its text, until you discard that. Undo lasts until the page is reloaded,
-or another tab changes the study or shows another tree. A browser that's killed can lose its latest
-saves, so save a copy of work that matters.
+The last 100 edits can be undone, until the page is reloaded, or another tab changes the study or
+shows another tree. The browser keeps one study at a time, and the menu under its title saves and
+opens copies, and downloads the gaps as CSV. The two examples have real species, but their ages are
+approximate and their labels are made up. Your first finds replace an example that you haven't
+changed, as a ticked box says, and the button doesn't count its finds. One that you have changed
+stays, unless you tick the box. A browser that's killed can lose its latest saves, so save a copy of
+work that matters.
+
+If the saved study can't be read, the page says so and offers its text, until you discard that. It
+keeps only one such text on offer. If a second study is unreadable before the first is discarded,
+download it before you edit anything. After that, it's only in the browser's local storage, under
+`study.unread.2`.
 
 When another tab changes the study or shows another tree, any open dialog closes without acting, and
 the page says "The study changed in another tab." That notice shows whether or not a dialog was open,
@@ -154,6 +161,10 @@ counts as a space.
   Max age or `max_ma`, and likewise Youngest or Min, with or without "(Ma)". A header that has only
   some of the three is refused with all of its rows, since "Oldest (ka)" would be read as millions.
   One with none of them is skipped as a bad line, and its rows are read by position.
+- **An undated row can be taken for such a header,** if it has no age at all, three filled cells or
+  more, and one that's a heading, such as a collector called Max. It's refused with every row after
+  it, up to the next good header. Give it an age, or take it out. Under a good header, a cell of
+  "species" or "genus" doesn't do this.
 - **The labels** are under the first of these headings that the list has: Find, Label, Specimen,
   Catalog, Catalogue, ID and `occurrence_no`. Failing those, they're under the leftmost that is Find,
   Specimen, Catalog, Catalogue or Occurrence followed by No, Number, ID or #, whatever its capitals,
@@ -281,7 +292,16 @@ The rest is only tested.
   scale is tried as a find's ages.
 - **That each pasted line is read or refused,** and which are already in the study. The same goes
   for splitting a list into cells, telling which column is which, handing the finds that were read to
-  the study, and reading Newick.
+  the study, and reading Newick. Headers are generated to see which column gives the labels, and
+  rows to see that a third stage is refused. Cells are compared with the csv library's, on lists that
+  it can read.
+- **That the paste button's counts are true.** For generated pairs of lists, they're compared with
+  the finds that the study gains and loses. Wherever quote marks are put in a list, each line that
+  isn't blank is added or counted as skipped.
+- **That a dialog closes when another tab changes the study.** Each is tried against a correction,
+  another tree on show and a new study. The compiler checks that every yes-or-no question goes
+  through the code that does this. The browser has no lock, so of two saves within a few
+  milliseconds, one can still be lost.
 - **That a study comes back as it was saved,** in the browser or as a copy. Generated series of
   pastes, corrections, Newick trees, moves, renamings and deletions are saved and read back after
   each step.
@@ -331,7 +351,8 @@ rests on it.
 
 `site/src/rules` has the rules, with no vars or views, and its `proofs` has the longer lemmas.
 `state.stet` holds the study and its history.
-The views are in `figure`, `panel`, `tables` and `dialogs`, and `app.stet` puts them together.
+The views are in `figure`, `panel`, `tables` and `dialogs`, and `app.stet` puts them together. A
+dialog that acts on the study uses `dialogs/study_dialog.stet`, which closes it for another tab.
 
 The page uses Stet's look, tree_view, data_table, undo, uploads, icons and widgets. It leaves out
 zoomable, which would scale the names along with the time axis, and sortable, since tree_view moves
