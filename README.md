@@ -267,6 +267,7 @@ paste dialog.
 | Rule | What's proved | Where |
 |-|-|-|
 | A find is added as it was read. | Adding finds keeps each one's taxon and ages. None is lost, except to a later find with its label. After finds or a tree are added, every find has a place in every tree. | `studies.stet` |
+| No find is replaced unannounced. | A line that's read as new never has a saved find's label, even one that the page gave it. A line that's read as a replacement names the saved find with its label. Showing that in the preview, and counting it on the button, are only tested. | `pasting.stet` |
 | A saved find isn't refiled unasked. | A correction that leaves the Identification field as it was keeps the find's taxon. Renaming a taxon changes no find's rank or ages. That each find stays with its own taxon through a renaming is only tested. | `entries.stet`, `studies.stet` |
 | A move keeps every taxon. | If no name is in a tree twice, a move loses or repeats no named taxon, and changes no find or other tree. A move to a place that makes sense is refused only as too deep, but judging the depth is only tested. Ungrouping keeps the named members. | `branches.stet`, `studies.stet` |
 | Placing by genus keeps what was there. | Whichever lines are ticked, no named taxon is lost or repeated, and those that weren't waiting are related just as before. No find or other tree changes. That each taxon which leaves the top reaches its place is checked on every call. | `placing.stet`, `studies.stet` |

@@ -49,6 +49,16 @@ pub spec fn Outcome.find(self) -> Find? {
   }
 }
 
+// A new find has no saved find's label, and one that replaces another names the one with its label.
+pub spec fn Outcome.is_true_of(self, saved: [Find]) -> Bool {
+  match self {
+    :added(find) => every it in saved { unicode.name_key(it.label) != unicode.name_key(find.label) }
+    :replacing(find, it) =>
+      saved.has(it) and unicode.name_key(it.label) == unicode.name_key(find.label)
+    :unchanged(_) | :refused(_) => true
+  }
+}
+
 fn Line.find(self) -> Find? {
   match @outcome {
     :added(find) | :replacing(find, _) => find
@@ -64,11 +74,17 @@ pub fn read_pasted(text: Str, study: Study) -> Pasted {
     }
   }
 
+  // A saved find is lost only to a later one with its label, so none goes without being named.
+  claim every line in result.lines { line.outcome.is_true_of(study.finds) }
+
   var intake = Intake(study), layout = Layout.by_position, lines = List<Line>()
   var has_header_without_labels = false
   separator = separator_of(text)
   spec known = intake.known
+  spec held = intake.held
   for row in rows_in(text, separator) {
+    invariant identical(intake.held, held)
+    invariant every line in lines { line.outcome.is_unlabeled() or line.outcome.fits(held) }
     invariant every _, taxon in intake.known { is_known_or_plain(taxon, known) }
     invariant every line in lines {
       if line.outcome.find() is some(find) { is_known_or_plain(find.taxon, known) }
@@ -106,6 +122,7 @@ pub fn read_pasted(text: Str, study: Study) -> Pasted {
   }
 
   intake.label_the_rest(edit lines)
+  prove every line in lines { line.outcome.fits(held) }
   Pasted { lines, has_header_without_labels }
 }
 
@@ -355,8 +372,24 @@ type Intake {
 }
 
 fn Intake.new(study: Study) -> Intake {
+  claim every find in study.finds { result.held.has(unicode.name_key(find.label)) }
+  claim every key, find in result.held {
+    study.finds.has(find) and key == unicode.name_key(find.label)
+  }
+
   held = Map.of(study.finds, find => (unicode.name_key(find.label), find))
   Intake { known: study.known_taxa(), held }
+}
+
+spec fn Outcome.is_unlabeled(self) -> Bool { self is :added(find) and find.label.is_empty() }
+
+// As `is_true_of`, with the saved finds filed by label.
+spec fn Outcome.fits(self, held: Map<Text, Find>) -> Bool {
+  match self {
+    :added(find) => not held.has(unicode.name_key(find.label))
+    :replacing(find, saved) => held.get(unicode.name_key(find.label)) == saved
+    :unchanged(_) | :refused(_) => true
+  }
 }
 
 fn Intake.admit(edit self, entry: Entry) -> Outcome {
@@ -366,14 +399,17 @@ fn Intake.admit(edit self, entry: Entry) -> Outcome {
 
   claim every _, taxon in @known { is_known_or_plain(taxon, old @known) }
 
+  claim identical(@held, old @held)
+  claim if succeeds { result.is_unlabeled() or result.fits(@held) }
+
   find = entry.read(@known)
   label = unicode.name_key(find.label)
-  if not label.is_empty() and not @pasted_labels.add(label) {
+  if not find.label.is_empty() and not @pasted_labels.add(label) {
     fail Mistake { message: "An earlier line has the label “{find.label}” too." }
   }
 
   @known[unicode.name_key(find.taxon.name)] = find.taxon
-  if label.is_empty() { return :added(find) }
+  if find.label.is_empty() { return :added(find) }
   held = @held.get(label) else return :added(find)
   if find == (Find { ..held, is_set_aside: false }) {
     :unchanged(find)
@@ -391,6 +427,10 @@ fn Intake.label_the_rest(self, edit lines: List<Line>) {
       and lines[at].outcome.find()?.age == line.outcome.find()?.age
   }
 
+  claim every at, line in old lines {
+    if line.outcome.is_unlabeled() or line.outcome.fits(@held) { lines[at].outcome.fits(@held) }
+  }
+
   var unmatched = @unclaimed_finds(), number = 1
   for edit line in lines {
     :added(find) = edit line.outcome else continue
@@ -401,10 +441,15 @@ fn Intake.label_the_rest(self, edit lines: List<Line>) {
       continue
     }
 
-    while @held.has("find {number}") or @pasted_labels.has("find {number}") { number += 1 }
+    while @is_taken("Find {number}") { number += 1 }
     find.label = "Find {number}"
     number += 1
   }
+}
+
+fn Intake.is_taken(self, label: Str) -> Bool {
+  key = unicode.name_key(label)
+  @held.has(key) or @pasted_labels.has(key)
 }
 
 // How many of the study's finds could be the one that a line with no label means.
