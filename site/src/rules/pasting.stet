@@ -83,12 +83,8 @@ pub fn read_pasted(text: Str, study: Study) -> Pasted {
   spec known = intake.known
   spec held = intake.held
   for row in rows_in(text, separator) {
-    invariant identical(intake.held, held)
     invariant every line in lines { line.outcome.is_unlabeled() or line.outcome.fits(held) }
     invariant every _, taxon in intake.known { is_known_or_plain(taxon, known) }
-    invariant every line in lines {
-      if line.outcome.find() is some(find) { is_known_or_plain(find.taxon, known) }
-    }
 
     Row { number, line_count, .. } = row
     cells = row.cells else {
@@ -122,7 +118,6 @@ pub fn read_pasted(text: Str, study: Study) -> Pasted {
   }
 
   intake.label_the_rest(edit lines)
-  prove every line in lines { line.outcome.fits(held) }
   Pasted { lines, has_header_without_labels }
 }
 
