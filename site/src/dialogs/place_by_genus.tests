@@ -108,10 +108,12 @@ test "a genus can be held back by the depth" {
   expect lines(tab) == ["Held back, since the tree would be more than 100 levels deep."]
 }
 
-test "what's offered follows another tab's change, and is what's placed" {
+test "what's offered after another tab's change follows it, and is what's placed" {
   tab = open_study(pasted(of_genera, horses))
   open_dialog(tab)
   tab.store(:local, "study", write_study(pasted("", horses)))
+  expect tab.count(role(:dialog)) == 0
+  open_dialog(tab)
   expect boxes(tab) == ["Mesohippus"] and offer(tab).ends_with("lines: 2–6 Myr, in 4 pieces")
   tab.click("Place")
   expect total(tab) == "2–6" and tab.has_text(css(".pieces"), "is in 4 pieces")
