@@ -175,10 +175,10 @@ counts as a space.
 - **A row with more cells than its header** is refused, unless they're the rest of a locality in the
   last column. So is one with no header and a third number, as "372,2, 359" has. A decimal comma
   among commas still goes unnoticed if it only pushes an age into a column that the row leaves off.
-- **A third stage** is refused in a row that's read by position. That's one whose youngest age and
-  very next cell are both names from the time scale. So a place such as Ludlow or Wenlock can't come
-  straight after a youngest age that's a name, as in "Gorstian, Ludfordian, Ludlow". Give the list a
-  header, or write the place another way, such as "Ludlow town". After a number, as in
+- **With no header, a third stage is refused.** A row has one if its youngest age and the very next
+  cell are both names from the time scale. So a place such as Ludlow or Wenlock can't come straight
+  after a youngest age that's a name, as in "Gorstian, Ludfordian, Ludlow". Give the list a header,
+  or write the place another way, such as "Ludlow town". After a number or an empty cell, as in
   "425, 423, Ludlow", such a name is the locality.
 - **With no header, an author's year** after a comma can be read as an age, unless that makes a
   third number or a third stage. So "A1, Aus bus Marsh, 1877, Kimmeridgian" starts at 1877 Ma. Take
