@@ -129,12 +129,14 @@ each line's taxon and rank before anything is added.
   another species, and is best taken out.
 - **These rules hold in every layout,** and when a find's identification is edited.
 - **Any kind of space** counts as a space, including a no-break or a thin one.
+- **An underscore in a find isn't a space,** though it is in Newick. So a find of `Aus_one` makes a
+  group of that name, and the tip `Aus_one` stays undated.
 - **A saved find** keeps its taxon until you change its identification or paste its label again. If
   a species was saved as a group, delete that group first, or its name goes on meaning the group.
 
 Under a header, the identification is in the first of these columns that the list has: Identified
 as, Identification, Accepted name, Taxon, Species, Name, Identified name and Genus. An underscore
-counts as a space.
+in a heading counts as a space.
 
 - **With both Genus and Species,** any of the others comes first. If there's none, it's the genus
   followed by the species cell, which may be blank. A species cell of just "?" gives the genus,
@@ -161,6 +163,7 @@ counts as a space.
   Max age or `max_ma`, and likewise Youngest or Min, with or without "(Ma)". A header that has only
   some of the three is refused with all of its rows, since "Oldest (ka)" would be read as millions.
   One with none of them is skipped as a bad line, and its rows are read by position.
+- **A Unit column isn't read,** so 40 with the unit "ka" is 40 million years.
 - **An undated row can be taken for such a header,** if it has no age at all, three filled cells or
   more, and one that's a heading, such as a collector called Max. It's refused with every row after
   it, up to the next good header. Give it an age, or take it out. Under a good header, a cell of
@@ -190,6 +193,7 @@ counts as a space.
   nothing from its row on is read.
 - **The button counts every skipped line** that isn't blank, including those that a quote mark took
   in. A line of nothing but separators is blank.
+- **Adding a list clears the box,** with any refused lines in it.
 - **A line with no label** is taken for a saved find with the same taxon, ages and locality, unless
   another line of the list already stands for that find.
 
@@ -342,6 +346,8 @@ rests on it.
   would leave only the boundary between them, so it's refused. So is "Famennian" to 372.2.
 - **A Newick tip** is a name just as it's written, so "Allosaurus_sp." isn't the group Allosaurus, and
   gets none of its finds.
+- **A missing comma in Newick** joins two names, so `(Aus_one Bus_two,Cus_three);` has the species
+  "Aus one Bus two".
 - **A key find** that dates a group has a diamond above its bar, so that the bar still shows how short
   or broad the find is.
 - **A tree** can be 100 levels deep. With 500 species and 5,000 finds, a move took about half a
