@@ -1,10 +1,9 @@
 import test_tabs { BrowserTab, css, role }
 import ../reading { gap, open_study, outline, total }
 import ../rules/branches { Tree }
-import ../rules/genera { buried }
 import ../rules/placing { finds_of, horses, pasted }
-import ../rules/samples { group, species }
 import ../rules/studies { Study, empty_study, write_study }
+import ../test_helpers/samples { buried, group, species }
 
 with test_tabs
 

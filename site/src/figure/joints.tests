@@ -1,7 +1,7 @@
 import ../rules/branches { Tree }
 import ../rules/finds { Evidence }
-import ../rules/samples { find, group, species }
 import ../rules/surveys { survey }
+import ../test_helpers/samples { find, group, species }
 
 test "a group's line reaches each member that has fossils, and goes no further" {
   pair = group("P", [species("a"), species("b")])

@@ -1,4 +1,4 @@
-import ./samples { group, sample, species }
+import ../test_helpers/samples { group, sample, species }
 
 const tree = Tree {
   name: "Test",

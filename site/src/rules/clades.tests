@@ -1,4 +1,4 @@
-import ./samples { dated, find, group, span, species }
+import ../test_helpers/samples { dated, find, group, span, species }
 
 const pair = group("G", [species("a"), species("b")])
 

@@ -1,27 +1,9 @@
-import ./newick { read_newick }
-import ./samples { group, species }
+import ../test_helpers/descriptions { proposal_text }
+import ../test_helpers/samples { branches_in, buried, group, species }
 
-fn read(newick: Str) -> List<Branch> {
-  read_newick(newick, Map()) catch _ { panic("it's Newick") }
-}
+fn lines(tops: [Branch]) -> Text { proposals_for(tops).map(proposal_text).join("; ") }
 
-pub fn described(proposal: Proposal) -> Text {
-  match proposal.outcome {
-    :moves(moves) => moves
-      .map(move => match move.goal {
-        :around(branch) => "{move.taxon.name} around {branch.taxon.name}"
-        :inside(host) => "{move.taxon.name} in {host.name}"
-      })
-      .join(", ")
-    :held_back(:other_name(other)) => "{proposal.name} held by {other.name}"
-    :held_back(:different_pieces) => "{proposal.name} in pieces"
-    :held_back(:too_deep) => "{proposal.name} too deep"
-  }
-}
-
-fn lines(tops: [Branch]) -> Text { proposals_for(tops).map(described).join("; ") }
-
-fn proposed(newick: Str) -> Text { lines(read(newick)) }
+fn proposed(newick: Str) -> Text { lines(branches_in(newick)) }
 
 test "a genus goes around the smallest branch that holds its placed kin" {
   expect proposed("(Aus_one,Bus_one);Aus") == "Aus around Aus one"
@@ -60,7 +42,7 @@ test "an unnamed group is no kin of a genus called Node" {
 }
 
 test "a line is named as its genus is spelled" {
-  expect proposals_for(read("AUS_ONE;Aus;BUS_X_ONE;(Cus)Bus_x")).map(it => copy it.name)
+  expect proposals_for(branches_in("AUS_ONE;Aus;BUS_X_ONE;(Cus)Bus_x")).map(it => copy it.name)
     == ["Aus", "Bus"]
 }
 
@@ -68,16 +50,9 @@ test "any kind of space parts the words of a saved name" {
   expect lines([group("Aus", []), species("Aus\u{a0}one")]) == "Aus\u{a0}one in Aus"
 }
 
-// Puts the branch at this level.
-pub fn buried(branch: Branch, level: Int) -> Branch {
-  var top = copy branch
-  for number in 1..level { top = group("G{number}", [top]) }
-  top
-}
-
 // The deepest level at which the first branch can be, if the others are still to be placed.
 fn deepest(newick: Str) -> Int {
-  tops = read(newick)
+  tops = branches_in(newick)
   var level = max_levels + 1 - levels(tops[..1])
   while lines([buried(tops[0], level)] + tops[1..]) == "Aus too deep" { level -= 1 }
   level

@@ -1,20 +1,16 @@
 // Starts from the taxon that a curator means, writes it in each form and layout that README.md
 // lists, and expects to read that taxon back.
 import unicode
+import ../test_helpers/samples { find, group_taxon, species_taxon }
 import ./entries { Entry, identify }
 import ./finds { Taxon }
 import ./pasting { finds_in, read_pasted }
-import ./samples { find }
 import ./studies { Study, empty_study }
 
 // What's meant is none if the find can't be placed in any taxon, and has to be refused.
 data Written { genus: Text, rest: Text, meant: Taxon? }
 
 fn Written.whole(self) -> Text { "{@genus} {@rest}".trim() }
-
-fn species(name: Str) -> Taxon { Taxon { name, rank: :species } }
-
-fn group(name: Str) -> Taxon { Taxon { name, rank: :group } }
 
 // Some of these begin as a mark does, and in two the species begins as its genus does.
 const names = [
@@ -47,12 +43,12 @@ fn spellings(marks: [Str], after: Str) -> List<Text> {
 }
 
 fn firm(genus: Str, epithet: Str) -> List<Written> {
-  [Written { genus, rest: epithet, meant: species("{genus} {epithet}") }]
+  [Written { genus, rest: epithet, meant: species_taxon("{genus} {epithet}") }]
 }
 
 fn broad(genus: Str) -> List<Written> {
   rests = [""] + spellings(broad_marks, "") + spellings(broad_marks, "1")
-  rests.map(rest => Written { genus, rest, meant: group(genus) })
+  rests.map(rest => Written { genus, rest, meant: group_taxon(genus) })
 }
 
 fn tentative(genus: Str, epithet: Str) -> List<Written> {
@@ -61,7 +57,7 @@ fn tentative(genus: Str, epithet: Str) -> List<Written> {
     + spellings(tentative_marks, "").map(mark => "{epithet} {mark}".trim())
     + ["?", "(?)", "( ? )", "sp. nov.?", "n. sp. (?)"].map(mark => "{epithet} {mark}")
   genera = spellings(tentative_marks, genus) + ["?{genus}", "{genus}?", "{genus}(?)"]
-  rests.map(rest => Written { genus, rest, meant: group(genus) })
+  rests.map(rest => Written { genus, rest, meant: group_taxon(genus) })
     + genera.map(doubted => Written { genus: doubted, rest: epithet, meant: none })
 }
 
@@ -80,7 +76,7 @@ fn forms(genus: Str, epithet: Str) -> List<Written> {
     + broad(genus)
     + tentative(genus, epithet)
     + broad_after_species(genus, epithet)
-  bare = firm(genus, epithet) + [Written { genus, rest: "", meant: group(genus) }]
+  bare = firm(genus, epithet) + [Written { genus, rest: "", meant: group_taxon(genus) }]
   usual + called_new(usual, ["sp. nov."]) + called_new(bare, spellings(new_marks, ""))
 }
 
@@ -151,7 +147,7 @@ test "a find that's marked as doubtful or broad in any column never dates a spec
   }
 
   expect lists.filter(
-    list => not is_read_as(list, empty_study, group("Aus"))
+    list => not is_read_as(list, empty_study, group_taxon("Aus"))
       and not is_read_as(list, empty_study, none)
   ) == []
 }
@@ -185,23 +181,23 @@ test "under any headings, however they're spaced, doubt in one column is enough"
   }
 
   header = "{headings.join(",")},Oldest,Youngest,Taxon"
-  expect is_read_as("{header}\n{sure.join(",")},9,8,Aus bus", empty_study, species("Aus bus"))
+  expect is_read_as("{header}\n{sure.join(",")},9,8,Aus bus", empty_study, species_taxon("Aus bus"))
   list = "{header}\n{marked.join(",")},9,8,Aus bus"
   expect picks.is_empty()
-    or is_read_as(list, empty_study, group("Aus"))
+    or is_read_as(list, empty_study, group_taxon("Aus"))
     or is_read_as(list, empty_study, none)
 }
 
 test "an accepted name replaces one that's out of date, but not one that's tentative" {
   rows = tentative("Aus", "bus").map(it => (it.whole(), "Cus", it.meant))
-    + broad("Aus").map(it => (it.whole(), "Cus", some(group("Cus"))))
+    + broad("Aus").map(it => (it.whole(), "Cus", some(group_taxon("Cus"))))
     + [
       "",
       "Aus affinis",
       "Aus bus sp. nov.",
       "n. gen. Aus n. sp. bus",
       "Aus n. gen. bus n. sp.",
-    ].map(it => ("{it}", "Cus dus", some(species("Cus dus"))))
+    ].map(it => ("{it}", "Cus dus", some(species_taxon("Cus dus"))))
   misread = rows.filter(((identified, accepted, meant)) => {
     list = "identified_name,accepted_name,max_ma,min_ma\n{identified},{accepted},9,8"
     not is_read_as(list, empty_study, meant)
@@ -225,7 +221,7 @@ test "a find that's pasted first doesn't take a species' own finds from it" {
   misread = forms("Aus", "bus").filter(it => {
     (marked, sure) = ("A1, {it.whole()}, 160, 158", "A2, Aus bus, 155, 150")
     [filed([marked, sure], is_one_list), filed([sure, marked], is_one_list)].any(
-      taxa => taxa.get("A1") != it.meant or taxa.get("A2") != species("Aus bus")
+      taxa => taxa.get("A1") != it.meant or taxa.get("A2") != species_taxon("Aus bus")
     )
   })
 
@@ -292,7 +288,7 @@ test "of the marks after a group, the first says whether it's doubted" (later: L
     }
 
     for rest in ["sp.", "(indet.)", "n. sp. A", "cf. bus", "? bus"] {
-      expect is_read_as("{name} {rest}{tail}, 9, 8", study, group(name))
+      expect is_read_as("{name} {rest}{tail}, 9, 8", study, group_taxon(name))
     }
   }
 }
@@ -301,7 +297,7 @@ test "doubt in a Species cell is about the genus, unless it's just a question ma
   (name, study) = (groups[each(0..groups.size)], study_with_groups())
   misread = doubts().filter(doubt => {
     list = "Genus,Species,Oldest,Youngest\n{name},{doubt},9,8"
-    if unicode.trim(doubt) == "?" { return not is_read_as(list, study, group(name)) }
+    if unicode.trim(doubt) == "?" { return not is_read_as(list, study, group_taxon(name)) }
     not is_refused_as_doubtful(list, study)
   })
 
@@ -320,7 +316,7 @@ test "a group is refused if any column doubts it, and read if the doubt is about
       for sure in ["{name}", "{name} indet."] {
         for other in doubtful + bare + harmless {
           list = "{first},{second},Oldest,Youngest\n{sure},{other},9,8"
-          is_dated = is_read_as(list, study, group(name))
+          is_dated = is_read_as(list, study, group_taxon(name))
           if is_dated != harmless.has(other) { misread.push(list) }
         }
       }
@@ -356,11 +352,16 @@ test "a new species is made just when its own word is all letters, pasted or edi
   genus = if has_subgenus { "Aus (Cus)" } else { "Aus" }
   more = ["", " dus", " Marsh 1877"][ending % 3]
   (start, end, blemish) = (epithet_of(before), epithet_of(after), blemishes[pick % blemishes.size])
-  good = Written { genus, rest: "{start}{end}{more}", meant: species("{genus} {start}{end}{more}") }
+  good = Written {
+    genus,
+    rest: "{start}{end}{more}",
+    meant: species_taxon("{genus} {start}{end}{more}"),
+  }
+
   capitals = Written {
     genus: unicode.upper(genus),
     rest: unicode.upper(good.rest),
-    meant: species(unicode.upper(good.whole())),
+    meant: species_taxon(unicode.upper(good.whole())),
   }
 
   words = ["{blemish}{start}", "{start}{blemish}{end}", "{start}{blemish}", "-{start}", "{start}-"]
@@ -374,7 +375,7 @@ test "a new species is made just when its own word is all letters, pasted or edi
 
   // A name that the study has is taken however it's written.
   for it in spoiled {
-    taxon = species(it.whole())
+    taxon = species_taxon(it.whole())
     expect identify(taxon.name, Map.of([taxon], known => (unicode.name_key(known.name), known)))
       == taxon
   }

@@ -1,5 +1,5 @@
+import ../test_helpers/samples { dated, find, group, sample, span, species }
 import ./clades { date }
-import ./samples { dated, find, group, sample, span, species }
 
 const pair = group("G", [species("a"), species("b")])
 

@@ -1,5 +1,5 @@
+import ../test_helpers/samples { group, sample, species, species_taxon }
 import ./branches { Tree, taxa_in }
-import ./samples { group, sample, species }
 
 fn read(text: Str) -> List<Branch> { read_newick(text, Map()) }
 
@@ -21,7 +21,7 @@ expect problem("(A,(B,a));") == "a is in the tree twice."
 expect problem("(".repeat(5000)) == "A tree can be at most 100 levels deep."
 
 test "a species can't be given members" {
-  known = Map.of([species("Aus bus").taxon], taxon => (unicode.name_key(taxon.name), taxon))
+  known = Map.of([species_taxon("Aus bus")], taxon => (unicode.name_key(taxon.name), taxon))
   expect read_newick("(B,C)Aus_bus;", known) fails Mistake { .. }
 }
 

@@ -1,8 +1,8 @@
 import random
+import ../test_helpers/descriptions { in_full }
 import ./branches { Tree }
 import ./finds { Evidence }
 import ./newick { read_newick }
-import ./samples { in_full }
 import ./studies { empty_study }
 import ./surveys { survey }
 import ./timescale { epochs, periods, stages }

@@ -1,9 +1,9 @@
+import ../test_helpers/descriptions { in_full, proposal_text }
+import ../test_helpers/samples { buried, group, species }
 import ./branches { max_levels }
 import ./finds { Evidence }
-import ./genera { buried, described }
 import ./newick { read_newick, write_newick }
 import ./pasting { finds_in, read_pasted }
-import ./samples { group, in_full, species }
 import ./studies { Study, empty_study, read_study, write_study }
 import ./surveys { Survey, survey }
 
@@ -40,7 +40,7 @@ fn score(study: Study) -> Text {
   "{in_full(survey_of(study).total)} in {survey_of(study).pieces}"
 }
 
-fn lines(study: Study) -> List<Text> { proposals_for(study.tree().tops).map(described) }
+fn lines(study: Study) -> List<Text> { proposals_for(study.tree().tops).map(proposal_text) }
 
 test "a tree of genera takes its species" {
   before = pasted("(Mesohippus,(Parahippus,Equus));", horses)

@@ -1,12 +1,13 @@
 // A slow model of placing by genus. It follows the rules' own words, and drags one taxon at a time.
 import random
+import ../test_helpers/descriptions { proposal_text }
+import ../test_helpers/samples { buried, group, span, species }
 import ./branches {
   Branch, MoveError, Tree, is_placeholder, levels, max_levels, placeholder, taxa_in, tidied,
 }
 import ./finds { Evidence, Find, Taxon }
-import ./genera { buried, described, proposals_for }
+import ./genera { proposals_for }
 import ./placing { placed_by_genus }
-import ./samples { group, span, species }
 import ./surveys { survey }
 
 fn words(taxon: Taxon) -> List<Text> {
@@ -132,7 +133,7 @@ fn expect_same_as_dragging(tree: Tree, unticked: [Text]) {
     line = proposals.first_where(it => it.word == word)
     genus = waiting_genera(tree).first_where(it => it.name == word)
     if genus.map(it => verdict_on(it, tree)) is some(:held(why)) {
-      expect line.map(described) == why
+      expect line.map(proposal_text) == why
     } else if too_deep.has(word) {
       expect line?.outcome == :held_back(:too_deep)
     } else if dragged(tree, [word]) == tree {
@@ -190,7 +191,7 @@ test "the drawn trees meet every kind of line" {
   var lines = ""
   for seed in 0..100 {
     for is_deep in [false, true] {
-      lines += proposals_for(drawn_tree(u32(seed), is_deep).tops).map(described).join("; ")
+      lines += proposals_for(drawn_tree(u32(seed), is_deep).tops).map(proposal_text).join("; ")
     }
   }
 

@@ -1,6 +1,6 @@
+import ../test_helpers/samples { find, group, species }
 import ./branches { Branch }
 import ./finds { Evidence, Find }
-import ./samples { find, group, species }
 import ./surveys { survey }
 
 type Top = undated | set_aside | dated

@@ -1,8 +1,8 @@
+import ../test_helpers/samples { find, group, species }
 import ./branches { max_levels }
 import ./entries { Entry }
 import ./newick { read_newick }
 import ./pasting { finds_in, read_pasted }
-import ./samples { find, group, species }
 
 // The first tree has a and b unplaced, and the second is G(a b).
 fn two_trees() -> Study {

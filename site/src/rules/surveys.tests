@@ -1,5 +1,5 @@
+import ../test_helpers/samples { find, group, sample, span, species }
 import ./branches { taxa_in }
-import ./samples { find, group, sample, span, species }
 
 const tree = Tree {
   name: "Test",

@@ -1,6 +1,6 @@
+import ../test_helpers/samples { dated, find, group, sample, species }
 import ./branches { Branch }
 import ./finds { Find }
-import ./samples { dated, find, group, sample, span, species }
 
 fn total_of(tree: Branch, finds: List<Find>) -> (Int, Int) {
   length = total(dated(tree, finds))

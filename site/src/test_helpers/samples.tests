@@ -1,16 +1,32 @@
 // Short ways to write finds and trees in tests, and a generator of small, crowded ones.
 import random
-import ./ages { Age, Length, Span, in_millions }
-import ./branches { Branch }
-import ./clades { Clade, date }
-import ./finds { Evidence, Find, Taxon }
+import ../rules/ages { Age, Span }
+import ../rules/branches { Branch }
+import ../rules/clades { Clade, date }
+import ../rules/finds { Evidence, Find, Taxon }
+import ../rules/newick { read_newick }
 
 pub fn span(oldest: Age, youngest: Age) -> Span { Span { oldest, youngest } }
 
-pub fn species(name: Str) -> Branch { Branch { taxon: Taxon { name, rank: :species } } }
+pub fn species_taxon(name: Str) -> Taxon { Taxon { name, rank: :species } }
+
+pub fn group_taxon(name: Str) -> Taxon { Taxon { name, rank: :group } }
+
+pub fn species(name: Str) -> Branch { Branch { taxon: species_taxon(name) } }
 
 pub fn group(name: Str, members: List<Branch>) -> Branch {
-  Branch { taxon: Taxon { name, rank: :group }, members }
+  Branch { taxon: group_taxon(name), members }
+}
+
+pub fn branches_in(newick: Str) -> List<Branch> {
+  read_newick(newick, Map()) catch _ { panic("it's Newick") }
+}
+
+// Puts the branch at this level.
+pub fn buried(branch: Branch, level: Int) -> Branch {
+  var top = copy branch
+  for number in 1..level { top = group("G{number}", [top]) }
+  top
 }
 
 // In these tests, a species has a small letter and a group has a capital.
@@ -50,10 +66,4 @@ pub fn sample(seed: u32) -> Sample {
   }
 
   Sample { tree: group("Root", loose), finds }
-}
-
-// A length with every digit, so that a test of the rules isn't blunted by the page's shortening.
-pub fn in_full(length: Length) -> Text {
-  (least, most) = (in_millions(length.least), in_millions(length.most))
-  if least == most { least } else { "{least}–{most}" }
 }
