@@ -1,9 +1,9 @@
 // Opens the page and reads it back, as a person would.
 import test_tabs { BrowserTab, css, open_blank_tab }
 import ./rules/branches { Tree }
-import ./rules/newick { read_newick }
-import ./rules/pasting { finds_in, read_pasted }
 import ./rules/studies { Study, empty_study, write_study }
+import ./test_helpers/sample_studies { after_pasting, sisters, study_of }
+import ./test_helpers/samples { branches_in }
 
 const specimens = """
   A1, Aus one, 100, 96, North cliff
@@ -15,22 +15,13 @@ const specimens = """
 // Opens the page on a study that's small enough to work out by hand. Pair waits 16 to 25 for Aus,
 // and Cus waits 13 to 20 for Bus. Bus's own age cancels out, so the total is 34 to 40.
 pub fn open_small_study(more_finds: Str = "") -> BrowserTab {
-  tops = read_newick("(Aus one, (Bus two, Cus three) Pair) Root;", Map()) catch _ {
-    panic("it's Newick")
-  }
-
-  var study = Study { ..empty_study, title: "Small", trees: [Tree { name: "First tree", tops }] }
-  study.add_finds(finds_in(read_pasted("{specimens}\n{more_finds}", study)))
-  open_study(study)
+  tops = branches_in("(Aus one, (Bus two, Cus three) Pair) Root;")
+  study = Study { ..empty_study, title: "Small", trees: [Tree { name: "First tree", tops }] }
+  open_study(after_pasting("{specimens}\n{more_finds}", study))
 }
 
 // Opens the page on two sisters, Aus one and Bus two, with any finds that are given.
-pub fn open_sisters(finds: Str = "") -> BrowserTab {
-  tops = read_newick("(Aus_one,Bus_two);", Map()) catch _ { panic("it's Newick") }
-  var study = Study { ..empty_study, trees: [Tree { name: "First tree", tops }] }
-  study.add_finds(finds_in(read_pasted(finds, study)))
-  open_study(study)
-}
+pub fn open_sisters(finds: Str = "") -> BrowserTab { open_study(study_of(finds, tree: sisters)) }
 
 pub fn open_study(study: Study) -> BrowserTab {
   tab = open_blank_tab()

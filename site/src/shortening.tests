@@ -1,13 +1,11 @@
 // Gaps and totals are shortened wherever the page shows them, and nothing else is.
 import test_tabs { BrowserTab, css, open_tab, role }
-import ./reading { gap, name_of, open_study, row, total }
-import ./rules/placing { pasted }
+import ./reading { gap, name_of, open_sisters, open_study, row, total }
 import ./rules/studies { write_study }
 import ./study_menu { choose, last_row }
+import ./test_helpers/sample_studies { sisters, study_of }
 
 with test_tabs
-
-const sisters = "(Aus_one,Bus_two);"
 
 // Bus waits 16.13 to 25.27 for Aus.
 const precise = "A1, Aus one, 100.27, 96.13\nB1, Bus two, 80, 75"
@@ -18,7 +16,7 @@ fn facts(tab: BrowserTab, name: Str) -> List<Text> {
 }
 
 test "a gap reads the same all over the page" {
-  tab = open_study(pasted(sisters, precise))
+  tab = open_sisters(finds: precise)
   expect total(tab) == "16.1–25.3" and gap(tab, "Bus two") == "16.1–25.3"
   expect tab.texts(css(".rival-total")).last() == "16.1–25.3 Myr"
   expect facts(tab, "Node 1") == ["100.27–96.13 Ma", "16.1–25.3 Myr"]
@@ -33,7 +31,7 @@ test "a gap reads the same all over the page" {
 }
 
 test "ages, bars and downloads keep every digit" {
-  study = pasted(sisters, precise)
+  study = study_of(precise, tree: sisters)
   tab = open_study(study)
   expect facts(tab, "Aus one") == ["100.27–96.13 Ma"]
   expect tab.attribute(css("{row("Bus two")} .certain"), "data-tip")
@@ -46,7 +44,7 @@ test "ages, bars and downloads keep every digit" {
 }
 
 test "the total without a key find is shortened, and its dates aren't" {
-  tab = open_study(pasted(sisters, "{precise}\nA2, Aus one, 90.07, 85.01"))
+  tab = open_sisters(finds: "{precise}\nA2, Aus one, 90.07, 85.01")
   expect tab.texts(css(".key-table tbody tr:has(td + td)")).first()
     == "A1 Aus one 100.27–96.13 Aus one → 90.07–85.01 Node 1 → 90.07–85.01 5–15.1 Myr Set aside"
   expect tab.is_visible("Without it, 5–15.1 Myr are missing.")
@@ -55,7 +53,7 @@ test "the total without a key find is shortened, and its dates aren't" {
 }
 
 test "Place by genus offers the total as the headline will read" {
-  tab = open_study(pasted("(Aus,Bus);", precise))
+  tab = open_study(study_of(precise, tree: "(Aus,Bus);"))
   tab.click(css(".total button"))
   expect tab.texts(css(".totals p")).last() == "With the ticked lines: 16.1–25.3 Myr, in 1 piece"
   tab.click("Place")
@@ -64,7 +62,7 @@ test "Place by genus offers the total as the headline will read" {
 
 test "a total from stages is shortened, and the stages' ages aren't" {
   finds = "A1, Aus one, Rupelian, Rupelian\nB1, Bus two, Holocene, Holocene"
-  tab = open_study(pasted(sisters, finds))
+  tab = open_sisters(finds: finds)
   expect total(tab) == "27.8–33.9" and last_row(tab) == "Whole tree,,,,27.8083,33.9,"
   expect facts(tab, "Bus two") == ["0.0117–0 Ma", "27.8–33.9 Myr"]
 }
@@ -77,7 +75,7 @@ fn correct(tab: BrowserTab, line: Str) {
 fn headline(tab: BrowserTab) -> (Text, Text) { (total(tab), tab.texts(css(".change")).join("")) }
 
 test "a change that doesn't show in the total is called slight, unless it made no difference" {
-  tab = open_study(pasted(sisters, precise))
+  tab = open_sisters(finds: precise)
   correct(tab, "A1, Aus one, 100.28, 96.12")
   expect headline(tab) == ("16.1–25.3", "The last change made only a slight difference.")
   correct(tab, "A1, Aus one, 90.98, 86.02")
@@ -87,7 +85,7 @@ test "a change that doesn't show in the total is called slight, unless it made n
 }
 
 test "an Ice Age study keeps two figures" {
-  tab = open_study(pasted(sisters, "A1, Aus one, 0.0458, 0.0443\nB1, Bus two, 0.013, 0.012"))
+  tab = open_sisters(finds: "A1, Aus one, 0.0458, 0.0443\nB1, Bus two, 0.013, 0.012")
   expect total(tab) == "0.031–0.034"
   correct(tab, "A1, Aus one, 1.282, 0.445")
   expect total(tab) == "0.43–1.3"
@@ -96,17 +94,19 @@ test "an Ice Age study keeps two figures" {
 test "a total is added up before it's shortened" {
   later = ["Bus two", "Cus three", "Dus four"]
   finds = later.map(name => "F {name}, {name}, 17.96, 15.04").join("\n")
-  tab = open_study(pasted("(Aus_one,Bus_two,Cus_three,Dus_four);", "A1, Aus one, 20, 20\n{finds}"))
+  tab = open_study(
+    study_of("A1, Aus one, 20, 20\n{finds}", tree: "(Aus_one,Bus_two,Cus_three,Dus_four);")
+  )
   expect later.map(name => gap(tab, name)) == ["2–5", "2–5", "2–5"] and total(tab) == "6.1–14.9"
 }
 
 test "a gap of one year is still certain" {
-  tab = open_study(pasted(sisters, "A1, Aus one, 100, 80.000001\nB1, Bus two, 80, 75"))
+  tab = open_sisters(finds: "A1, Aus one, 100, 80.000001\nB1, Bus two, 80, 75")
   expect tab.texts(css(".row-gap .sure")) == ["0.000001–25"]
   expect not tab.overflows_horizontally(css(".row-gap"))
 }
 
 test "a figure that's short already reads as it did" {
   expect total(open_tab("/", browser: "laptop")) == "64.5–98"
-  expect total(open_study(pasted(sisters, "A1, Aus one, 10, 10\nB1, Bus two, 7.5, 7.5"))) == "2.5"
+  expect total(open_sisters(finds: "A1, Aus one, 10, 10\nB1, Bus two, 7.5, 7.5")) == "2.5"
 }

@@ -1,8 +1,8 @@
 import test_tabs { BrowserTab, css, role }
 import ../reading { gap, open_study, outline, total }
 import ../rules/branches { Tree }
-import ../rules/placing { finds_of, horses, pasted }
 import ../rules/studies { Study, empty_study, write_study }
+import ../test_helpers/sample_studies { horses, list_naming, study_of }
 import ../test_helpers/samples { buried, group, species }
 
 with test_tabs
@@ -53,7 +53,7 @@ test "a pasted tree of genera takes its species, as one step of Undo" {
 }
 
 test "the offer follows the ticks, which start afresh each time" {
-  tab = open_study(pasted(of_genera, horses))
+  tab = open_study(study_of(horses, tree: of_genera))
   open_dialog(tab)
   for genus in ["Mesohippus", "Parahippus", "Equus"] { tab.click(role(:checkbox, genus)) }
   expect tab.is_disabled("Place") and offer(tab).ends_with("lines: 0 Myr, in 6 pieces")
@@ -72,7 +72,7 @@ test "the offer follows the ticks, which start afresh each time" {
 
 test "a genus that's held back has no tick box, and one from New group is offered" {
   newick = "(Mesohippus_westoni,(Mesohippus_bairdi,(Parahippus_leonensis,Equus_ferus)));"
-  tab = open_study(pasted(newick, horses))
+  tab = open_study(study_of(horses, tree: newick))
   open_dialog(tab)
   expect tab.texts(css(".held")) == ["Mesohippus"] and tab.count(role(:checkbox)) == 0
   expect lines(tab) == [
@@ -91,8 +91,8 @@ test "a genus that's held back has no tick box, and one from New group is offere
 }
 
 test "a line names the group that's replaced, and each place that species go to" {
-  finds = finds_of(["Aus sp.", "Aus two", "Aus (Bus) three", "Aus four", "Dus sp."])
-  tab = open_study(pasted("(('Aus (Bus)',Aus_one),Dus_one);(Dus_two,Eus);", finds))
+  finds = list_naming(["Aus sp.", "Aus two", "Aus (Bus) three", "Aus four", "Dus sp."])
+  tab = open_study(study_of(finds, tree: "(('Aus (Bus)',Aus_one),Dus_one);(Dus_two,Eus);"))
   open_dialog(tab)
   expect lines(tab) == [
     "Aus replaces the unnamed group of Aus (Bus), Aus one. Into Aus: Aus two, Aus four. Into Aus (Bus): Aus (Bus) three.",
@@ -108,9 +108,9 @@ test "a genus can be held back by the depth" {
 }
 
 test "what's offered after another tab's change follows it, and is what's placed" {
-  tab = open_study(pasted(of_genera, horses))
+  tab = open_study(study_of(horses, tree: of_genera))
   open_dialog(tab)
-  tab.store(:local, "study", write_study(pasted("", horses)))
+  tab.store(:local, "study", write_study(study_of(horses)))
   expect tab.count(role(:dialog)) == 0
   open_dialog(tab)
   expect boxes(tab) == ["Mesohippus"] and offer(tab).ends_with("lines: 2–6 Myr, in 4 pieces")
@@ -120,7 +120,9 @@ test "what's offered after another tab's change follows it, and is what's placed
 
 test "the warning of pieces has the button only while it could place something" {
   button = css(".total button", text: "Place by genus…")
-  tab = open_study(pasted("(Aus_one,Bus_one,Aus_two);", finds_of(["Aus sp.", "Bus sp."])))
+  tab = open_study(
+    study_of(list_naming(["Aus sp.", "Bus sp."]), tree: "(Aus_one,Bus_one,Aus_two);")
+  )
   tab.click(button)
   tab.click("Place")
   expect tab.has_text(css(".pieces"), "is in 2 pieces") and tab.count(button) == 0
@@ -136,7 +138,7 @@ fn crowded(genera: Int) -> Study {
   words = List.filled_by(500, at => "{Char(letters[at / 26])}{Char(letters[at % 26])}us")
   broad = words[..genera].map(word => "G{word} sp., 900, 900")
   exact = List.filled_by(500, at => "G{words[at % genera]} {words[at]}, {at}, {at}")
-  pasted("", (broad + exact).join("\n"))
+  study_of((broad + exact).join("\n"))
 }
 
 test "with 500 waiting species, the totals and the buttons stay in sight on a phone" {

@@ -1,6 +1,7 @@
 // Starts from the taxon that a curator means, writes it in each form and layout that README.md
 // lists, and expects to read that taxon back.
 import unicode
+import ../test_helpers/sample_studies { after_pasting, study_of }
 import ../test_helpers/samples { find, group_taxon, species_taxon }
 import ./entries { Entry, identify }
 import ./finds { Taxon }
@@ -98,9 +99,7 @@ fn layouts(written: Written, accepted: Str) -> List<Text> {
 
 // A name may be new to the study, or its species may have finds already.
 fn studies(genus: Str, epithet: Str) -> List<Study> {
-  var study = empty_study
-  study.add_finds(finds_in(read_pasted("{genus} {epithet}, 2, 1", study)))
-  [empty_study, study]
+  [empty_study, study_of("{genus} {epithet}, 2, 1")]
 }
 
 fn is_read_as(list: Str, study: Study, meant: Taxon?) -> Bool {
@@ -210,7 +209,7 @@ test "an accepted name replaces one that's out of date, but not one that's tenta
 fn filed(lines: [Text], is_one_list: Bool) -> Map<Text, Taxon> {
   var study = empty_study
   for list in if is_one_list { [lines.join("\n")].list() } else { lines.list() } {
-    study.add_finds(finds_in(read_pasted(list, study)))
+    study = after_pasting(list, study)
   }
 
   Map.of(study.finds, find => (find.label, find.taxon))

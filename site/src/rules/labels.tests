@@ -1,5 +1,6 @@
 // A label is how a list corrects a find, so it has to be read from the right column.
 import random
+import ../test_helpers/sample_studies { after_pasting }
 import ./pasting { finds_in, read_pasted }
 import ./studies { empty_study }
 
@@ -34,9 +35,7 @@ fn list_under(headings: [Text], ages: Str) -> Text {
 test "a corrected list leaves no old age behind, however its labels are headed" (seed: u32) {
   heading = respelled("{things[each(0..things.size)]}{numbers[each(0..numbers.size)]}", seed)
   var study = empty_study
-  for ages in ["100,96", "90,86"] {
-    study.add_finds(finds_in(read_pasted(list_under([heading], ages), study)))
-  }
+  for ages in ["100,96", "90,86"] { study = after_pasting(list_under([heading], ages), study) }
 
   expect study.finds.map(it => "{it.label} {it.age.text()}") == ["Column 0 90–86"]
 }

@@ -1,6 +1,7 @@
 // Before a list is added, its button says truly what will become of the study and of each line.
-import ./pasting { finds_in, read_pasted }
-import ./studies { Study, empty_study, tidy_name }
+import ../test_helpers/sample_studies { after_pasting, study_of }
+import ./pasting { read_pasted }
+import ./studies { empty_study, tidy_name }
 
 // The finds that are added, those that are replaced and the lines that are skipped, as a curator
 // would read them from the button.
@@ -11,12 +12,6 @@ fn promised(offer: Str) -> (Int, Int, Int) {
   })
 
   (counts.get("add") else 0, counts.get("replace") else 0, counts.get("skip") else 0)
-}
-
-fn with_list(study: Study, text: Str) -> Study {
-  var after = copy study
-  after.add_finds(finds_in(read_pasted(text, study)))
-  after
 }
 
 // There are few of each part, so that lists often share a label or a whole find.
@@ -35,10 +30,10 @@ test "the button counts the finds that the study gains, and the saved ones that 
   earlier: List<Specimen>,
   specimens: List<Specimen>,
 ) {
-  var before = with_list(empty_study, list_of(earlier))
+  var before = study_of(list_of(earlier))
   if each(false, true) { before.set_aside("A1", true) }
   pasted = read_pasted(list_of(specimens), before)
-  after = with_list(before, list_of(specimens))
+  after = after_pasting(list_of(specimens), before)
   lost = before.finds.filter(find => not after.finds.has(find))
   (added, replaced, _) = promised(pasted.offer())
   expect (added, replaced) == (after.finds.size - before.finds.size, lost.size)
@@ -53,7 +48,7 @@ test "the button counts the finds that the study gains, and the saved ones that 
 }
 
 test "the button leaves out a count of none, unless it would do nothing" {
-  study = with_list(empty_study, "A,Aus one,9,8\nB,Aus one,9,8")
+  study = study_of("A,Aus one,9,8\nB,Aus one,9,8")
   (list, offer) = each(
     ("", "Add 0 finds"),
     ("A,Aus one,9,8\nbad", "Add 0 finds, skip 1 line"),
@@ -99,7 +94,7 @@ test "wherever quote marks fall, each line that isn't blank is added or is count
 
   text = lines.join(each("\n", "\r\n", "\r"))
   (added, _, skipped) = promised(read_pasted(text, empty_study).offer())
-  expect added == with_list(empty_study, text).finds.size and added + skipped == 6
+  expect added == study_of(text).finds.size and added + skipped == 6
 }
 
 test "a quote that's closed on its own line costs no line, and no character of its cell" (
@@ -115,7 +110,7 @@ test "a quote that's closed on its own line costs no line, and no character of i
     [cell, "A1", "Aus one", "9", "8"],
     ["Ohio", "A2", "Aus one", "7", "6"],
   ]
-  study = with_list(empty_study, rows.map(row => row.join(separator)).join("\n"))
+  study = study_of(rows.map(row => row.join(separator)).join("\n"))
   expect study.finds.map(it => it.locality) == [tidy_name(cell), "Ohio"]
 }
 

@@ -1,8 +1,7 @@
 import random
 import ../test_helpers/descriptions { in_full }
-import ./branches { Tree }
+import ../test_helpers/sample_studies { after_pasting, study_of }
 import ./finds { Evidence }
-import ./newick { read_newick }
 import ./studies { empty_study }
 import ./surveys { survey }
 import ./timescale { epochs, periods, stages }
@@ -14,12 +13,6 @@ fn described(text: Str, study: Study = empty_study) -> List<Text> {
     :unchanged(_) => "unchanged"
     :refused(why) => "{line.number}: {why}"
   })
-}
-
-fn study_of(text: Str) -> Study {
-  var study = empty_study
-  study.add_finds(finds_in(read_pasted(text, study)))
-  study
 }
 
 fn first_appearance(study: Study, name: Str) -> Text? {
@@ -206,7 +199,7 @@ test "a find of a genus doesn't date a species whose name has been cut to that g
   _ = study.rename_taxon("Tiktaalik roseae", "Tiktaalik")
   text = each("Tiktaalik, 390, 385", "Genus,Species,Oldest,Youngest\nTiktaalik,,390,385")
   expect described(text, study: study)[0].ends_with("Give that species its full name first.")
-  study.add_finds(finds_in(read_pasted(text, study)))
+  study = after_pasting(text, study)
   expect first_appearance(study, "Tiktaalik") == "379–375"
 }
 
@@ -344,9 +337,7 @@ test "a list is read whichever of its rows have labels and localities" (rows: Li
 test "a line with no label isn't taken for a find that the same list corrects" {
   var study = study_of("A1, Aus bus, 9, 8")
   (corrected, other) = ("A1, Aus bus, 7, 6", "Aus bus, 9, 8")
-  study.add_finds(
-    finds_in(read_pasted(each("{corrected}\n{other}", "{other}\n{corrected}"), study))
-  )
+  study = after_pasting(each("{corrected}\n{other}", "{other}\n{corrected}"), study)
   expect study.finds.size == 2 and first_appearance(study, "Aus bus") == "9–8"
 }
 
@@ -366,7 +357,7 @@ test "each line that's read has a find of its own in the study, and a second pas
 ) {
   var study = study_of(list_of(earlier))
   pasted = read_pasted(list_of(rows), study)
-  study.add_finds(finds_in(pasted))
+  study = after_pasting(list_of(rows), study)
   ages = pasted.lines.filter_map(line => match line.outcome {
     :added(it) | :replacing(it, _) | :unchanged(it) => it.age
     :refused(_) => none
@@ -379,12 +370,6 @@ test "each line that's read has a find of its own in the study, and a second pas
   expect finds_in(read_pasted(list_of(rows), study)) == []
 }
 
-fn study_with(newick: Str) -> Study {
-  var study = empty_study
-  study.add_tree(Tree { name: "Pasted", tops: read_newick(newick, Map()) })
-  study
-}
-
 fn gap_of(study: Study, name: Str) -> Text? {
   in_full(try survey(study.tree(), Evidence(study.finds)).readings.get(name)?.ghost?.length())
 }
@@ -394,14 +379,14 @@ fn refused_as_doubtful(name: Str, line: Int = 1) -> Text {
 }
 
 test "a doubtful find doesn't date the group that it doubts" {
-  var study = study_with("(Tiktaalik_roseae,Tetrapoda);")
+  var study = study_of("", tree: "(Tiktaalik_roseae,Tetrapoda);")
   text = """
     T1, Tiktaalik roseae, 379, 375
     T2, Tetrapoda indet., 365, 361
     T3, Tetrapoda (?), 391, 389
     """
   expect described(text, study: study)[2] == refused_as_doubtful("Tetrapoda (?)", line: 3)
-  study.add_finds(finds_in(read_pasted(text, study)))
+  study = after_pasting(text, study)
   expect first_appearance(study, "Tetrapoda") == "365–361"
   expect gap_of(study, "Tetrapoda") == "10–18" and gap_of(study, "Tiktaalik roseae") == "0"
 }
@@ -417,7 +402,7 @@ test "doubt about a species still gives its genus" {
 }
 
 test "a group with a name like a species' takes only the finds that are sure of it" {
-  study = study_with("(Homo_sapiens_idaltu,Homo_sapiens_sapiens)Homo_sapiens;")
+  study = study_of("", tree: "(Homo_sapiens_idaltu,Homo_sapiens_sapiens)Homo_sapiens;")
   name = each("Homo sapiens (?)", "Homo sapiens?")
   expect described("A, {name}, 9, 8\nB, Homo sapiens, 9, 8", study: study)
     == [refused_as_doubtful(name), "B|Homo sapiens indet.|9–8|"]
@@ -499,8 +484,7 @@ test "a species may have a subgenus, accents, hyphens, a third word or no small 
 }
 
 test "an informal species takes finds once it has come in with its tree" {
-  var study = study_with("(Taxon_A,Taxon_B);")
-  study.add_finds(finds_in(read_pasted("X1, Taxon A, 10, 9\nX2, Taxon B, 6, 4", study)))
+  study = study_of("X1, Taxon A, 10, 9\nX2, Taxon B, 6, 4", tree: "(Taxon_A,Taxon_B);")
   expect study.finds.map(it => it.taxon.rank) == [:species, :species]
   expect gap_of(study, "Taxon B") == "3–6"
 }
@@ -514,7 +498,7 @@ test "a list that's pasted again corrects the finds that are labeled under Speci
   heading = each("Specimen No.", "Catalog number", "catalogNumber", "specimen_id", "Specimen #")
   list = "{heading},Taxon,Oldest,Youngest\nA1,Aus one,100,96\nB1,Bus two,80,75"
   var study = study_of(list)
-  study.add_finds(finds_in(read_pasted(list.replace("100,96", "90,86"), study)))
+  study = after_pasting(list.replace("100,96", "90,86"), study)
   expect study.finds.map(it => "{it.label} {it.age.text()}") == ["A1 90–86", "B1 80–75"]
 }
 

@@ -1,31 +1,11 @@
 import ../test_helpers/descriptions { in_full, proposal_text }
+import ../test_helpers/sample_studies { horses, list_naming, study_of }
 import ../test_helpers/samples { buried, group, species }
 import ./branches { max_levels }
 import ./finds { Evidence }
-import ./newick { read_newick, write_newick }
-import ./pasting { finds_in, read_pasted }
+import ./newick { write_newick }
 import ./studies { Study, empty_study, read_study, write_study }
 import ./surveys { Survey, survey }
-
-pub const horses = """
-  M1, Mesohippus bairdi, 34, 32
-  M2, Mesohippus westoni, 38, 36
-  M3, Mesohippus sp., 42, 40
-  P1, Parahippus leonensis, 19, 18
-  E1, Equus simplicidens, 4, 3
-  E2, Equus ferus, 2, 1
-  """
-
-pub fn finds_of(names: [Text]) -> Text { names.map(name => "F {name}, {name}, 9, 8").join("\n") }
-
-// An empty study, once the tree and then the finds have been pasted.
-pub fn pasted(newick: Str, finds: Str) -> Study {
-  var study = empty_study
-  tops = read_newick(newick, Map()) catch _ { panic("it's Newick") }
-  if not tops.is_empty() { study.add_tree(Tree { name: "Pasted tree", tops }) }
-  study.add_finds(finds_in(read_pasted(finds, study)))
-  study
-}
 
 fn placed(take study: Study, unticked: List<Text> = []) -> Study {
   study.place_by_genus(Set.of(unticked))
@@ -43,7 +23,7 @@ fn score(study: Study) -> Text {
 fn lines(study: Study) -> List<Text> { proposals_for(study.tree().tops).map(proposal_text) }
 
 test "a tree of genera takes its species" {
-  before = pasted("(Mesohippus,(Parahippus,Equus));", horses)
+  before = study_of(horses, tree: "(Mesohippus,(Parahippus,Equus));")
   after = placed(before)
   expect (score(before), lines(before).size, score(after)) == ("0 in 6", 3, "40–47 in 1")
   expect newick_of(after)
@@ -53,15 +33,15 @@ test "a tree of genera takes its species" {
 }
 
 test "the taxa of an unticked line go on waiting" {
-  after = placed(pasted("(Mesohippus,(Parahippus,Equus));", horses), unticked: ["equus"])
+  after = placed(study_of(horses, tree: "(Mesohippus,(Parahippus,Equus));"), unticked: ["equus"])
   expect score(after) == "23–30 in 3"
   expect newick_of(after).ends_with("Parahippus,Equus)); Equus_simplicidens; Equus_ferus;")
 }
 
 test "a genus replaces the unnamed group of its species, and dates none of them" {
-  before = pasted(
-    "((Mesohippus_bairdi,Mesohippus_westoni),(Parahippus_leonensis,(Equus_simplicidens,Equus_ferus)));",
+  before = study_of(
     horses,
+    tree: "((Mesohippus_bairdi,Mesohippus_westoni),(Parahippus_leonensis,(Equus_simplicidens,Equus_ferus)));",
   )
   after = placed(before)
   expect (score(before), score(after)) == ("36–43 in 2", "40–47 in 1")
@@ -75,8 +55,10 @@ test "a genus replaces the unnamed group of its species, and dates none of them"
 }
 
 test "a genus that isn't one lineage is held back, and one from New group counts" {
-  var study =
-    pasted("(Mesohippus_westoni,(Mesohippus_bairdi,(Parahippus_leonensis,Equus_ferus)));", horses)
+  var study = study_of(
+    horses,
+    tree: "(Mesohippus_westoni,(Mesohippus_bairdi,(Parahippus_leonensis,Equus_ferus)));",
+  )
   expect lines(study) == ["Mesohippus held by Parahippus leonensis"] and placed(study) == study
   _ = study.add_group("Equus")
   expect newick_of(placed(study))
@@ -84,16 +66,16 @@ test "a genus that isn't one lineage is held back, and one from New group counts
 }
 
 test "with no tree, a genus takes its species at the top, and no genus is made" {
-  after = placed(pasted("", horses))
+  after = placed(study_of(horses))
   expect score(after) == "2–6 in 4"
   expect newick_of(after)
     == "(Mesohippus_bairdi,Mesohippus_westoni)Mesohippus; Parahippus_leonensis; Equus_simplicidens; Equus_ferus;"
 }
 
 test "one genus is placed while others are held back" {
-  before = pasted(
-    "((Aus_one,Aus_two)Aidae,(Bus_one,Bus_two,Cus_one),Dus_one);(Dus_two,Eus_one);",
-    finds_of(["Aus sp.", "Bus sp.", "Bus three", "Cus sp.", "Dus sp."]),
+  before = study_of(
+    list_naming(["Aus sp.", "Bus sp.", "Bus three", "Cus sp.", "Dus sp."]),
+    tree: "((Aus_one,Aus_two)Aidae,(Bus_one,Bus_two,Cus_one),Dus_one);(Dus_two,Eus_one);",
   )
   expect lines(before)
     == ["Aus held by Aidae", "Bus held by Cus one", "Cus around Cus one", "Dus in pieces"]
@@ -102,17 +84,17 @@ test "one genus is placed while others are held back" {
 }
 
 test "a subgenus comes before its genus, whatever the capitals or later words" {
-  finds = finds_of([
+  finds = list_naming([
     "Ostrea (Lopha) marshii", "Ostrea sp.", "OSTREA ANGASI", "Gryphaea arcuata Lamarck",
     "Gryphaea (Bilobissa) sp.", "Gryphaeostrea eversa",
   ])
-  expect newick_of(placed(pasted("(('Ostrea (Lopha)',Ostrea_edulis),Gryphaea);", finds)))
+  expect newick_of(placed(study_of(finds, tree: "(('Ostrea (Lopha)',Ostrea_edulis),Gryphaea);")))
     == "((('Ostrea (Lopha) marshii')'Ostrea (Lopha)',Ostrea_edulis,OSTREA_ANGASI)Ostrea,(Gryphaea_arcuata_Lamarck)Gryphaea); 'Gryphaea (Bilobissa)'; Gryphaeostrea_eversa;"
 }
 
 test "a tip that's written with “sp.” is kin, and stays undated" {
-  finds = finds_of(["Allosaurus sp.", "Allosaurus fragilis"])
-  after = placed(pasted("(Allosaurus_sp.,Ceratosaurus_nasicornis);", finds))
+  finds = list_naming(["Allosaurus sp.", "Allosaurus fragilis"])
+  after = placed(study_of(finds, tree: "(Allosaurus_sp.,Ceratosaurus_nasicornis);"))
   expect newick_of(after)
     == "((Allosaurus_sp.,Allosaurus_fragilis)Allosaurus,Ceratosaurus_nasicornis);"
   expect not survey_of(after).readings.has("Allosaurus sp.")

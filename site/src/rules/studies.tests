@@ -1,3 +1,4 @@
+import ../test_helpers/sample_studies { after_pasting }
 import ../test_helpers/samples { find, group, species }
 import ./branches { max_levels }
 import ./entries { Entry }
@@ -148,10 +149,7 @@ type Step =
 fn Study.take_step(edit self, step: Step) {
   listed = @tree().taxa().map(taxon => taxon.name) + ["gone"]
   match step {
-    :paste(label, name) => {
-      pasted = read_pasted("{label?.name else ""}, {name.text()}, 9, 8", self)
-      @add_finds(finds_in(pasted))
-    }
+    :paste(label, name) => self = after_pasting("{label?.name else ""}, {name.text()}, 9, 8", self)
     :correct(at, name) => {
       saved = @finds.get(at % max(1, @finds.size)) else return
       entry = Entry { ..Entry.of(saved), identification: name.text() }
