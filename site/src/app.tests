@@ -1,5 +1,5 @@
 import test_tabs { css, open_tab }
-import ./reading { name_of, row }
+import ./test_helpers/browsing { name_of, row }
 
 with test_tabs
 

@@ -1,18 +1,17 @@
 // A dialog never changes anything but what it showed, whatever another tab does meanwhile.
-import test_tabs { BrowserTab, css, open_blank_tab, open_tab, wait }
+import test_tabs { BrowserTab, css, open_tab, wait }
 import ./examples
-import ./reading { in_panel, name_of, open_sisters, open_study, total }
 import ./rules/studies { Study, empty_study, write_study }
+import ./test_helpers/browsing {
+  choose_in_trees_menu, in_panel, name_of, open_saved_text, open_sisters, open_study,
+  paste_correction, paste_list, save_elsewhere, total,
+}
 
 with test_tabs
 
 const notice = "The study changed in another tab."
 const two_finds = "A1, Aus one, 100, 96\nB1, Bus two, 80, 75"
-
-fn correct_a1(tab: BrowserTab) {
-  tab.paste(css("h1"), "A1, Aus one, 120, 110")
-  tab.click("Replace 1 find")
-}
+const older_a1 = "A1, Aus one, 120, 110"
 
 test "an open Edit dialog doesn't take back another tab's correction" {
   first = open_sisters(finds: two_finds)
@@ -20,7 +19,7 @@ test "an open Edit dialog doesn't take back another tab's correction" {
   first.click("Edit A1")
   first.type("Where it was found", "Ohio")
   second = open_tab("/")
-  correct_a1(second)
+  paste_correction(second, older_a1)
   expect first.count(css("dialog")) == 0
   expect first.is_visible(notice) and not second.is_visible(notice)
   second.click("All finds (2)")
@@ -33,8 +32,8 @@ test "an open Edit dialog doesn't take back another tab's correction" {
 
 test "Paste finds stays open with its text, and says what it would do to the study as it now is" {
   first = open_sisters(finds: two_finds)
-  first.paste(css("h1"), "A1, Aus one, 100, 96")
-  correct_a1(open_tab("/"))
+  paste_list(first, "A1, Aus one, 100, 96")
+  paste_correction(open_tab("/"), older_a1)
   expect first.value("Finds") == "A1, Aus one, 100, 96" and first.is_visible(notice)
   expect first.is_visible("Replaces Aus one, 120–110") and first.is_enabled("Replace 1 find")
 }
@@ -69,9 +68,6 @@ fn Dialog.open_in(self, tab: BrowserTab) {
   for target in clicks { tab.click(target) }
 }
 
-// The page hears this as another tab's save.
-fn save_elsewhere(tab: BrowserTab, study: Study) { tab.store(:local, "study", write_study(study)) }
-
 test "every other dialog closes without acting, whatever another tab does, and stays closed" {
   set_time_limit(120s)
   dialog = Dialog.all[each(0..Dialog.all.size)]
@@ -96,10 +92,9 @@ test "every other dialog closes without acting, whatever another tab does, and s
 
 test "Paste a tree stays open with its text, and adds to what the other tab saved" {
   first = open_sisters(finds: two_finds)
-  first.click("Trees")
-  first.click("Paste a Newick tree…")
+  choose_in_trees_menu(first, "Paste a Newick tree…")
   first.type("Newick", "(Bus_two,Aus_one)Both;")
-  correct_a1(open_tab("/"))
+  paste_correction(open_tab("/"), older_a1)
   expect first.value("Newick") == "(Bus_two,Aus_one)Both;"
   first.click("Add the tree")
   expect first.is_visible("Both") and total(first) == "30–45"
@@ -108,7 +103,7 @@ test "Paste a tree stays open with its text, and adds to what the other tab save
 test "a box that was ticked to replace the example doesn't take another tab's later work too" {
   study = Study { ..examples.tetrapods(), title: "Mine" }
   tab = open_study(study)
-  tab.paste(css("h1"), "Aus one, 9, 8")
+  paste_list(tab, "Aus one, 9, 8")
   tab.click("Replace the example and your changes to it")
   save_elsewhere(tab, Study { ..study, title: "Theirs" })
   tab.click("Add 1 find")
@@ -127,9 +122,7 @@ test "the notice shows once, and waits until it's dismissed or this tab makes a 
 }
 
 test "discarding a study that can't be read isn't taken for another tab's change" {
-  tab = open_blank_tab()
-  tab.store(:local, "study", "damaged")
-  tab.visit("/")
+  tab = open_saved_text("damaged")
   tab.click("Discard it")
   tab.click("Discard the study")
   expect tab.count(css(".unread")) == 0 and not tab.is_visible(notice)

@@ -1,12 +1,13 @@
 import test_tabs { css }
-import ./reading { in_panel, name_of, open_small_study, outline, total }
+import ./test_helpers/browsing {
+  choose_in_trees_menu, in_panel, name_of, open_small_study, outline, total,
+}
 
 with test_tabs
 
 test "a duplicate is changed on its own, and both trees follow the same finds" {
   tab = open_small_study()
-  tab.click("Trees")
-  tab.click("Duplicate this tree")
+  choose_in_trees_menu(tab, "Duplicate this tree")
   tab.drag(name_of("Cus three"), name_of("Aus one"))
   expect tab.texts(css(".rival")) == ["First tree 34–40 Myr", "First tree 2 50–65 Myr"]
   bars = tab.bounding_boxes(css(".meter span")).map(box => box.width)
@@ -21,8 +22,7 @@ test "a duplicate is changed on its own, and both trees follow the same finds" {
 
 test "a tree is pasted as Newick, copied back, renamed and deleted" {
   tab = open_small_study()
-  tab.click("Trees")
-  tab.click("Paste a Newick tree…")
+  choose_in_trees_menu(tab, "Paste a Newick tree…")
   tab.paste("Newick", "(Aus_one,Cus_three")
   expect tab.has_text(css(".problems"), "closing bracket") and tab.is_disabled("Add the tree")
   tab.type("Newick", "(Aus_one,Cus_three);")
@@ -30,17 +30,14 @@ test "a tree is pasted as Newick, copied back, renamed and deleted" {
   tab.click("Add the tree")
   expect outline(tab) == "Node 1 .Aus one .Cus three Bus two"
 
-  tab.click("Trees")
-  tab.click("Copy as Newick")
+  choose_in_trees_menu(tab, "Copy as Newick")
   expect tab.copied() == "(Aus_one,Cus_three);\nBus_two;"
-  tab.click("Trees")
-  tab.click("Rename this tree…")
+  choose_in_trees_menu(tab, "Rename this tree…")
   tab.type("Name", "Without Bus")
   tab.click("Save")
   expect tab.texts(css(".rival")) == ["First tree 34–40 Myr", "Without Bus 34–40 Myr, in 2 pieces"]
 
-  tab.click("Trees")
-  tab.click("Delete this tree")
+  choose_in_trees_menu(tab, "Delete this tree")
   tab.click("Trees")
   expect tab.is_disabled("Delete this tree") and tab.count(css(".rival")) == 1
 }

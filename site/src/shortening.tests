@@ -1,8 +1,10 @@
 // Gaps and totals are shortened wherever the page shows them, and nothing else is.
 import test_tabs { BrowserTab, css, open_tab, role }
-import ./reading { gap, name_of, open_sisters, open_study, row, total }
 import ./rules/studies { write_study }
-import ./study_menu { choose, last_row }
+import ./test_helpers/browsing {
+  choose_in_study_menu, download_gaps, gap, name_of, open_sisters, open_study, paste_correction,
+  row, total,
+}
 import ./test_helpers/sample_studies { sisters, study_of }
 
 with test_tabs
@@ -37,9 +39,10 @@ test "ages, bars and downloads keep every digit" {
   expect tab.attribute(css("{row("Bus two")} .certain"), "data-tip")
     == "Certainly missing: 96.13–80 Ma"
 
-  expect last_row(tab) == "Whole tree,,,,16.13,25.27,"
-  expect tab.downloads()[0].text().lines().has("Bus two,species,80,75,16.13,25.27,B1")
-  choose(tab, "Save a copy")
+  gaps = download_gaps(tab)
+  expect gaps.last() == "Whole tree,,,,16.13,25.27,"
+  expect gaps.has("Bus two,species,80,75,16.13,25.27,B1")
+  choose_in_study_menu(tab, "Save a copy")
   expect tab.downloads()[1].text() == write_study(study)
 }
 
@@ -63,31 +66,26 @@ test "Place by genus offers the total as the headline will read" {
 test "a total from stages is shortened, and the stages' ages aren't" {
   finds = "A1, Aus one, Rupelian, Rupelian\nB1, Bus two, Holocene, Holocene"
   tab = open_sisters(finds: finds)
-  expect total(tab) == "27.8–33.9" and last_row(tab) == "Whole tree,,,,27.8083,33.9,"
+  expect total(tab) == "27.8–33.9" and download_gaps(tab).last() == "Whole tree,,,,27.8083,33.9,"
   expect facts(tab, "Bus two") == ["0.0117–0 Ma", "27.8–33.9 Myr"]
-}
-
-fn correct(tab: BrowserTab, line: Str) {
-  tab.paste(css("h1"), line)
-  tab.click("Replace 1 find")
 }
 
 fn headline(tab: BrowserTab) -> (Text, Text) { (total(tab), tab.texts(css(".change")).join("")) }
 
 test "a change that doesn't show in the total is called slight, unless it made no difference" {
   tab = open_sisters(finds: precise)
-  correct(tab, "A1, Aus one, 100.28, 96.12")
+  paste_correction(tab, "A1, Aus one, 100.28, 96.12")
   expect headline(tab) == ("16.1–25.3", "The last change made only a slight difference.")
-  correct(tab, "A1, Aus one, 90.98, 86.02")
+  paste_correction(tab, "A1, Aus one, 90.98, 86.02")
   expect headline(tab) == ("6–16", "It was 16.1–25.3 before the last change.")
-  correct(tab, "A1, Aus one, 90.98, 86.02, North cliff")
+  paste_correction(tab, "A1, Aus one, 90.98, 86.02, North cliff")
   expect headline(tab) == ("6–16", "The last change made no difference.")
 }
 
 test "an Ice Age study keeps two figures" {
   tab = open_sisters(finds: "A1, Aus one, 0.0458, 0.0443\nB1, Bus two, 0.013, 0.012")
   expect total(tab) == "0.031–0.034"
-  correct(tab, "A1, Aus one, 1.282, 0.445")
+  paste_correction(tab, "A1, Aus one, 1.282, 0.445")
   expect total(tab) == "0.43–1.3"
 }
 

@@ -1,5 +1,7 @@
-import test_tabs { css, open_blank_tab, open_tab }
-import ./reading { gap, name_of, open_small_study, outline, total }
+import test_tabs { css, open_tab }
+import ./test_helpers/browsing {
+  gap, name_of, open_saved_text, open_small_study, outline, paste_list, total,
+}
 
 with test_tabs
 
@@ -67,25 +69,19 @@ test "two tabs share the study, and neither undoes the other's work" {
 }
 
 test "a saved study that's damaged gives way to the example" {
-  tab = open_blank_tab()
-  tab.store(:local, "study", `{"trees":[]}`)
-  tab.visit("/")
+  tab = open_saved_text(`{"trees":[]}`)
   expect tab.is_visible("Tiktaalik roseae")
 }
 
 test "the curator is told of a saved study that can't be read, and can have its text" {
-  tab = open_blank_tab()
-  tab.store(:local, "study", `{"title":"A year's work"}`)
-  tab.visit("/")
+  tab = open_saved_text(`{"title":"A year's work"}`)
   expect tab.has_text(css(".unread"), "can’t be read")
   tab.click("Download it")
   expect tab.downloads()[0].text() == `{"title":"A year's work"}`
 }
 
 test "a study that can't be read outlasts new work, until the curator discards it" {
-  tab = open_blank_tab()
-  tab.store(:local, "study", "damaged")
-  tab.visit("/")
+  tab = open_saved_text("damaged")
   if each(false, true) {
     tab.drag(name_of("Hyneria lindae"), name_of("Tetrapoda"))
     expect tab.count(css(".unread")) == 1
@@ -104,7 +100,7 @@ test "a study that can't be read outlasts new work, until the curator discards i
 
 test "a tree is built from loose species, one drag at a time" {
   tab = open_tab("/")
-  tab.paste(css("h1"), "Aus one, 100, 96\nBus two, 80, 75\nCus three, 62, 60")
+  paste_list(tab, "Aus one, 100, 96\nBus two, 80, 75\nCus three, 62, 60")
   tab.click("Add 3 finds")
   tab.drag(name_of("Cus three"), name_of("Bus two"))
   expect total(tab) == "13–20"

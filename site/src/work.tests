@@ -1,9 +1,9 @@
 // Whatever a curator has made, the page doesn't throw it away unless they say so.
 import test_tabs { BrowserTab, css }
 import ./examples
-import ./reading { open_study }
 import ./rules/branches { Tree }
 import ./rules/studies { Study, empty_study, read_study, write_study }
+import ./test_helpers/browsing { choose_in_study_menu, open_study, paste_list }
 
 with test_tabs
 
@@ -32,8 +32,7 @@ test "no work on the example is lost to anything that starts another study" {
   study = worked_on(Work.all[each(0..Work.all.size)])
   tab = open_study(study)
   for item in ["Start an empty study", "Example: The first dinosaurs"] {
-    tab.click(css(".study-menu"))
-    tab.click(item)
+    choose_in_study_menu(tab, item)
     tab.click("Cancel")
   }
 
@@ -42,7 +41,7 @@ test "no work on the example is lost to anything that starts another study" {
   tab.click("Cancel")
   expect saved_in(tab) == study
 
-  tab.paste(css("h1"), "X1, Hyneria lindae, 9, 8")
+  paste_list(tab, "X1, Hyneria lindae, 9, 8")
   tab.click("Add 1 find")
   var after = saved_in(tab) else panic("the study is saved")
   after.remove_find("X1")
@@ -51,7 +50,7 @@ test "no work on the example is lost to anything that starts another study" {
 
 test "a changed example is replaced only if the box is ticked in that very paste" {
   tab = open_study(worked_on(:new_tree))
-  tab.paste(css("h1"), "Aus one, 9, 8")
+  paste_list(tab, "Aus one, 9, 8")
   tab.click("Replace the example and your changes to it")
   tab.click("Cancel")
   tab.click("Paste finds")

@@ -1,5 +1,5 @@
 import test_tabs { css, role }
-import ../reading { name_of, open_small_study, outline, total }
+import ../test_helpers/browsing { name_of, open_small_study, outline, total }
 
 with test_tabs
 

@@ -1,5 +1,8 @@
 import test_tabs { BrowserTab, css, open_tab, role }
-import ../reading { gap, name_of, open_sisters, open_small_study, outline, total }
+import ../test_helpers/browsing {
+  add_group, add_tree, gap, name_of, open_sisters, open_small_study, outline, paste_correction,
+  paste_list, total,
+}
 
 with test_tabs
 
@@ -20,7 +23,7 @@ test "pasted finds are checked, and then change the dates" {
 
 test "a list that's pasted twice is added once" {
   tab = open_small_study(more_finds: "Dus four, 70, 70")
-  tab.paste(css("h1"), "Dus four, 70, 70\nA1, Aus one, 100, 96, North cliff")
+  paste_list(tab, "Dus four, 70, 70\nA1, Aus one, 100, 96, North cliff")
   expect tab.count(css(".preview td", text: "Already here")) == 2
   expect tab.is_disabled("Add 0 finds")
 }
@@ -37,11 +40,11 @@ test "the text is kept when the dialog is closed, and nothing is added" {
 
 test "a curator's first finds replace the example, unless they say not to" {
   tab = open_tab("/")
-  tab.paste(css("h1"), "Aus one, 9, 8\nBus two, 5, 4")
+  paste_list(tab, "Aus one, 9, 8\nBus two, 5, 4")
   tab.click("Add 2 finds")
   expect outline(tab) == "Aus one Bus two" and total(tab) == "0"
   tab.click("Undo")
-  tab.paste(css("h1"), "Aus one, 9, 8")
+  paste_list(tab, "Aus one, 9, 8")
   tab.click("Replace the example")
   tab.click("Add 1 find")
   expect tab.is_visible("Aus one") and tab.is_visible("Tiktaalik roseae")
@@ -64,24 +67,21 @@ test "a catalogue with Genus and Species columns gives the right taxa and gaps" 
     S2,Psittacosaurus,mongoliensis,125,100
     S3,Protoceratops,sp.,75,71
     """
-  tab.paste(css("h1"), catalogue)
+  paste_list(tab, catalogue)
   expect preview(tab) == [
     "S1 Velociraptor mongoliensis species 75–71 New",
     "S2 Psittacosaurus mongoliensis species 125–100 New",
     "S3 Protoceratops group 75–71 New",
   ]
   tab.click("Add 3 finds")
-  tab.click("Trees")
-  tab.click("Paste a Newick tree…")
-  tab.type("Newick", "(Psittacosaurus_mongoliensis,Protoceratops);")
-  tab.click("Add the tree")
+  add_tree(tab, "(Psittacosaurus_mongoliensis,Protoceratops);")
   expect gap(tab, "Protoceratops") == "25–54" and total(tab) == "25–54"
 }
 
 test "neither a doubtful find nor stages in the wrong order change a species' date" {
   tab = open_small_study()
-  tab.paste(
-    css("h1"),
+  paste_list(
+    tab,
     "D1, Dus four (?), 160, 158\nD2, Dus four, 70, 68\nD3, Dus four, Famennian, Frasnian",
   )
   expect preview(tab) == ["D1 Dus group 160–158 New", "D2 Dus four species 70–68 New"]
@@ -94,23 +94,18 @@ test "neither a doubtful find nor stages in the wrong order change a species' da
 
 test "a group of two words takes finds once it has been made" {
   tab = open_small_study()
-  tab.paste(css("h1"), "E1, Crown birds indet., 67, 66")
+  paste_list(tab, "E1, Crown birds indet., 67, 66")
   expect tab.has_text(css(".problems"), "add it with New group first")
   tab.click("Cancel")
-  tab.click("New group")
-  tab.type("Name", "Crown birds")
-  tab.click("Save")
+  add_group(tab, "Crown birds")
   tab.click("Paste finds")
   expect preview(tab) == ["E1 Crown birds group 67–66 New"]
 }
 
 test "a tree that's pasted beside the example outlasts the finds that are pasted for it" {
   tab = open_tab("/")
-  tab.click("Trees")
-  tab.click("Paste a Newick tree…")
-  tab.type("Newick", "(Aus_one,Bus_two);")
-  tab.click("Add the tree")
-  tab.paste(css("h1"), "Aus one, 9, 8\nBus two, 5, 4")
+  add_tree(tab, "(Aus_one,Bus_two);")
+  paste_list(tab, "Aus one, 9, 8\nBus two, 5, 4")
   tab.click("Add 2 finds")
   tab.reload()
   expect tab.texts(css(".rival-name")).last() == "Pasted tree" and gap(tab, "Bus two") == "3–5"
@@ -120,7 +115,7 @@ const no_labels = "No column is read as labels, so this list can’t correct sav
 
 test "the dialog says when a header has no column of labels, and the list can still be added" {
   tab = open_sisters()
-  tab.paste(css("h1"), "Specimen No.,ID,Taxon,Oldest,Youngest\nA1,7,Aus one,100,96")
+  paste_list(tab, "Specimen No.,ID,Taxon,Oldest,Youngest\nA1,7,Aus one,100,96")
   expect preview(tab) == ["7 Aus one species 100–96 New"] and not tab.is_visible(no_labels)
   tab.type("Finds", "Aus one,100,96")
   expect preview(tab) == ["Find 1 Aus one species 100–96 New"] and not tab.is_visible(no_labels)
@@ -133,11 +128,10 @@ test "the dialog says when a header has no column of labels, and the list can st
 test "a list with one age corrected replaces just that find" {
   tab = open_sisters()
   list = "Specimen No.,Taxon,Oldest,Youngest\nA1,Aus one,100,96\nB1,Bus two,80,75"
-  tab.paste(css("h1"), list)
+  paste_list(tab, list)
   tab.click("Add 2 finds")
   expect total(tab) == "16–25"
-  tab.paste(css("h1"), list.replace("100,96", "90,86"))
-  tab.click("Replace 1 find")
+  paste_correction(tab, list.replace("100,96", "90,86"))
   expect total(tab) == "6–15" and tab.is_visible("All finds (2)")
 }
 
@@ -150,7 +144,7 @@ test "the curator is told of a find that a second spreadsheet's label would repl
     3,Bus two,90,85
     4,Bus two,,
     """
-  tab.paste(css("h1"), second)
+  paste_list(tab, second)
   expect preview(tab) == [
     "1 Cus three species 60–55 Replaces Aus one, 100–96",
     "2 Bus two species 80–75 Already here",
@@ -164,7 +158,7 @@ test "the curator is told of a find that a second spreadsheet's label would repl
 
 test "the preview doesn't cut off the name or the ages of a find that would be replaced" {
   tab = open_sisters(finds: "1, Psittacosaurus mongoliensis, 125.77, 100.5")
-  tab.paste(css("h1"), "1, Aus one, 9, 8")
+  paste_list(tab, "1, Aus one, 9, 8")
   expect preview(tab)
     == ["1 Aus one species 9–8 Replaces Psittacosaurus mongoliensis, 125.77–100.5"]
   expect not tab.overflows_horizontally(css(".preview, .preview td"))
@@ -179,7 +173,7 @@ test "a cell that starts with a quoted word is read as written, and so is the re
     ["B2", "Bus two", "90", "85", "Ohio"],
   ]
   separator = each(", ", "\t")
-  tab.paste(css("h1"), rows.map(row => row.join(separator)).join("\n"))
+  paste_list(tab, rows.map(row => row.join(separator)).join("\n"))
   expect preview(tab).has(`C1 "Cus" three species 60–55 New`)
   tab.click("Add 4 finds")
   tab.click("All finds (4)")
@@ -197,7 +191,7 @@ test "the button counts each line that an unclosed quote makes unreadable" {
 
     B3, Bus two, 70, 65, Iowa
     """
-  tab.paste(css("h1"), list)
+  paste_list(tab, list)
   tab.click("Add 1 find, skip 3 lines")
   expect tab.is_visible("All finds (1)")
 }

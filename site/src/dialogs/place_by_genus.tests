@@ -1,7 +1,10 @@
 import test_tabs { BrowserTab, css, role }
-import ../reading { gap, open_study, outline, total }
 import ../rules/branches { Tree }
-import ../rules/studies { Study, empty_study, write_study }
+import ../rules/studies { Study, empty_study }
+import ../test_helpers/browsing {
+  add_group, add_tree, choose_in_trees_menu, gap, open_study, outline, paste_list, save_elsewhere,
+  total,
+}
 import ../test_helpers/sample_studies { horses, list_naming, study_of }
 import ../test_helpers/samples { buried, group, species }
 
@@ -9,10 +12,7 @@ with test_tabs
 
 const of_genera = "(Mesohippus,(Parahippus,Equus));"
 
-fn open_dialog(tab: BrowserTab) {
-  tab.click("Trees")
-  tab.click(role(:menuitem, "Place by genus…"))
-}
+fn open_dialog(tab: BrowserTab) { choose_in_trees_menu(tab, "Place by genus…") }
 
 fn lines(tab: BrowserTab) -> List<Text> { tab.texts(css(".proposals p")) }
 
@@ -22,11 +22,8 @@ fn offer(tab: BrowserTab) -> Text { tab.texts(css(".totals p")).join(" / ") }
 
 test "a pasted tree of genera takes its species, as one step of Undo" {
   tab = open_study(empty_study)
-  tab.click("Trees")
-  tab.click("Paste a Newick tree…")
-  tab.type("Newick", of_genera)
-  tab.click("Add the tree")
-  tab.paste(css("h1"), horses)
+  add_tree(tab, of_genera)
+  paste_list(tab, horses)
   tab.click("Add 6 finds")
   expect tab.texts(css(".rival-total")) == ["0 Myr, in 6 pieces", "0 Myr, in 6 pieces"]
 
@@ -81,9 +78,7 @@ test "a genus that's held back has no tick box, and one from New group is offere
   expect tab.is_disabled("Place")
   tab.click("Cancel")
 
-  tab.click("New group")
-  tab.type("Name", "Equus")
-  tab.click("Save")
+  add_group(tab, "Equus")
   open_dialog(tab)
   expect lines(tab)[1..] == ["Equus goes around Equus ferus. Into Equus: Equus simplicidens."]
   tab.click("Place")
@@ -110,7 +105,7 @@ test "a genus can be held back by the depth" {
 test "what's offered after another tab's change follows it, and is what's placed" {
   tab = open_study(study_of(horses, tree: of_genera))
   open_dialog(tab)
-  tab.store(:local, "study", write_study(study_of(horses)))
+  save_elsewhere(tab, study_of(horses))
   expect tab.count(role(:dialog)) == 0
   open_dialog(tab)
   expect boxes(tab) == ["Mesohippus"] and offer(tab).ends_with("lines: 2–6 Myr, in 4 pieces")

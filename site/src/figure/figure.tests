@@ -1,5 +1,5 @@
 import test_tabs { css, open_tab }
-import ../reading { drawn, gap, measured, open_small_study, row }
+import ../test_helpers/browsing { drawn, gap, measured, open_small_study, row }
 
 with test_tabs
 

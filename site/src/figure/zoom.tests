@@ -1,5 +1,5 @@
 import test_tabs { css }
-import ../reading { drawn, name_of, open_small_study, total }
+import ../test_helpers/browsing { drawn, name_of, open_small_study, paste_list, total }
 
 with test_tabs
 
@@ -18,7 +18,7 @@ test "zooming to a branch shows its gap too, until an older find is added" {
   tab.click(name_of("Cus three"))
   tab.click("Zoom")
   expect tab.texts(css(".tick")) == ["80", "75", "70", "65", "60"]
-  tab.paste(css("h1"), "Dus four, 200, 190")
+  paste_list(tab, "Dus four, 200, 190")
   tab.click("Add 1 find")
   expect drawn(tab, "Dus four", "find") == ["200–190"]
 }

@@ -1,5 +1,5 @@
 import test_tabs { css }
-import ../reading { drawn, gap, in_panel, name_of, open_small_study, total }
+import ../test_helpers/browsing { drawn, gap, in_panel, name_of, open_small_study, total }
 
 with test_tabs
 

@@ -1,5 +1,5 @@
 import test_tabs { BrowserTab, becomes_true, css }
-import ../reading { gap, open_small_study, total }
+import ../test_helpers/browsing { edit_find, gap, open_small_study, total }
 
 with test_tabs
 
@@ -22,17 +22,13 @@ test "the finds can be searched, and one that's set aside is still listed" {
 
 test "a find that's identified more broadly stops dating its species" {
   tab = open_table()
-  tab.click("Edit B1")
-  tab.type("Identification", "Pair indet.")
-  tab.click("Save")
+  edit_find(tab, "B1", "Identification", "Pair indet.")
   expect (gap(tab, "Bus two"), gap(tab, "Cus three"), total(tab)) == ("undated", "", "16–25")
 }
 
 test "a find can't be corrected to a group that it doubts" {
   tab = open_table()
-  tab.click("Edit A1")
-  tab.type("Identification", "Pair (?)")
-  tab.click("Save")
+  edit_find(tab, "A1", "Identification", "Pair (?)")
   expect tab.texts(css(".problems"))
     == ["“Pair (?)” is doubtful. Name a wider group that it surely belongs to."]
   tab.click("Cancel")
@@ -41,9 +37,7 @@ test "a find can't be corrected to a group that it doubts" {
 
 test "a find can't be corrected to a species that doesn't exist" {
   tab = open_table()
-  tab.click("Edit A1")
-  tab.type("Identification", "Aus sp1")
-  tab.click("Save")
+  edit_find(tab, "A1", "Identification", "Aus sp1")
   expect tab.has_text(css(".problems"), "“Aus sp1” isn’t written as a species’ name.")
   tab.click("Cancel")
   expect listed(tab)[0] == "A1 Aus one 100–96 North cliff Set aside"
@@ -55,21 +49,15 @@ test "a saved find keeps its taxon until its identification is changed" {
   tab.store(:local, "study", saved.replace("Cus three", "Cus sp.1"))
   tab.reload()
   tab.click("All finds (4)")
-  tab.click("Edit C1")
-  tab.type("Oldest age", "63")
-  tab.click("Save")
+  edit_find(tab, "C1", "Oldest age", "63")
   expect listed(tab).last() == "C1 Cus sp.1 63–60 Set aside" and gap(tab, "Cus sp.1") == "12–20"
-  tab.click("Edit C1")
-  tab.type("Identification", "Cus sp. 1")
-  tab.click("Save")
+  edit_find(tab, "C1", "Identification", "Cus sp. 1")
   expect listed(tab).last() == "C1 Cus indet. 63–60 Set aside"
 }
 
 test "ages in the wrong order are refused, and a canceled correction is forgotten" {
   tab = open_table()
-  tab.click("Edit C1")
-  tab.type("Oldest age", "50")
-  tab.click("Save")
+  edit_find(tab, "C1", "Oldest age", "50")
   expect tab.is_visible("The oldest age, 50 Ma, is younger than the youngest, 60 Ma.")
   tab.click("Cancel")
   tab.click("Edit C1")

@@ -1,5 +1,5 @@
 import test_tabs { css }
-import ../reading { open_small_study, total }
+import ../test_helpers/browsing { open_small_study, total }
 
 with test_tabs
 

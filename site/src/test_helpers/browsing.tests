@@ -1,9 +1,9 @@
-// Opens the page and reads it back, as a person would.
-import test_tabs { BrowserTab, css, open_blank_tab }
-import ./rules/branches { Tree }
-import ./rules/studies { Study, empty_study, write_study }
-import ./test_helpers/sample_studies { after_pasting, sisters, study_of }
-import ./test_helpers/samples { branches_in }
+// Opens the page, works it and reads it back, as a person would.
+import test_tabs { BrowserTab, css, open_blank_tab, role }
+import ../rules/branches { Tree }
+import ../rules/studies { Study, empty_study, write_study }
+import ./sample_studies { after_pasting, sisters, study_of }
+import ./samples { branches_in }
 
 const specimens = """
   A1, Aus one, 100, 96, North cliff
@@ -23,11 +23,64 @@ pub fn open_small_study(more_finds: Str = "") -> BrowserTab {
 // Opens the page on two sisters, Aus one and Bus two, with any finds that are given.
 pub fn open_sisters(finds: Str = "") -> BrowserTab { open_study(study_of(finds, tree: sisters)) }
 
-pub fn open_study(study: Study) -> BrowserTab {
+pub fn open_study(study: Study) -> BrowserTab { open_saved_text(write_study(study)) }
+
+// Opens the page in a browser that has this text as its saved study.
+pub fn open_saved_text(text: Str) -> BrowserTab {
   tab = open_blank_tab()
-  tab.store(:local, "study", write_study(study))
+  tab.store(:local, "study", text)
   tab.visit("/")
   tab
+}
+
+// The page hears this as another tab's save.
+pub fn save_elsewhere(tab: BrowserTab, study: Study) {
+  tab.store(:local, "study", write_study(study))
+}
+
+pub fn choose_in_study_menu(tab: BrowserTab, item: Str) {
+  tab.click(css(".study-menu"))
+  tab.click(role(:menuitem, item))
+}
+
+pub fn choose_in_trees_menu(tab: BrowserTab, item: Str) {
+  tab.click("Trees")
+  tab.click(role(:menuitem, item))
+}
+
+// Pasting anywhere on the page opens the dialog for finds. Nothing is added yet.
+pub fn paste_list(tab: BrowserTab, list: Str) { tab.paste(css("h1"), list) }
+
+// Replaces the saved find that has this line's label.
+pub fn paste_correction(tab: BrowserTab, line: Str) {
+  paste_list(tab, line)
+  tab.click("Replace 1 find")
+}
+
+// The table of all finds has to be on show.
+pub fn edit_find(tab: BrowserTab, label: Str, field: Str, text: Str) {
+  tab.click("Edit {label}")
+  tab.type(field, text)
+  tab.click("Save")
+}
+
+pub fn add_tree(tab: BrowserTab, newick: Str) {
+  choose_in_trees_menu(tab, "Paste a Newick tree…")
+  tab.type("Newick", newick)
+  tab.click("Add the tree")
+}
+
+pub fn add_group(tab: BrowserTab, name: Str) {
+  tab.click("New group")
+  tab.type("Name", name)
+  tab.click("Save")
+}
+
+// Downloads the gaps, and returns the CSV's lines.
+pub fn download_gaps(tab: BrowserTab) -> List<Text> {
+  choose_in_study_menu(tab, "Download the gaps as CSV")
+  file = tab.downloads().last() else panic("a file is downloaded")
+  file.text().lines().map(line => Text(line))
 }
 
 // The outline's names, each after a dot for every group that it's in.
