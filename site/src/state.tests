@@ -1,6 +1,7 @@
 import test_tabs { css, open_tab }
 import ./test_helpers/browsing {
-  gap, name_of, open_saved_text, open_small_study, outline, paste_list, total,
+  gap, in_panel, name_of, open_saved_text, open_sisters, open_small_study, outline, paste_list,
+  total,
 }
 
 with test_tabs
@@ -56,6 +57,18 @@ test "a move can be undone and redone, and outlasts a reload" {
   tab.click("Redo")
   tab.reload()
   expect total(tab) == "50–65"
+}
+
+test "only the last 100 edits can be undone" {
+  set_time_limit(120s)
+  tab = open_sisters(finds: "A1, Aus one, 100, 96\nB1, Bus two, 80, 75")
+  tab.click(name_of("Bus two"))
+  for done in 0..101 {
+    tab.click(in_panel(if done % 2 == 0 { "Set aside B1" } else { "Restore B1" }))
+  }
+
+  for _ in 0..100 { tab.click("Undo") }
+  expect tab.is_disabled("Undo") and tab.is_visible(in_panel("Restore B1")) and total(tab) == "0"
 }
 
 test "two tabs share the study, and neither undoes the other's work" {

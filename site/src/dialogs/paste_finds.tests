@@ -1,7 +1,8 @@
 import test_tabs { BrowserTab, css, open_tab, role }
+import ../rules/studies { empty_study }
 import ../test_helpers/browsing {
-  add_group, add_tree, gap, name_of, open_sisters, open_small_study, outline, paste_correction,
-  paste_list, total,
+  add_group, add_tree, gap, name_of, open_sisters, open_small_study, open_study, outline,
+  paste_correction, paste_list, total,
 }
 
 with test_tabs
@@ -19,6 +20,20 @@ test "pasted finds are checked, and then change the dates" {
   tab.click("Add 2 finds, skip 1 line")
   expect (gap(tab, "Pair"), gap(tab, "Bus two"), gap(tab, "Cus three")) == ("6–12", "0–3", "0–3")
   expect total(tab) == "6–15"
+}
+
+test "the first five problems are listed, and the rest are counted" {
+  tab = open_study(empty_study)
+  backward = List.filled_by(7, at => "B{at + 1}, Bus two, 75, 80")
+  paste_list(tab, "A1, Aus one, 100, 96\n{backward.join("\n")}")
+  why = "The oldest age, 75 Ma, is younger than the youngest, 80 Ma."
+  expect tab.texts(css(".problems li"))
+    == [2, 3, 4, 5, 6].map(number => "Line {number}: {why}") + ["And 2 more."]
+  tab.click("Add 1 find, skip 7 lines")
+
+  // The refused lines go from the box with the rest.
+  tab.click("Paste finds")
+  expect tab.value("Finds") == ""
 }
 
 test "a list that's pasted twice is added once" {
@@ -123,6 +138,21 @@ test "the dialog says when a header has no column of labels, and the list can st
   expect preview(tab) == ["Find 1 Aus one species 100–96 New"] and tab.is_visible(no_labels)
   tab.click("Add 1 find")
   expect tab.is_visible("All finds (1)")
+}
+
+test "two tables in one list are each read under their own header" {
+  tab = open_sisters()
+  list = """
+    Specimen,Taxon,Oldest,Youngest
+    A1,Aus one,100,96
+    Youngest,Oldest,Genus,Species,Catalog No.
+    75,80,Bus,two,B1
+    """
+  paste_list(tab, list)
+  expect preview(tab) == ["A1 Aus one species 100–96 New", "B1 Bus two species 80–75 New"]
+  expect not tab.is_visible(no_labels)
+  tab.click("Add 2 finds")
+  expect total(tab) == "16–25"
 }
 
 test "a list with one age corrected replaces just that find" {

@@ -1,5 +1,9 @@
 import test_tabs { css }
-import ../test_helpers/browsing { drawn, gap, in_panel, name_of, open_small_study, total }
+import ../test_helpers/browsing {
+  choose_in_trees_menu, download_gaps, drawn, gap, in_panel, name_of, open_sisters,
+  open_small_study, open_study, total,
+}
+import ../test_helpers/sample_studies { study_of }
 
 with test_tabs
 
@@ -23,6 +27,48 @@ test "an uncertain gap and a shared date are called so" {
   tab.click(name_of("Cus three"))
   expect tab.has_text(css(".why"), "The ages overlap, so there may be no gap at all.")
   expect tab.is_visible("Its date rests on more than one find.")
+}
+
+test "a gap whose ends come from two sisters names both, and their group's date rests on both" {
+  finds = "A1, Aus one, 100, 60\nB1, Bus two, 90, 85\nC1, Cus three, 50, 50"
+  tab = open_study(study_of(finds, tree: "(Aus_one,Bus_two,Cus_three)Root;"))
+  tab.click(name_of("Cus three"))
+  expect tab.texts(css(".facts dd")) == ["50 Ma", "35–50 Myr"]
+  expect tab.has_text(
+    css(".why"),
+    "The first of its sisters Aus one and Bus two appears 100–85 Ma.",
+  )
+
+  // The csv library quotes all of a row that has a semicolon.
+  gaps = download_gaps(tab)
+  expect gaps[1] == `"Root","group","100","85","0","0","A1; B1"`
+  expect gaps.last() == "Whole tree,,,,35,70,"
+}
+
+test "the four oldest of a species' other finds are listed, and the rest are counted" {
+  finds = List.filled_by(7, at => "A{at + 1}, Aus one, {94 + at}, {90 + at}")
+  tab = open_sisters(finds: finds.join("\n"))
+  tab.click(name_of("Aus one"))
+  expect tab.texts(css(".supports b")) == ["A7"]
+  expect tab.texts(css(".others b")) == ["A6", "A5", "A4", "A3"]
+  expect tab.is_visible("And 2 more, in the table of all finds.")
+}
+
+test "ungrouping a group that has a find takes it out of every tree" {
+  finds = """
+    A1, Aus one, 100, 96
+    B1, Bus two, 80, 75
+    C1, Cus three, 62, 60
+    P1, Pair indet., 90, 88
+    """
+  tab = open_study(study_of(finds, tree: "(Aus_one,(Bus_two,Cus_three)Pair)Root;"))
+  expect total(tab) == "19–32"
+  choose_in_trees_menu(tab, "Duplicate this tree")
+  tab.click(name_of("Pair"))
+  tab.click("Ungroup")
+  expect tab.is_visible("Delete Pair and its 1 find?")
+  tab.click("Delete them")
+  expect tab.texts(css(".rival"))[1..] == ["Pasted tree 50–65 Myr", "Pasted tree 2 50–65 Myr"]
 }
 
 test "a species whose only find is set aside is undated, whatever its group has" {
