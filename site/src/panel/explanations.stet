@@ -13,9 +13,9 @@ pub fn explain_gap(reading: Reading, is_at_top: Bool) -> Text {
     return "None of its sisters appears any earlier, so it has no gap."
   }
 
-  sisters = match reading.rivals {
+  sisters = match reading.sister_names {
     [one] => "Its sister {one} appears"
-    else => "The first of its sisters {reading.rivals.join(" and ")} appears"
+    else => "The first of its sisters {reading.sister_names.join(" and ")} appears"
   }
 
   consequence = if length.least > 0 {

@@ -4,7 +4,7 @@ import ./ages { Age, Span, in_millions, read_age }
 import ./branches { is_placeholder }
 import ./finds { Find, Rank, Taxon }
 import ./marks { certain_part, doubted_name, ends_in_doubt, has_hedge, plain_words }
-import ./studies { tidy_name }
+import ./spacing { tidy_spaces }
 import ./timescale { span_named }
 
 pub data Entry {
@@ -69,7 +69,7 @@ pub fn Entry.correct(self, find: Find, known: Known) -> Find {
 }
 
 fn Entry.find_of(self, taxon: Taxon) -> Find {
-  Find { label: tidy_name(@label), taxon, age: @ages(), locality: tidy_name(@locality) }
+  Find { label: tidy_spaces(@label), taxon, age: @ages(), locality: tidy_spaces(@locality) }
 }
 
 fn Entry.ages(self) -> Span {
@@ -107,13 +107,13 @@ fn read_time(cell: Str, end: Str) -> Span {
 
 // Reads a number, or a name such as "Frasnian".
 pub fn time_in(cell: Str) -> Span? {
-  age = age_in(cell) else return span_named(tidy_name(cell))
+  age = age_in(cell) else return span_named(tidy_spaces(cell))
   Span { oldest: age, youngest: age }
 }
 
 // Reads "372.2" or "372,2 Ma". It refuses "1,200", which could mean two things.
 pub fn age_in(cell: Str) -> Age? {
-  text = tidy_name(cell).lower_ascii()
+  text = tidy_spaces(cell).lower_ascii()
   number = (text.strip_suffix("ma") else text).trim()
   if number.cut(',').1?.size == 3 { return none }
   read_age(number.replace(",", "."))
@@ -123,7 +123,7 @@ pub fn age_in(cell: Str) -> Age? {
 // taxon that's named. Whatever the study's taxa are called, it's a species only if what's written
 // is a species' name.
 pub spec fn is_taxon_of(taxon: Taxon, written: Str, known: Known) -> Bool {
-  text = tidy_name(written)
+  text = tidy_spaces(written)
   part = certain_part(text)
   (if has_hedge(text) or text.has('?') { taxon.rank == :group })
     and not doubts_a_group(text, known)
@@ -150,13 +150,13 @@ pub fn identify(written: Str, known: Known) -> Taxon {
 
   // A name with no mark of doubt is read, unless it only stands in for one, is a group's name that
   // has been given to a species, or is new and like "Tetrapoda [cf.]" or "Allosaurus sp1".
-  claim if certain_part(tidy_name(written)) returns part {
+  claim if certain_part(tidy_spaces(written)) returns part {
     if not part.is_hedged and not part.name.is_empty() and not is_placeholder(part.name) {
       succeeds
         or (rank_of(part.name) == :group
           and known.get(unicode.name_key(part.name))?.rank == :species)
         or (not known.has(unicode.name_key(part.name))
-          and (doubts_a_group(tidy_name(written), known)
+          and (doubts_a_group(tidy_spaces(written), known)
             or (rank_of(part.name) == :species and not has_epithet(part.name))))
     }
   }
@@ -174,7 +174,7 @@ pub fn identify(written: Str, known: Known) -> Taxon {
 
 // The taxon that an identification names, whether or not a find may add it to the study.
 fn taxon_written(written: Str, known: Known) -> Taxon {
-  text = tidy_name(written)
+  text = tidy_spaces(written)
   if text.is_empty() { fail Mistake { message: "The identification is missing." } }
   certain = certain_part(text)
   if certain.name.is_empty() or doubts_a_group(text, known) { fail doubtful(text) }

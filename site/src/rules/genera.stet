@@ -3,7 +3,7 @@
 import unicode
 import ./branches { Branch, is_placeholder, levels, max_levels, tally }
 import ./finds { Taxon }
-import ./studies { tidy_name }
+import ./spacing { tidy_spaces }
 
 // A genus goes around a branch, and a species goes inside a group.
 pub type Goal = around(Branch) | inside(Taxon)
@@ -41,7 +41,7 @@ pub fn proposals_for(tops: [Branch]) -> List<Proposal> {
   })
 }
 
-fn key_of(taxon: Taxon) -> Text { unicode.name_key(tidy_name(taxon.name)) }
+fn key_of(taxon: Taxon) -> Text { unicode.name_key(tidy_spaces(taxon.name)) }
 
 pub fn first_word(taxon: Taxon) -> Text { key_of(taxon).cut(' ').0 }
 
@@ -95,7 +95,7 @@ fn add_placed(branch: Branch, path: [Int], edit by_word: Map<Text, Kin>) {
 // The genus's own spelling comes before any other's.
 fn Kin.spelling(self) -> Text {
   taxa = @placed.map(it => copy it.taxon) + @waiting
-  tidy_name((taxa.first_where(is_genus) else taxa[0]).name).cut(' ').0
+  tidy_spaces((taxa.first_where(is_genus) else taxa[0]).name).cut(' ').0
 }
 
 // A group that can take species, and its level once the genus has moved.

@@ -5,7 +5,7 @@ import unicode
 import ./branches { Branch, is_placeholder, max_levels, placeholder, tidied }
 import ./entries { Known, Mistake, group_named, taxon_named }
 import ./finds { Taxon }
-import ./studies { tidy_name }
+import ./spacing { tidy_spaces }
 
 const punctuation = ascii_set("(),:;[]'")
 
@@ -56,11 +56,11 @@ fn Reader.label(edit self) -> Text {
     @input.eat_until_one_of(punctuation).replace("_", " ")
   }
 
-  if @input.eat_token(":") and not is_length(tidy_name(@input.eat_until_one_of(punctuation))) {
+  if @input.eat_token(":") and not is_length(tidy_spaces(@input.eat_until_one_of(punctuation))) {
     fail @expected("only a number after the colon")
   }
 
-  tidy_name(name)
+  tidy_spaces(name)
 }
 
 // R writes "NA" or "NaN" for a length that isn't known.

@@ -1,7 +1,8 @@
 // Before a list is added, its button says truly what will become of the study and of each line.
 import ../test_helpers/sample_studies { after_pasting, study_of }
 import ./pasting { read_pasted }
-import ./studies { empty_study, tidy_name }
+import ./spacing { tidy_spaces }
+import ./studies { empty_study }
 
 // The finds that are added, those that are replaced and the lines that are skipped, as a curator
 // would read them from the button.
@@ -111,7 +112,7 @@ test "a quote that's closed on its own line costs no line, and no character of i
     ["Ohio", "A2", "Aus one", "7", "6"],
   ]
   study = study_of(rows.map(row => row.join(separator)).join("\n"))
-  expect study.finds.map(it => it.locality) == [tidy_name(cell), "Ohio"]
+  expect study.finds.map(it => it.locality) == [tidy_spaces(cell), "Ohio"]
 }
 
 test "the lines that a quote mark in a header takes in are counted as skipped" {

@@ -8,7 +8,8 @@ import ./entries {
 import ./finds { Find }
 import ./marks { casts_doubt_on, doubted_name, has_hedge, is_tentative, plain_words }
 import ./rows { Row, rows_in }
-import ./studies { Study, tidy_name }
+import ./spacing { tidy_spaces }
+import ./studies { Study }
 import ./timescale { span_named }
 
 const name_headings: List<Text> = [
@@ -194,7 +195,7 @@ fn entry_by_position(row: [Text]) -> Entry {
   }
 }
 
-fn names_a_time(cell: Str) -> Bool { span_named(tidy_name(cell)) is not none }
+fn names_a_time(cell: Str) -> Bool { span_named(tidy_spaces(cell)) is not none }
 
 // A locality at the end of a row may have commas. If it starts with a number, one of the commas was
 // an age's, as in "372,2".
@@ -240,7 +241,7 @@ fn is_like_a_header(names: [Text], layout: Layout) -> Bool {
 }
 
 fn heading_in(cell: Text) -> Text {
-  tidy_name(cell.lower_ascii().replace("_", " ").replace("(ma)", ""))
+  tidy_spaces(cell.lower_ascii().replace("_", " ").replace("(ma)", ""))
 }
 
 fn label_column(names: [Text]) -> Int? {
@@ -307,7 +308,7 @@ fn Columns.identification(self, row: [Text], known: Known) -> Text {
     has_hedge(result) or not is_species(result, known)
   }
 
-  identified = tidy_name(cell(row, @identified_name))
+  identified = tidy_spaces(cell(row, @identified_name))
   if is_tentative(identified) { return identified }
 
   name = @name.text(row)
@@ -346,13 +347,14 @@ fn is_only_a_group(identified: Str, known: Known) -> Bool {
 }
 
 fn NameColumn.lacks_genus(self, row: [Text]) -> Bool {
-  self is :split(genus, _) and tidy_name(cell(row, genus)).is_empty()
+  self is :split(genus, _) and tidy_spaces(cell(row, genus)).is_empty()
 }
 
 fn NameColumn.text(self, row: [Text]) -> Text {
   match self {
-    :whole(at) | :qualifier(at) => tidy_name(cell(row, at))
-    :split(genus, species) => whole_name(tidy_name(cell(row, genus)), tidy_name(cell(row, species)))
+    :whole(at) | :qualifier(at) => tidy_spaces(cell(row, at))
+    :split(genus, species) =>
+      whole_name(tidy_spaces(cell(row, genus)), tidy_spaces(cell(row, species)))
   }
 }
 

@@ -17,7 +17,7 @@ pub data Reading {
   ghost: Ghost?,
   // The sisters whose first appearances bound the ghost lineage. There are two if each sets one
   // end.
-  rivals: List<Text>,
+  sister_names: List<Text>,
 }
 
 // Just the branches that have fossils are read, at any depth, and each is read rightly. Those at
@@ -109,7 +109,7 @@ pub fn readings_of(tops: [Clade]) -> Map<Text, Reading> {
       first: top.first,
       split: top.split(),
       ghost: none,
-      rivals: [],
+      sister_names: [],
     }
 
     read_members(top, edit readings)
@@ -135,19 +135,19 @@ fn read_members(group: Clade, edit readings: Map<Text, Reading>) {
     }
 
     ghost = ghost_of(group, at)
-    rivals = if ghost is some(it) { rivals_of(group, at, it.sister) } else { [] }
+    sister_names = if ghost is some(it) { names_of_first_sisters(group, at, it.sister) } else { [] }
     readings[member.taxon.name] = Reading {
       first: member.first,
       split: member.split(),
       ghost,
-      rivals,
+      sister_names,
     }
 
     read_members(member, edit readings)
   }
 }
 
-fn rivals_of(group: Clade, at: Size, sister: Span) -> List<Text> {
+fn names_of_first_sisters(group: Clade, at: Size, sister: Span) -> List<Text> {
   var by_oldest = "", by_youngest = ""
   for other, member in group.members {
     if other == at { continue }

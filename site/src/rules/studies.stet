@@ -4,6 +4,7 @@ import unicode
 import ./branches { Branch, Place, Tree, has_distinct_names, has_same_taxa, is_placeholder, tally }
 import ./finds { Find, Taxon }
 import ./placing { placed_by_genus }
+import ./spacing { tidy_spaces }
 
 // The fields have no defaults, or any JSON file at all would open as an empty study.
 pub data Study {
@@ -181,7 +182,7 @@ pub fn Study.place_by_genus(edit self, unticked: Set<Text>) {
 
 // Returns the group's name, as it's spelled in any other tree that has it.
 pub fn Study.add_group(edit self, typed: Str) -> Text {
-  taxon = @free_name(Taxon { name: tidy_name(typed), rank: :group }, [@shown])
+  taxon = @free_name(Taxon { name: tidy_spaces(typed), rank: :group }, [@shown])
   @trees[@shown].tops.push(Branch { taxon })
   taxon.name
 }
@@ -197,13 +198,13 @@ pub fn Study.rename_taxon(edit self, name: Str, typed: Str) -> Text {
   taxon = (@tree().branch(name) else return name).taxon
 
   // A name has one spelling throughout the study, so new capitals go to every tree.
-  is_respelled = unicode.name_key(tidy_name(typed)) == unicode.name_key(name)
+  is_respelled = unicode.name_key(tidy_spaces(typed)) == unicode.name_key(name)
   sharing = if is_respelled { @every_tree() } else { @trees_that_share(name) }
 
   // The taxon's own name isn't in its way, since the change may be just to its capitals.
   var others = copy self
   for at in sharing { others.trees[at] = others.trees[at].renamed(name, "") }
-  renamed = others.free_name(Taxon { ..taxon, name: tidy_name(typed) }, sharing)
+  renamed = others.free_name(Taxon { ..taxon, name: tidy_spaces(typed) }, sharing)
   for at in sharing { @trees[at] = @trees[at].renamed(name, renamed.name) }
   for edit find in @finds {
     if find.taxon == taxon { find.taxon = renamed }
@@ -253,14 +254,14 @@ pub fn Study.add_tree(edit self, tree: Tree) {
 }
 
 pub fn Study.rename_tree(edit self, typed: Str) {
-  name = tidy_name(typed)
+  name = tidy_spaces(typed)
   if name.is_empty() { fail NameError.blank }
   if name != @tree().name and @trees.any(tree => tree.name == name) { fail NameError.taken(name) }
   @trees[@shown].name = name
 }
 
 pub fn Study.retitle(edit self, typed: Str) {
-  title = tidy_name(typed)
+  title = tidy_spaces(typed)
   if title.is_empty() { fail NameError.blank }
   @title = title
 }
@@ -271,14 +272,4 @@ pub fn Study.remove_tree(edit self) {
   at = @shown
   @shown = max(0, at - 1)
   _ = @trees.remove(at)
-}
-
-// Leaves one space between words. Text that's copied from a paper often has no-break or thin ones.
-pub fn tidy_name(typed: Str) -> Text {
-  var plain = ""
-  for letter in typed.chars {
-    plain.push_char(if letter.is_space() or letter == '\u{feff}' { ' ' } else { letter })
-  }
-
-  plain.words().list().join(" ")
 }

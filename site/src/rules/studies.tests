@@ -165,7 +165,7 @@ fn Study.take_step(edit self, step: Step) {
   }
 }
 
-// A study that isn't sound is saved, but gives way to the example when the page is next opened.
+// `write_study` panics if a study isn't sound, and the page would then undo the curator's edit.
 test "a study can be saved and read back whatever is pasted and typed" (steps: List<Step>) {
   var study = two_trees()
   study.move_branch("a", :beside("G"))
@@ -179,13 +179,6 @@ test "a thin space doesn't let a find into a group that has no name" {
   var study = two_trees()
   study.move_branch("a", :beside("G"))
   expect finds_in(read_pasted("Node 1\u{2009} sp., 9, 8", study)) == []
-}
-
-test "whatever a name's key ignores at its end is a space inside it" {
-  for code in 0..=0xffff {
-    letter = Char.of(code) else continue
-    if unicode.name_key("a{letter}") == "a" { expect tidy_name("a{letter}b") == "a b" }
-  }
 }
 
 test "a saved copy's unnamed group doesn't clash with one that's made in another tree" {

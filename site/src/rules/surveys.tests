@@ -28,8 +28,8 @@ test "branches at the top imply no gaps for each other" {
 test "a gap names the sisters that imply it" {
   readings = survey(tree, Evidence(specimens)).readings
   expect readings.get("c")?.ghost?.sister == span(100, 85)
-  expect readings.get("c")?.rivals == ["a", "b"]
-  expect readings.get("e")?.rivals == ["d"]
+  expect readings.get("c")?.sister_names == ["a", "b"]
+  expect readings.get("e")?.sister_names == ["d"]
 }
 
 expect missing_without(tree, specimens, "c50-50") == Length { least: 0 + 2, most: 30 + 2 }
@@ -54,17 +54,17 @@ fn misread(members: [Branch], finds: [Find], found: Survey) -> List<Text> {
   for member in members {
     sisters = members.filter(it => it != member)
     reading = found.readings.get(member.taxon.name)
-    rivals = sisters.filter(it => reading?.rivals.has(it.taxon.name) == true)
+    named = sisters.filter(it => reading?.sister_names.has(it.taxon.name) == true)
     is_right = match (earliest([member], finds), earliest(sisters, finds)) {
       (none, _) => reading is none
-      (some(_), none) => reading is some(it) and it.ghost is none and it.rivals.is_empty()
+      (some(_), none) => reading is some(it) and it.ghost is none and it.sister_names.is_empty()
       (some(own), some(other)) => {
         least = max(0, (latest(sisters, finds) else 0) - own)
         most = max(0, other - (latest([member], finds) else 0))
         reading?.ghost?.length() == Length { least, most }
-          and reading?.rivals.size == rivals.size
-          and earliest(rivals, finds) == other
-          and latest(rivals, finds) == latest(sisters, finds)
+          and reading?.sister_names.size == named.size
+          and earliest(named, finds) == other
+          and latest(named, finds) == latest(sisters, finds)
       }
     }
 
