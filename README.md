@@ -30,7 +30,7 @@ server, and the study stays in your browser.
    tree a name such as "Node 1" may be out of its reach, and you'll have to drag. The **Trees** menu
    takes a whole tree in Newick. Pasting places nothing, but **Place by genus…** then puts the
    waiting species and their genera together.
-3. **Question it.** Select a row to see why it has its gap. Set a doubtful find aside, or duplicate
+3. **Question it.** Select a row to see why it has its gap. Set a find aside, or duplicate
    the tree and compare the two totals. Click a stage to zoom in.
 
 The last 100 edits can be undone, until the page is reloaded, or another tab changes the study or
@@ -104,23 +104,24 @@ each line's taxon and rank before anything is added.
 | Ostrea (Lopha) marshii, Pecten sancti-ludovici, Homo sapiens idaltu, TYRANNOSAURUS REX | that species |
 | Theropoda [indet.], Allosaurus sp1, Allosaurus Marsh 1877, Allosaurus NA, Taxon A | refused, unless the study has that name |
 
-- **The marks of doubt** are "cf.", "aff.", "sp.", "spp.", "gen.", "indet.", "indeterminate",
-  "undetermined", "unidentified", "incertae", and any word with a question mark. A mark counts in
+- **A hedge** says that a name is certain only as far as the words before it. Three hedges are
+  *doubts*: "cf.", "aff." and any word with a question mark. The rest are only broad: "sp.", "spp.",
+  "gen.", "indet.", "indeterminate", "undetermined", "unidentified" and "incertae". A hedge counts in
   capitals, in round brackets, without its full stop, or with no space after its full stop.
 - **A doubted group is refused.** That's a group's name followed by nothing but marks, of which the
-  first is a question mark, "cf." or "aff.", however it's spaced or bracketed. It includes a group of
+  first is a doubt, however it's spaced or bracketed. It includes a group of
   the study's with a name like a species', as in "Homo sapiens?". A species' name with such a mark
   gives its genus. "Tetrapoda indet. (?)" still dates Tetrapoda, since its first mark is only broad,
   and so does "Tetrapoda (?) sp. 1", which has more than marks. The refusal asks for a wider group
   that the find surely belongs to.
-- **Otherwise, what comes before a mark of doubt is a group.** But a pasted find never makes a group
+- **Otherwise, what comes before a hedge is a group.** But a pasted find never makes a group
   whose name would be read as a species', since that group would take the species' own finds. If the
-  study has no such group and the identification ends in "cf.", "aff." or a question mark, the find
+  study has no such group and the identification ends in a doubt, the find
   is of the genus, which is the first word. Otherwise it's refused, so make a group such as
   "Crown birds" first, with **New group** or in Newick.
 - **The marks of a new name** are "sp. nov.", "n. sp.", "gen. nov.", "n. gen.", "gen. et sp. nov."
   and "n. gen. n. sp.", spelled in those same ways. At the end they're ignored. Anywhere else,
-  they're marks of doubt.
+  they're hedges.
 - **A find makes a new species** only if the word after its genus, and after any subgenus in round
   brackets, is all letters, apart from hyphens between them. Accented letters count. That word may
   have capitals only if the name has no small letter at all. A name that the study has is taken as
@@ -145,10 +146,10 @@ in a heading counts as a space.
   in "B. bison", is refused. A row with no genus is refused, unless its species cell is a species'
   whole name.
 - **With both `identified_name` and `accepted_name`,** as the Paleobiology Database has, it's the
-  accepted name. But an identified name with "cf.", "aff." or a question mark is read in its place.
-- **No column hides another's doubt.** Where the column that's read names a species, and another of
-  these has a mark of doubt, that other is read. So is an identified name that's only a group's. A
-  mark of a new name isn't doubt here, wherever it stands, as in "Allosaurus n. sp. europaeus".
+  accepted name. But an identified name with a doubt is read in its place.
+- **No column hides another's hedge.** Where the column that's read names a species, and another of
+  these has a hedge, that other is read. So is an identified name that's only a group's. A
+  mark of a new name isn't a hedge here, wherever it stands, as in "Allosaurus n. sp. europaeus".
   The same goes for a column that repeats a heading, or whose heading ends in "qualifier" or "_reso".
   A mark by itself doesn't say which name it's about, so that row is refused. A mark in any other
   column, such as Notes, isn't seen.
@@ -253,13 +254,13 @@ one age within its range.
 | A key find is one that matters. | A find is listed, once, just when some date would change without it. It's listed with just those dates, and what each would become. Finds with the most dates come first, and then the oldest. | `key_finds.stet` |
 | A shortened figure still holds the true length. | Each end goes outward to the nearest figure with one decimal place, or two significant figures below 1, unless it's that short already. No possible length is ruled out, no range becomes exact, and no end goes to or from zero. Writing out the digits is only tested. | `ages.stet` |
 
-**Reading finds.** These go only by spelling, and by the marks of doubt that the page finds. So
+**Reading finds.** These go only by spelling, and by the hedges that the page finds. So
 "Theropod tooth" and "Allosaurus ex gr. fragilis" are still read as species. Check the rank in the
 paste dialog.
 
 | Rule | What's proved | Where |
 |-|-|-|
-| A doubtful find isn't filed as a species. | An identification with a mark of doubt gives a group, or is refused. Which group is only tested. A question mark is always found, and one word never gives a species. A mark in another identifying column isn't passed over in favor of a species. | `entries.stet`, `marks.stet`, `pasting.stet` |
+| A hedged find isn't filed as a species. | An identification with a hedge gives a group, or is refused. Which group is only tested. A question mark is always found, and one word never gives a species. A mark in another identifying column isn't passed over in favor of a species. | `entries.stet`, `marks.stet`, `pasting.stet` |
 | A plain name is taken as it's written. | A name with no mark gives the study's taxon of that name, or else a new one. It's refused only if it's blank, is like "Node 1", is a group's name that a species has been given, or is new and like "Tetrapoda [cf.]" or "Allosaurus sp1". | `entries.stet` |
 | A doubted group isn't dated. | An identification that's seen to be a doubted group, as "Tetrapoda (?)" is, is refused, whether it's pasted or edited. Doubt about a group in another column is only tested. | `entries.stet`, `pasting.stet` |
 | No find makes a group out of a species. | A pasted find is of a taxon that the study has, or of a new one with the rank that its name alone would give it. | `pasting.stet` |
@@ -288,7 +289,7 @@ The rest is only tested.
   both ends of the total match a search of every choice of true ages. Single gaps, and the sisters
   that each names, are compared with a slow model. Where a bar is drawn as certain is checked
   against worked examples.
-- **Finding the marks of doubt,** other than a question mark, and where the name before one ends.
+- **Finding the hedges,** other than a question mark, and where the name before one ends.
   The claims share that code with the page, so they wouldn't catch a slip in it. The same goes for
   tidying spaces, comparing names, reading a number or a stage, and recognizing a subgenus, an unnamed
   group or a doubted group. The forms of identification above are tried in ten layouts, and in lists

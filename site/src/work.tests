@@ -7,7 +7,7 @@ import ./test_helpers/browsing { choose_in_study_menu, open_study, paste_list }
 
 with test_tabs
 
-type Work = move | new_group | taxon_name | new_tree | tree_name | title | doubt | deletion
+type Work = move | new_group | taxon_name | new_tree | tree_name | title | setting_aside | deletion
 
 fn worked_on(work: Work) -> Study {
   var study = examples.tetrapods()
@@ -18,7 +18,7 @@ fn worked_on(work: Work) -> Study {
     :new_tree => study.add_tree(Tree { name: "Mine" })
     :tree_name => study.rename_tree("Mine")
     :title => study.retitle("Mine")
-    :doubt => study.set_aside("T-07", true)
+    :setting_aside => study.set_aside("T-07", true)
     :deletion => study.remove_find("T-08")
   }
 

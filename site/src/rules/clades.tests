@@ -21,7 +21,7 @@ test "a broad find doesn't date a species that has the group's name" {
 }
 
 test "a find that's set aside dates nothing" {
-  doubtful = Find { ..find("a", 200, 190), is_set_aside: true }
-  expect dated(pair, [doubtful, find("a", 100, 90)]).first == span(100, 90)
-  expect date(pair, Evidence([doubtful])) is none
+  aside = Find { ..find("a", 200, 190), is_set_aside: true }
+  expect dated(pair, [aside, find("a", 100, 90)]).first == span(100, 90)
+  expect date(pair, Evidence([aside])) is none
 }

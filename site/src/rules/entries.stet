@@ -119,7 +119,7 @@ pub fn age_in(cell: Str) -> Age? {
   read_age(number.replace(",", "."))
 }
 
-// With a mark of doubt, it's a group, and the doubt isn't about a group. With none, it's just the
+// With a hedge, it's a group, and no doubt is about a group. With none, it's just the
 // taxon that's named. Whatever the study's taxa are called, it's a species only if what's written
 // is a species' name.
 pub spec fn is_taxon_of(taxon: Taxon, written: Str, known: Known) -> Bool {
@@ -148,7 +148,7 @@ pub spec fn is_known_or_plain(taxon: Taxon, known: Known) -> Bool {
 pub fn identify(written: Str, known: Known) -> Taxon {
   claim if succeeds { is_taxon_of(result, written, known) }
 
-  // A name with no mark of doubt is read, unless it only stands in for one, is a group's name that
+  // A name with no hedge is read, unless it only stands in for one, is a group's name that
   // has been given to a species, or is new and like "Tetrapoda [cf.]" or "Allosaurus sp1".
   claim if certain_part(tidy_spaces(written)) returns part {
     if not part.is_hedged and not part.name.is_empty() and not is_placeholder(part.name) {

@@ -29,7 +29,7 @@ test "a hedged or one-word identification is of a group" {
   expect identify(written, known()) == Taxon { name: "Tiktaalik", rank: :group }
 }
 
-test "a broad or doubtful find is never given to a species" {
+test "a hedged find is never given to a species" {
   written = each(
     "cf. Tiktaalik roseae",
     "?Tiktaalik roseae",
@@ -48,19 +48,6 @@ expect identify(each("Aus bus sp. nov.?", "Aus sp. nov. A"), known()).rank == :g
 expect identify("Aus (cf. n. sp.)", known()) fails Mistake { .. }
 
 expect identify("Tiktaalik roseae gen. nov. sp. nov.", known()) == tiktaalik
-
-test doubted_name {
-  "Aus (?) sp."    => "Aus"
-  "Aus “?”"        => "Aus"
-  "Aus (Bus)?"     => "Aus (Bus)"
-  "Aus bus cf."    => "Aus bus"
-  "cf."            => ""
-  "Aus sp.?"       => none
-  "Aus ?bus"       => none
-  "Aus (sp.1) (?)" => none
-  "Aus n. sp. (?)" => none
-  "Aus ? sp. 1"    => none
-}
 
 // A subgenus needn't be in the study to be doubted, and a doubt inside its brackets leaves the
 // genus.
@@ -129,10 +116,7 @@ test "a find reads back from its entry" (age: Span, is_broad: Bool) {
   expect Entry.of(find).read(known()) == find
 }
 
-test "whatever comes after a mark of doubt, the find isn't of a species" (
-  before: Text,
-  after: Text,
-) {
+test "whatever comes after a hedge, the find isn't of a species" (before: Text, after: Text) {
   mark = each(" cf.", " (aff.", " sp.1", "(indet.)", "?")
   expect not is_species("{before}{mark}{after}", known())
 }

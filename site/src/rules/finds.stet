@@ -15,7 +15,7 @@ pub data Find {
   taxon: Taxon,
   age: Span,
   locality: Text = "",
-  // A doubtful find can be set aside. It stays in the study, but dates nothing.
+  // The curator can set a find aside. It stays in the study, but dates nothing.
   is_set_aside: Bool = false,
 }
 

@@ -22,7 +22,7 @@ const names = [
   ("Mya", "myaeformis"),
 ]
 
-const tentative_marks = ["cf.", "aff."]
+const doubt_marks = ["cf.", "aff."]
 const broad_marks = ["indet.", "sp.", "spp.", "gen. et sp. indet.", "incertae sedis"]
 
 const new_marks = [
@@ -52,12 +52,12 @@ fn broad(genus: Str) -> List<Written> {
   rests.map(rest => Written { genus, rest, meant: group_taxon(genus) })
 }
 
-fn tentative(genus: Str, epithet: Str) -> List<Written> {
-  rests = spellings(tentative_marks, epithet)
+fn with_doubt(genus: Str, epithet: Str) -> List<Written> {
+  rests = spellings(doubt_marks, epithet)
     + ["? {epithet}", "?{epithet}", "{epithet}?", "(?) {epithet}", "{epithet}(?)"]
-    + spellings(tentative_marks, "").map(mark => "{epithet} {mark}".trim())
+    + spellings(doubt_marks, "").map(mark => "{epithet} {mark}".trim())
     + ["?", "(?)", "( ? )", "sp. nov.?", "n. sp. (?)"].map(mark => "{epithet} {mark}")
-  genera = spellings(tentative_marks, genus) + ["?{genus}", "{genus}?", "{genus}(?)"]
+  genera = spellings(doubt_marks, genus) + ["?{genus}", "{genus}?", "{genus}(?)"]
   rests.map(rest => Written { genus, rest, meant: group_taxon(genus) })
     + genera.map(doubted => Written { genus: doubted, rest: epithet, meant: none })
 }
@@ -67,7 +67,7 @@ fn broad_after_species(genus: Str, epithet: Str) -> List<Written> {
   spellings(broad_marks, "").map(mark => Written { genus, rest: "{epithet} {mark}", meant: none })
 }
 
-// Saying that a name is new neither adds doubt nor takes it away.
+// Saying that a name is new neither adds a hedge nor takes one away.
 fn called_new(forms: [Written], marks: [Text]) -> List<Written> {
   forms.flat_map(it => marks.map(mark => Written { ..it, rest: "{it.rest} {mark}".trim() }))
 }
@@ -75,7 +75,7 @@ fn called_new(forms: [Written], marks: [Text]) -> List<Written> {
 fn forms(genus: Str, epithet: Str) -> List<Written> {
   usual = firm(genus, epithet)
     + broad(genus)
-    + tentative(genus, epithet)
+    + with_doubt(genus, epithet)
     + broad_after_species(genus, epithet)
   bare = firm(genus, epithet) + [Written { genus, rest: "", meant: group_taxon(genus) }]
   usual + called_new(usual, ["sp. nov."]) + called_new(bare, spellings(new_marks, ""))
@@ -129,7 +129,7 @@ test "with a blank genus, only a species' whole name is read" {
   expect misread == []
 }
 
-test "a find that's marked as doubtful or broad in any column never dates a species" {
+test "a find with a hedge in any column never dates a species" {
   headings = [
     "Identified as", "Identification", "accepted_name", "identified_name", "Taxon", "Name",
   ]
@@ -138,7 +138,7 @@ test "a find that's marked as doubtful or broad in any column never dates a spec
   second = seconds[each(0..seconds.size)]
   sure = firm("Aus", "bus")[0]
   var lists = List<Text>()
-  for marked in broad("Aus").filter(it => not it.rest.is_empty()) + tentative("Aus", "bus") {
+  for marked in broad("Aus").filter(it => not it.rest.is_empty()) + with_doubt("Aus", "bus") {
     for (one, other) in [(marked, sure), (sure, marked)] {
       cells = if second == "Genus,Species" { "{other.genus},{other.rest}" } else { other.whole() }
       lists.push("{first},{second},Oldest,Youngest\n{one.whole()},{cells},9,8")
@@ -166,17 +166,17 @@ const identifying_columns = [
   ("species reso", "n. sp.", "?"),
 ]
 
-test "under any headings, however they're spaced, doubt in one column is enough" (
+test "under any headings, however they're spaced, a hedge in one column is enough" (
   picks: List<(u8, u8)>,
-  doubted: u8,
+  hedged: u8,
 ) {
   spaces = [" ", "_", "  ", "\u{a0}", "\u{2009}"]
   var headings = List<Text>(), sure = List<Text>(), marked = List<Text>()
   for at, (pick, spacing) in picks {
-    (heading, firm_cell, doubtful_cell) = identifying_columns[pick % identifying_columns.size]
+    (heading, firm_cell, hedged_cell) = identifying_columns[pick % identifying_columns.size]
     headings.push("{heading} ".replace(" ", spaces[spacing % spaces.size]))
     sure.push(firm_cell)
-    marked.push(if at == doubted % picks.size { doubtful_cell } else { firm_cell })
+    marked.push(if at == hedged % picks.size { hedged_cell } else { firm_cell })
   }
 
   header = "{headings.join(",")},Oldest,Youngest,Taxon"
@@ -187,8 +187,8 @@ test "under any headings, however they're spaced, doubt in one column is enough"
     or is_read_as(list, empty_study, none)
 }
 
-test "an accepted name replaces one that's out of date, but not one that's tentative" {
-  rows = tentative("Aus", "bus").map(it => (it.whole(), "Cus", it.meant))
+test "an accepted name replaces one that's out of date, but not one that has a doubt" {
+  rows = with_doubt("Aus", "bus").map(it => (it.whole(), "Cus", it.meant))
     + broad("Aus").map(it => (it.whole(), "Cus", some(group_taxon("Cus"))))
     + [
       "",

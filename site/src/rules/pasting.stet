@@ -6,7 +6,7 @@ import ./entries {
   time_in, whole_name,
 }
 import ./finds { Find }
-import ./marks { casts_doubt_on, doubted_name, has_hedge, is_tentative, plain_words }
+import ./marks { casts_doubt_on, doubted_name, has_doubt, has_hedge, plain_words }
 import ./rows { Row, rows_in }
 import ./spacing { tidy_spaces }
 import ./studies { Study }
@@ -137,7 +137,7 @@ type Layout = by_position | under(Columns) | under_unknown_header
 data Columns {
   label: Int?,
   name: NameColumn,
-  // The other columns that identify a find. They're read only for the doubt that they may have.
+  // The other columns that identify a find. They're read only for the hedges that they may have.
   other_names: List<NameColumn>,
   // The name that a find was first given, which an accepted name brings up to date.
   identified_name: Int?,
@@ -219,7 +219,7 @@ fn columns_named(names: [Text]) -> Columns? {
   Columns {
     label: label_column(names),
     name: try identifying.first(),
-    other_names: identifying[1..] + doubting_columns(names),
+    other_names: identifying[1..] + hedging_columns(names),
     identified_name: column(names, ["identified name"]),
     oldest: try column(names, oldest_headings),
     youngest: try column(names, youngest_headings),
@@ -263,9 +263,9 @@ fn name_columns(names: [Text]) -> List<NameColumn> {
     + [:split(genus, species)]
 }
 
-// The columns that can only add doubt: one that repeats a heading, and one that's kept for marks.
+// The columns that can only add a hedge: one that repeats a heading, and one that's kept for marks.
 // The Paleobiology Database's are called "species_reso" and so on.
-fn doubting_columns(names: [Text]) -> List<NameColumn> {
+fn hedging_columns(names: [Text]) -> List<NameColumn> {
   var columns = List<NameColumn>()
   for at, name in names {
     if name_headings.has(name) and names[..at].has(name) { columns.push(:whole(at)) }
@@ -303,13 +303,13 @@ fn Columns.entry(self, row: [Text], known: Known) -> Entry {
 }
 
 fn Columns.identification(self, row: [Text], known: Known) -> Text {
-  // No column hides another's doubt. If any has a mark, so has what's read, or it isn't a species.
+  // No column hides another's hedge. If any has one, so has what's read, or it isn't a species.
   claim if succeeds and (any it in [@name] + @other_names { has_hedge(it.text(row)) }) {
     has_hedge(result) or not is_species(result, known)
   }
 
   identified = tidy_spaces(cell(row, @identified_name))
-  if is_tentative(identified) { return identified }
+  if has_doubt(identified) { return identified }
 
   name = @name.text(row)
   if @name.lacks_genus(row) and not is_species(name, known) {
@@ -331,15 +331,15 @@ fn Columns.check_group(self, identification: Str, row: [Text], known: Known) {
   for other in [@name] + @other_names {
     text = other.text(row)
 
-    // A mark by itself may be about the group, unless the identification shows where it goes. In a
+    // A doubt by itself may be about the group, unless the identification shows where it goes. In a
     // column of names, it only says that one isn't known.
-    is_loose_mark =
-      other is :qualifier(_) and doubted_name(text) == "" and not is_tentative(identification)
-    if is_loose_mark or casts_doubt_on(text, taxon.name) { fail doubtful(text) }
+    is_bare_doubt =
+      other is :qualifier(_) and doubted_name(text) == "" and not has_doubt(identification)
+    if is_bare_doubt or casts_doubt_on(text, taxon.name) { fail doubtful(text) }
   }
 }
 
-// Here a mark of a new name isn't doubt, wherever it stands.
+// Here a mark of a new name isn't a hedge, wherever it stands.
 fn is_only_a_group(identified: Str, known: Known) -> Bool {
   plain = plain_words(identified).join(" ")
   if plain.is_empty() or (is_species(plain, known) and not is_subgenus(identified)) { return false }

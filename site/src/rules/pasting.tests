@@ -91,7 +91,7 @@ test "whatever is pasted, the study stays sound" (cells: List<u8>, stray: Text) 
   expect study_of(cells.map(at => "{pieces[at % pieces.size]}").join("")).is_sound()
 }
 
-test "a mark of doubt counts in brackets, and with no space after it" {
+test "a hedge counts in brackets, and with no space after it" {
   text = """
     B1, Theropoda (indet.), 160, 150
     B2, Allosaurus sp.1, 155, 150
@@ -489,7 +489,7 @@ test "an informal species takes finds once it has come in with its tree" {
   expect gap_of(study, "Taxon B") == "3–6"
 }
 
-test "a column's doubt is still read beside a name that could make no species" {
+test "a column's hedge is still read beside a name that could make no species" {
   expect described("Taxon,Name,Max,Min\nAllosaurus sp1,Allosaurus sp.,9,8")
     == ["Find 1|Allosaurus indet.|9–8|"]
 }

@@ -83,9 +83,9 @@ test "each gap is no wider than it need be, and names the sisters that set its e
 test "the total without a find is the one that setting it aside gives" (seed: u32) {
   drawn = sample(seed)
   pieces = Tree { name: "Drawn", tops: drawn.tree.members }
-  for doubted in drawn.finds {
-    finds = drawn.finds.map(it => Find { ..it, is_set_aside: it == doubted })
-    expect missing_without(pieces, drawn.finds, doubted.label)
+  for aside in drawn.finds {
+    finds = drawn.finds.map(it => Find { ..it, is_set_aside: it == aside })
+    expect missing_without(pieces, drawn.finds, aside.label)
       == survey(pieces, Evidence(finds)).total
   }
 }
