@@ -3,8 +3,9 @@
 import scan
 import unicode
 import ./branches { Branch, is_placeholder, max_levels, placeholder, tidied }
-import ./entries { Known, Mistake, group_named, taxon_named }
 import ./finds { Taxon }
+import ./identifications { Known, group_named, taxon_named }
+import ./mistakes { Mistake }
 import ./spacing { tidy_spaces }
 
 const punctuation = ascii_set("(),:;[]'")

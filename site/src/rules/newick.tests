@@ -1,4 +1,4 @@
-import ../test_helpers/samples { group, sample, species, species_taxon }
+import ../test_helpers/samples { group, knowing, sample, species, species_taxon }
 import ./branches { Tree, taxa_in }
 
 fn read(text: Str) -> List<Branch> { read_newick(text, Map()) }
@@ -21,13 +21,13 @@ expect problem("(A,(B,a));") == "a is in the tree twice."
 expect problem("(".repeat(5000)) == "A tree can be at most 100 levels deep."
 
 test "a species can't be given members" {
-  known = Map.of([species_taxon("Aus bus")], taxon => (unicode.name_key(taxon.name), taxon))
+  known = knowing([species_taxon("Aus bus")])
   expect read_newick("(B,C)Aus_bus;", known) fails Mistake { .. }
 }
 
 test "a tree reads back as it was written" (seed: u32) {
   tops: List<Branch> = [sample(seed).tree, species("O'Hara_s (1) sp:"), group("Empty", [])]
-  known = Map.of(taxa_in(tops), taxon => (unicode.name_key(taxon.name), taxon))
+  known = knowing(taxa_in(tops))
   expect read_newick(write_newick(tops), known) == tops
 }
 

@@ -1,16 +1,17 @@
 // Reads a list of finds that's pasted from a spreadsheet or a CSV file.
 import csv
 import unicode
-import ./entries {
-  Entry, Known, Mistake, age_in, doubtful, identify, is_known_or_plain, is_species, is_subgenus,
-  time_in, whole_name,
-}
+import ./entries { Entry }
 import ./finds { Find }
+import ./identifications {
+  Known, doubtful, identify, is_known_or_plain, is_species, is_subgenus, whole_name,
+}
 import ./marks { casts_doubt_on, doubted_name, has_doubt, has_hedge, plain_words }
+import ./mistakes { Mistake }
 import ./rows { Row, rows_in }
 import ./spacing { tidy_spaces }
 import ./studies { Study }
-import ./timescale { span_named }
+import ./times { age_in, names_a_time, time_in }
 
 const name_headings: List<Text> = [
   "identified as", "identification", "accepted name", "taxon", "species", "name", "identified name",
@@ -194,8 +195,6 @@ fn entry_by_position(row: [Text]) -> Entry {
     locality: locality_from(row, first + 3),
   }
 }
-
-fn names_a_time(cell: Str) -> Bool { span_named(tidy_spaces(cell)) is not none }
 
 // A locality at the end of a row may have commas. If it starts with a number, one of the commas was
 // an age's, as in "372,2".

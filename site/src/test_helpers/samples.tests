@@ -1,9 +1,11 @@
 // Short ways to write finds and trees in tests, and a generator of small, crowded ones.
 import random
+import unicode
 import ../rules/ages { Age, Span }
 import ../rules/branches { Branch }
 import ../rules/clades { Clade, date }
 import ../rules/finds { Evidence, Find, Taxon }
+import ../rules/identifications { Known }
 import ../rules/newick { read_newick }
 
 pub fn span(oldest: Age, youngest: Age) -> Span { Span { oldest, youngest } }
@@ -11,6 +13,11 @@ pub fn span(oldest: Age, youngest: Age) -> Span { Span { oldest, youngest } }
 pub fn species_taxon(name: Str) -> Taxon { Taxon { name, rank: :species } }
 
 pub fn group_taxon(name: Str) -> Taxon { Taxon { name, rank: :group } }
+
+// What's known in a study that has these taxa.
+pub fn knowing(taxa: [Taxon]) -> Known {
+  Map.of(taxa, taxon => (unicode.name_key(taxon.name), taxon))
+}
 
 pub fn species(name: Str) -> Branch { Branch { taxon: species_taxon(name) } }
 
