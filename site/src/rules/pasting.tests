@@ -1,23 +1,10 @@
 import random
-import ../test_helpers/descriptions { in_full }
+import ../test_helpers/descriptions {
+  first_appearance, outcomes_of, refused_as_doubtful, refused_as_malformed,
+}
 import ../test_helpers/sample_studies { after_pasting, study_of }
-import ./finds { Evidence }
 import ./studies { empty_study }
-import ./surveys { survey }
 import ./timescale { epochs, periods, stages }
-
-fn described(text: Str, study: Study = empty_study) -> List<Text> {
-  read_pasted(text, study).lines.map(line => match line.outcome {
-    :added(it) => "{it.label}|{it.taxon.identification()}|{it.age.text()}|{it.locality}"
-    :replacing(it, _) => "corrected {it.label}"
-    :unchanged(_) => "unchanged"
-    :refused(why) => "{line.number}: {why}"
-  })
-}
-
-fn first_appearance(study: Study, name: Str) -> Text? {
-  survey(study.tree(), Evidence(study.finds)).readings.get(name)?.first.text()
-}
 
 test "a row can be separated by commas, tabs or semicolons, with or without a header" {
   text = each(
@@ -28,16 +15,16 @@ test "a row can be separated by commas, tabs or semicolons, with or without a he
     "Site\tYoungest (Ma)\tOldest (Ma)\tSpecies\tSpecimen\nQuarry, north\t90\t100.5\tAus bus\tM 1",
     "occurrence_no,accepted_name,max_ma,min_ma,formation\nM 1,Aus bus,100.5,90,\"Quarry, north\"",
   )
-  expect described(text) == ["M 1|Aus bus|100.5–90|Quarry, north"]
+  expect outcomes_of(text) == ["M 1|Aus bus|100.5–90|Quarry, north"]
 }
 
 test "a line with no label gets one that's free" {
   text = "Aus bus, 100, 90, Quarry\nFind 1, Aus sp., 80, 70"
-  expect described(text) == ["Find 2|Aus bus|100–90|Quarry", "Find 1|Aus indet.|80–70|"]
+  expect outcomes_of(text) == ["Find 2|Aus bus|100–90|Quarry", "Find 1|Aus indet.|80–70|"]
 }
 
 test "each bad line is named, and the good ones are still read" {
-  expect described("A, Aus bus, 90, 100\n\nB, Aus bus, 9, 8\nb, Aus bus, 7, 6\nAus bus") == [
+  expect outcomes_of("A, Aus bus, 90, 100\n\nB, Aus bus, 9, 8\nb, Aus bus, 7, 6\nAus bus") == [
     "1: The oldest age, 90 Ma, is younger than the youngest, 100 Ma.",
     "B|Aus bus|9–8|",
     "4: An earlier line has the label “b” too.",
@@ -46,14 +33,14 @@ test "each bad line is named, and the good ones are still read" {
 }
 
 test "stages that are the wrong way round don't give an exact age" {
-  expect described("A8, Aus bus, Famennian, Frasnian\nA9, Aus bus, Frasnian, Famennian") == [
+  expect outcomes_of("A8, Aus bus, Famennian, Frasnian\nA9, Aus bus, Frasnian, Famennian") == [
     "1: “Famennian” to “Frasnian” leaves no range of ages. Put the older one first.",
     "A9|Aus bus|382.7–358.9|",
   ]
 }
 
 test "a decimal comma among commas isn't taken for the next age" {
-  expect described("Aus bus, 372,2, 359")
+  expect outcomes_of("Aus bus, 372,2, 359")
     == ["1: There are more than two ages. Write decimals with a point."]
 }
 
@@ -61,8 +48,8 @@ test "pasting a list again adds nothing" {
   text = "A, Aus bus, 9, 8\nCus dus, 5, 4\nCus dus, 5, 4"
   study = study_of(text)
   expect study.finds.size == 3
-  expect described(text, study: study) == ["unchanged", "unchanged", "unchanged"]
-  expect described("a, Aus bus, 9, 7\nCus dus, 5, 3", study: study)
+  expect outcomes_of(text, study: study) == ["unchanged", "unchanged", "unchanged"]
+  expect outcomes_of("a, Aus bus, 9, 7\nCus dus, 5, 3", study: study)
     == ["corrected a", "Find 3|Cus dus|5–3|"]
 }
 
@@ -91,37 +78,6 @@ test "whatever is pasted, the study stays sound" (cells: List<u8>, stray: Text) 
   expect study_of(cells.map(at => "{pieces[at % pieces.size]}").join("")).is_sound()
 }
 
-test "a hedge counts in brackets, and with no space after it" {
-  text = """
-    B1, Theropoda (indet.), 160, 150
-    B2, Allosaurus sp.1, 155, 150
-    B3, Allosaurus cf.fragilis, 155, 150
-    B4, Mammuthus affinis, 2, 1
-    """
-  expect described(text) == [
-    "B1|Theropoda indet.|160–150|",
-    "B2|Allosaurus indet.|155–150|",
-    "B3|Allosaurus indet.|155–150|",
-    "B4|Mammuthus affinis|2–1|",
-  ]
-}
-
-test "a new species is a species, with or without the mark that says it's new" {
-  text = """
-    N1, Tiktaalik roseae gen. et sp. nov., 379, 375
-    N2, Tiktaalik roseae, 378, 376
-    N3, Tiktaalik roseae n. sp., 377, 376
-    N4, Tiktaalik n. sp., 383, 380
-    """
-  expect described(text) == [
-    "N1|Tiktaalik roseae|379–375|",
-    "N2|Tiktaalik roseae|378–376|",
-    "N3|Tiktaalik roseae|377–376|",
-    "N4|Tiktaalik indet.|383–380|",
-  ]
-  expect first_appearance(study_of(text), "Tiktaalik roseae") == "379–376"
-}
-
 test "a genus and a species in separate columns are one identification" {
   text = """
     Specimen,Genus,Species,Oldest,Youngest
@@ -133,7 +89,7 @@ test "a genus and a species in separate columns are one identification" {
     S6,Velociraptor,Velociraptor osmolskae,75,71
     S7,,mongoliensis,75,71
     """
-  expect described(text) == [
+  expect outcomes_of(text) == [
     "S1|Velociraptor mongoliensis|75–71|",
     "S2|Psittacosaurus mongoliensis|125–100|",
     "S3|Protoceratops indet.|75–71|",
@@ -144,7 +100,7 @@ test "a genus and a species in separate columns are one identification" {
   ]
 }
 
-expect described("Specimen,Species,Oldest,Youngest\nS8,Velociraptor mongoliensis,75,71")
+expect outcomes_of("Specimen,Species,Oldest,Youngest\nS8,Velociraptor mongoliensis,75,71")
   == ["S8|Velociraptor mongoliensis|75–71|"]
 
 test "an accepted name is used, unless the find was identified with doubt" {
@@ -156,51 +112,12 @@ test "an accepted name is used, unless the find was identified with doubt" {
     4,Allosaurus n. sp. europaeus,Allosaurus europaeus,Allosaurus,152,148
     """
   expect first_appearance(study_of(text), "Allosaurus fragilis") == "155–150"
-  expect described(text) == [
+  expect outcomes_of(text) == [
     "1|Allosaurus indet.|161–157|",
     "2|Allosaurus fragilis|155–150|",
     "4: “cf. Allosaurus fragilis” is doubtful. Name a wider group that it surely belongs to.",
     "4|Allosaurus europaeus|152–148|",
   ]
-}
-
-test "a doubtful find doesn't date its species, whichever is pasted first" {
-  (doubtful, sure) = ("A1, Allosaurus fragilis (?), 160, 158", "A2, Allosaurus fragilis, 155, 150")
-  study = study_of(each("{doubtful}\n{sure}", "{sure}\n{doubtful}"))
-  expect Set.of(study.finds.map(it => "{it.label} {it.taxon.identification()}"))
-    == Set.of(["A1 Allosaurus indet.", "A2 Allosaurus fragilis"])
-  expect first_appearance(study, "Allosaurus fragilis") == "155–150"
-  expect first_appearance(study, "Allosaurus") == "160–158"
-}
-
-test "a group whose name could be a species' takes finds only once it's in the study" {
-  text = "C1, Crown birds indet., 67, 66\nC2, Crown birds cf. Vegavis, 69, 68"
-  why = "“Crown birds” could be a species’ name. If it is, write “Crown sp.” If it’s a group’s, add it with New group first."
-  expect described(text) == ["1: {why}", "2: {why}"]
-
-  var study = empty_study
-  _ = study.add_group("Crown birds")
-  expect described(text, study: study)
-    == ["C1|Crown birds indet.|67–66|", "C2|Crown birds indet.|69–68|"]
-}
-
-test "a subgenus is a group, with or without a mark" {
-  text = "Aus (Bus), 9, 8\nAus (Bus) sp., 7, 6\nAus (Bus) cus, 5, 4"
-  expect described(text)
-    == ["Find 1|Aus (Bus) indet.|9–8|", "Find 2|Aus (Bus) indet.|7–6|", "Find 3|Aus (Bus) cus|5–4|"]
-  expect described("identified_name,accepted_name,max_ma,min_ma\nAus (Bus),Aus bus,9,8")
-    == ["Find 1|Aus (Bus) indet.|9–8|"]
-}
-
-expect described("Aus n. sp. bus, 9, 8") == ["Find 1|Aus indet.|9–8|"]
-
-test "a find of a genus doesn't date a species whose name has been cut to that genus" {
-  var study = study_of("A1, Tiktaalik roseae, 379, 375")
-  _ = study.rename_taxon("Tiktaalik roseae", "Tiktaalik")
-  text = each("Tiktaalik, 390, 385", "Genus,Species,Oldest,Youngest\nTiktaalik,,390,385")
-  expect described(text, study: study)[0].ends_with("Give that species its full name first.")
-  study = after_pasting(text, study)
-  expect first_appearance(study, "Tiktaalik") == "379–375"
 }
 
 test "a doubtful find doesn't date a species, whichever column has the doubt" {
@@ -213,7 +130,7 @@ test "a doubtful find doesn't date a species, whichever column has the doubt" {
   expect first_appearance(study_of(text), "Aus bus") is none
 }
 
-expect described("Genus\u{a0},Species,Oldest,Youngest\nAus,bus,9,8") == ["Find 1|Aus bus|9–8|"]
+expect outcomes_of("Genus\u{a0},Species,Oldest,Youngest\nAus,bus,9,8") == ["Find 1|Aus bus|9–8|"]
 
 test "rows aren't read by position under a header that isn't understood" {
   text = each(
@@ -244,7 +161,7 @@ test "under a header in any order, a row is read as it says, or else refused" (s
 }
 
 test "a find that has a rank and no ages isn't taken for a header" {
-  expect described("Find,Taxon,Rank,Oldest,Youngest\nA,Aus bus,species,,\nB,Aus bus,species,9,8")
+  expect outcomes_of("Find,Taxon,Rank,Oldest,Youngest\nA,Aus bus,species,,\nB,Aus bus,species,9,8")
     == ["2: The oldest age is missing.", "B|Aus bus|9–8|"]
 }
 
@@ -257,7 +174,7 @@ test "a decimal comma among commas isn't taken for the next age, with a header o
   expect study_of(text).finds == []
 }
 
-expect described("Taxon,Oldest,Youngest,Locality\nAus bus,9,8,Ellesmere Island, Nunavut")
+expect outcomes_of("Taxon,Oldest,Youngest,Locality\nAus bus,9,8,Ellesmere Island, Nunavut")
   == ["Find 1|Aus bus|9–8|Ellesmere Island, Nunavut"]
 
 test "a row is read whole, or else refused, wherever it has a comma" {
@@ -278,7 +195,7 @@ test "a row is read whole, or else refused, wherever it has a comma" {
 }
 
 test "a ditto mark doesn't make the next line a part of a locality" {
-  expect described("A, Aus bus, 9, 8, Cliff\nB, Aus bus, 7, 6, \"\nC, Aus bus, 99, 88, \"") == [
+  expect outcomes_of("A, Aus bus, 9, 8, Cliff\nB, Aus bus, 7, 6, \"\nC, Aus bus, 99, 88, \"") == [
     "A|Aus bus|9–8|Cliff",
     "2: A quote mark makes one cell of this line and the next. Take it out, or write out what it stands for.",
   ]
@@ -305,11 +222,11 @@ test "wherever quote marks fall, each line is read or the curator is told" (
 
 expect study_of("A,Aus bus,9,8,\"\n\",Aus bus,99,88,Cliff").finds == []
 
-expect described("A\tAus bus\t9\t8\t\"Bed 3,\nnorth face\"\nB\tAus bus\t7\t6")
+expect outcomes_of("A\tAus bus\t9\t8\t\"Bed 3,\nnorth face\"\nB\tAus bus\t7\t6")
   == ["A|Aus bus|9–8|Bed 3, north face", "B|Aus bus|7–6|"]
 
 test "a locality's own punctuation isn't taken for what parts the cells" {
-  expect described("Aus bus\t9\t8\tQuarry, Town, County, State, Country")
+  expect outcomes_of("Aus bus\t9\t8\tQuarry, Town, County, State, Country")
     == ["Find 1|Aus bus|9–8|Quarry, Town, County, State, Country"]
   text = "A, Aus bus, 9, 8\nB, Aus bus, 9, 8, Quarry; north\nC, Aus bus, 9, 8, Cliff, east; top"
   expect study_of(text).finds.size == 3
@@ -370,44 +287,6 @@ test "each line that's read has a find of its own in the study, and a second pas
   expect finds_in(read_pasted(list_of(rows), study)) == []
 }
 
-fn gap_of(study: Study, name: Str) -> Text? {
-  in_full(try survey(study.tree(), Evidence(study.finds)).readings.get(name)?.ghost?.length())
-}
-
-fn refused_as_doubtful(name: Str, line: Int = 1) -> Text {
-  "{line}: “{name}” is doubtful. Name a wider group that it surely belongs to."
-}
-
-test "a doubtful find doesn't date the group that it doubts" {
-  var study = study_of("", tree: "(Tiktaalik_roseae,Tetrapoda);")
-  text = """
-    T1, Tiktaalik roseae, 379, 375
-    T2, Tetrapoda indet., 365, 361
-    T3, Tetrapoda (?), 391, 389
-    """
-  expect described(text, study: study)[2] == refused_as_doubtful("Tetrapoda (?)", line: 3)
-  study = after_pasting(text, study)
-  expect first_appearance(study, "Tetrapoda") == "365–361"
-  expect gap_of(study, "Tetrapoda") == "10–18" and gap_of(study, "Tiktaalik roseae") == "0"
-}
-
-test "a group's name with only doubt after it is refused" {
-  name = each("Tetrapoda ?", "Tetrapoda cf.", "Tetrapoda (?) indet.", "Ostrea (Lopha) (?)")
-  expect described("A, {name}, 9, 8") == [refused_as_doubtful(name)]
-}
-
-test "doubt about a species still gives its genus" {
-  name = each("Allosaurus ? fragilis", "Allosaurus fragilis (?)", "Allosaurus sp.?")
-  expect described("A, {name}, 9, 8") == ["A|Allosaurus indet.|9–8|"]
-}
-
-test "a group with a name like a species' takes only the finds that are sure of it" {
-  study = study_of("", tree: "(Homo_sapiens_idaltu,Homo_sapiens_sapiens)Homo_sapiens;")
-  name = each("Homo sapiens (?)", "Homo sapiens?")
-  expect described("A, {name}, 9, 8\nB, Homo sapiens, 9, 8", study: study)
-    == [refused_as_doubtful(name), "B|Homo sapiens indet.|9–8|"]
-}
-
 test "a Species cell of just a question mark doesn't doubt the genus" {
   text = """
     Specimen,Genus,Species,Oldest,Youngest
@@ -416,7 +295,7 @@ test "a Species cell of just a question mark doesn't doubt the genus" {
     C,Allosaurus,cf.,9,8
     D,Allosaurus (?),?,9,8
     """
-  expect described(text) == [
+  expect outcomes_of(text) == [
     "A|Allosaurus indet.|9–8|",
     "B|Allosaurus indet.|9–8|",
     refused_as_doubtful("Allosaurus cf.", line: 4),
@@ -432,7 +311,7 @@ test "a doubtful find doesn't date a group, whichever column has the doubt" {
     ("Taxon,Genus,Max,Min\nOstrea (Lopha),Ostrea?", "Ostrea?"),
     ("Taxon,Qualifier,Max,Min\nTetrapoda,?", "?"),
   )
-  expect described("{columns},9,8") == [refused_as_doubtful(doubt, line: 2)]
+  expect outcomes_of("{columns},9,8") == [refused_as_doubtful(doubt, line: 2)]
 }
 
 test "a group keeps a find whose other columns only doubt something narrower" {
@@ -445,52 +324,19 @@ test "a group keeps a find whose other columns only doubt something narrower" {
     "Taxon,Qualifier,Max,Min\nAus,sp.?",
     "Taxon,Qualifier,Max,Min\nAus cf. bus,cf.",
   )
-  expect described("{columns},9,8") == ["Find 1|Aus indet.|9–8|"]
+  expect outcomes_of("{columns},9,8") == ["Find 1|Aus indet.|9–8|"]
 }
 
-fn refused_as_malformed(name: Str, line: Int = 1) -> Text {
-  "{line}: “{name}” isn’t written as a species’ name. Write a species as “Allosaurus fragilis”, and a broader find as “Allosaurus sp.”"
-}
-
-test "a broad find doesn't become a species that doesn't exist" {
-  name = each(
-    "Theropoda [indet.]",
-    "Allosaurus sp1",
-    "Allosaurus Marsh 1877",
-    "Allosaurus [cf.] fragilis",
-    "Taxon A",
-  )
-  expect described("A, {name}, 9, 8") == [refused_as_malformed(name)]
-}
-
-expect described("A2, Aus Marsh, 1877, Kimmeridgian, Tithonian") == ["1: {third_stage}"]
-expect described("A2, Aus Marsh, 1877, Kimmeridgian") == [refused_as_malformed("Aus Marsh")]
+expect outcomes_of("A2, Aus Marsh, 1877, Kimmeridgian, Tithonian") == ["1: {third_stage}"]
 
 test "a Species cell that stands for a blank doesn't make a species" {
   species = each("NA", "-")
-  expect described("Specimen,Genus,Species,Oldest,Youngest\nA,Allosaurus,{species},9,8")
+  expect outcomes_of("Specimen,Genus,Species,Oldest,Youngest\nA,Allosaurus,{species},9,8")
     == [refused_as_malformed("Allosaurus {species}", line: 2)]
 }
 
-test "a species may have a subgenus, accents, hyphens, a third word or no small letter" {
-  name = each(
-    "Ostrea (Lopha) marshii",
-    "Ichthyostega stensiöi",
-    "Pecten sancti-ludovici",
-    "Homo sapiens idaltu",
-    "TYRANNOSAURUS REX",
-  )
-  expect described("A, {name}, 9, 8") == ["A|{name}|9–8|"]
-}
-
-test "an informal species takes finds once it has come in with its tree" {
-  study = study_of("X1, Taxon A, 10, 9\nX2, Taxon B, 6, 4", tree: "(Taxon_A,Taxon_B);")
-  expect study.finds.map(it => it.taxon.rank) == [:species, :species]
-  expect gap_of(study, "Taxon B") == "3–6"
-}
-
 test "a column's hedge is still read beside a name that could make no species" {
-  expect described("Taxon,Name,Max,Min\nAllosaurus sp1,Allosaurus sp.,9,8")
+  expect outcomes_of("Taxon,Name,Max,Min\nAllosaurus sp1,Allosaurus sp.,9,8")
     == ["Find 1|Allosaurus indet.|9–8|"]
 }
 
@@ -513,7 +359,7 @@ test "with no header, a third stage isn't taken for the locality" {
     Specimen,Taxon,Oldest,Youngest,Locality
     A5,Aus one,Gorstian,Ludfordian,Ludlow
     """
-  expect described(text) == [
+  expect outcomes_of(text) == [
     "1: {third_stage}",
     "2: {third_stage}",
     "A3|Aus one|425–423|Ludlow",
@@ -531,7 +377,7 @@ test "a range that's written in names is never cut short at a cell that might be
   label = each("", "A1,")
   written = each(copy third.name, " {third.name.upper_ascii().replace(" ", "\u{a0}")} ")
   row = "{label}Aus one,{each("Hadean", "4600")},{second.name},{written}{each("", ",Cliff")}"
-  expect described(row) == ["1: {third_stage}"]
+  expect outcomes_of(row) == ["1: {third_stage}"]
 
   // A header says which cells are the ages.
   header = "{if label.is_empty() { "" } else { "Find," }}Taxon,Oldest,Youngest,Locality"
