@@ -1,5 +1,4 @@
 // Reads a list of finds that's pasted from a spreadsheet or a CSV file.
-import csv
 import unicode
 import ./entries { Entry }
 import ./finds { Find }
@@ -9,6 +8,7 @@ import ./identifications {
 import ./marks { casts_doubt_on, doubted_name, has_doubt, has_hedge, plain_words }
 import ./mistakes { Mistake }
 import ./rows { Row, rows_in }
+import ./separators { separator_of }
 import ./spacing { tidy_spaces }
 import ./studies { Study }
 import ./times { age_in, names_a_time, time_in }
@@ -81,55 +81,32 @@ pub fn read_pasted(text: Str, study: Study) -> Pasted {
 
   var intake = Intake(study), layout = Layout.by_position, lines = List<Line>()
   var has_header_without_labels = false
-  separator = separator_of(text)
   spec known = intake.known
   spec held = intake.held
-  for row in rows_in(text, separator) {
+  for row in rows_in(text, separator_of(text)) {
     invariant every line in lines { line.outcome.is_unlabeled() or line.outcome.fits(held) }
     invariant every _, taxon in intake.known { is_known_or_plain(taxon, known) }
 
-    Row { number, line_count, .. } = row
-    cells = row.cells else {
-      why = "Nothing from here on can be read, because a quote isn’t closed on its line."
-      lines.push(Line { number, line_count, outcome: :refused(why) })
-      break
-    }
-
-    if cells.all(cell => cell.is_blank()) { continue }
-    names = cells.map(heading_in)
+    if row.is_blank() { continue }
+    names = row.cells.map(heading_in)
+    var rest = copy row
     if columns_named(names) is some(columns) {
       if columns.label is none { has_header_without_labels = true }
       layout = :under(columns)
-
-      // The header is still of use, but the lines that it took in aren't.
-      if holds_a_row(cells, separator) {
-        outcome = Outcome.refused(lines_run_together().message)
-        lines.push(Line { number, line_count: line_count - 1, outcome })
-      }
-
-      continue
+      rest = row.lines_taken_in() else continue
+    } else if is_like_a_header(names, layout) {
+      layout = :under_unknown_header
     }
 
-    if is_like_a_header(names, layout) { layout = :under_unknown_header }
-
-    outcome = intake.admit(entry_in(cells, separator, layout, intake.known)) catch e {
+    outcome = intake.admit(entry_in(rest, layout, intake.known)) catch e {
       Outcome.refused(e.message)
     }
 
-    lines.push(Line { number, line_count, outcome })
+    lines.push(Line { number: rest.number, line_count: rest.line_count, outcome })
   }
 
   intake.label_the_rest(edit lines)
   Pasted { lines, has_header_without_labels }
-}
-
-// The library's guess goes by a header, and a list may have none. So it gives way to a separator
-// that parts the ages in more of the first lines that have any words.
-fn separator_of(text: Str) -> csv.Separator {
-  lines = text.replace("\r", "\n").lines().filter(line => line.chars.any(unicode.is_letter))
-  sample = lines[..min(lines.size, 20)].map(line => line.replace("\"", ""))
-  choices: List<csv.Separator> = [csv.guess_separator(text), '\t', ',', ';']
-  choices.max_by(it => sample.count(line => has_two_ages(line, it))) else panic("there are choices")
 }
 
 type Layout = by_position | under(Columns) | under_unknown_header
@@ -150,9 +127,8 @@ data Columns {
 
 type NameColumn = whole(Int) | split(genus: Int, species: Int) | qualifier(Int)
 
-fn entry_in(row: [Text], separator: csv.Separator, layout: Layout, known: Known) -> Entry {
-  if holds_a_row(row, separator) { fail lines_run_together() }
-
+fn entry_in(row: Row, layout: Layout, known: Known) -> Entry {
+  row.check_quotes()
   match layout {
     :by_position => entry_by_position(row)
     :under(columns) => columns.entry(row, known)
@@ -162,54 +138,34 @@ fn entry_in(row: [Text], separator: csv.Separator, layout: Layout, known: Known)
   }
 }
 
-// A quoted cell may have several lines, but so does all that lies between two ditto marks.
-fn holds_a_row(row: [Text], separator: csv.Separator) -> Bool {
-  row.any(cell => cell.has('\n') and cell.lines().any(line => has_two_ages(line, separator)))
-}
-
-fn has_two_ages(line: Str, separator: csv.Separator) -> Bool {
-  line.split(separator).list().count(part => time_in(part) is not none) >= 2
-}
-
-fn lines_run_together() -> Mistake {
-  Mistake {
-    message: "A quote mark makes one cell of this line and the next. Take it out, or write out what it stands for.",
-  }
-}
-
-fn entry_by_position(row: [Text]) -> Entry {
+fn entry_by_position(row: Row) -> Entry {
   // The label is optional, so the place of the first age says if there is one.
-  has_label = row.size > 3 and time_in(row[1]) is none
+  has_label = row.cells.size > 3 and time_in(row.cells[1]) is none
   first = if has_label { 1 } else { 0 }
 
   // After an age that's a number, a name such as Ludlow is more likely a place.
-  if names_a_time(cell(row, first + 2)) and names_a_time(cell(row, first + 3)) {
+  if names_a_time(row.cell(first + 2)) and names_a_time(row.cell(first + 3)) {
     fail Mistake { message: "There are more than two ages. A header would tell which is which." }
   }
 
   Entry {
-    label: if has_label { row[0] } else { "" },
-    identification: cell(row, first),
-    oldest: cell(row, first + 1),
-    youngest: cell(row, first + 2),
+    label: if has_label { row.cells[0] } else { "" },
+    identification: row.cell(first),
+    oldest: row.cell(first + 1),
+    youngest: row.cell(first + 2),
     locality: locality_from(row, first + 3),
   }
 }
 
 // A locality at the end of a row may have commas. If it starts with a number, one of the commas was
 // an age's, as in "372,2".
-fn locality_from(row: [Text], start: Int) -> Text {
-  rest = row[min(start, row.size)..].filter(it => not it.is_blank())
-  if rest.first() is some(first)
+fn locality_from(row: Row, start: Int) -> Text {
+  if row.cells_from(start).first_where(it => not it.is_blank()) is some(first)
       and (first.trim().to_float() is not none or age_in(first) is not none) {
     fail Mistake { message: "There are more than two ages. Write decimals with a point." }
   }
 
-  if cell(row, start).has('\n') and row[start + 1..].any(it => not it.is_blank()) {
-    fail lines_run_together()
-  }
-
-  rest.join(", ")
+  row.joined_from(start)
 }
 
 // Returns none unless the row is a header. The Paleobiology Database's names are among these.
@@ -282,8 +238,8 @@ fn column(names: [Text], choices: [Text]) -> Int? {
   none
 }
 
-fn Columns.entry(self, row: [Text], known: Known) -> Entry {
-  is_too_long = row[min(@count, row.size)..].any(cell => not cell.is_blank())
+fn Columns.entry(self, row: Row, known: Known) -> Entry {
+  is_too_long = row.cells_from(@count).any(cell => not cell.is_blank())
   if is_too_long and @locality != @count - 1 {
     fail Mistake {
       message: "There are more cells than the header has. Write decimals with a point, and put quotes round a cell that has a comma.",
@@ -293,21 +249,21 @@ fn Columns.entry(self, row: [Text], known: Known) -> Entry {
   identification = @identification(row, known)
   @check_group(identification, row, known)
   Entry {
-    label: cell(row, @label),
+    label: row.cell(@label),
     identification,
-    oldest: cell(row, @oldest),
-    youngest: cell(row, @youngest),
-    locality: if is_too_long { locality_from(row, @count - 1) } else { cell(row, @locality) },
+    oldest: row.cell(@oldest),
+    youngest: row.cell(@youngest),
+    locality: if is_too_long { locality_from(row, @count - 1) } else { row.cell(@locality) },
   }
 }
 
-fn Columns.identification(self, row: [Text], known: Known) -> Text {
+fn Columns.identification(self, row: Row, known: Known) -> Text {
   // No column hides another's hedge. If any has one, so has what's read, or it isn't a species.
   claim if succeeds and (any it in [@name] + @other_names { has_hedge(it.text(row)) }) {
     has_hedge(result) or not is_species(result, known)
   }
 
-  identified = tidy_spaces(cell(row, @identified_name))
+  identified = tidy_spaces(row.cell(@identified_name))
   if has_doubt(identified) { return identified }
 
   name = @name.text(row)
@@ -323,7 +279,7 @@ fn Columns.identification(self, row: [Text], known: Known) -> Text {
 }
 
 // Refuses a find of a group that any of its columns puts in doubt.
-fn Columns.check_group(self, identification: Str, row: [Text], known: Known) {
+fn Columns.check_group(self, identification: Str, row: Row, known: Known) {
   if @other_names.is_empty() { return }
   taxon = identify(identification, known)
   if taxon.rank == :species { return }
@@ -345,19 +301,17 @@ fn is_only_a_group(identified: Str, known: Known) -> Bool {
   not is_species(identified, known)
 }
 
-fn NameColumn.lacks_genus(self, row: [Text]) -> Bool {
-  self is :split(genus, _) and tidy_spaces(cell(row, genus)).is_empty()
+fn NameColumn.lacks_genus(self, row: Row) -> Bool {
+  self is :split(genus, _) and tidy_spaces(row.cell(genus)).is_empty()
 }
 
-fn NameColumn.text(self, row: [Text]) -> Text {
+fn NameColumn.text(self, row: Row) -> Text {
   match self {
-    :whole(at) | :qualifier(at) => tidy_spaces(cell(row, at))
+    :whole(at) | :qualifier(at) => tidy_spaces(row.cell(at))
     :split(genus, species) =>
-      whole_name(tidy_spaces(cell(row, genus)), tidy_spaces(cell(row, species)))
+      whole_name(tidy_spaces(row.cell(genus)), tidy_spaces(row.cell(species)))
   }
 }
-
-fn cell(row: [Text], at: Int?) -> Text { row.get(at else return "") else "" }
 
 // What's known while a list is read, which grows with each line.
 type Intake {

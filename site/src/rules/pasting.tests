@@ -3,20 +3,7 @@ import ../test_helpers/descriptions {
   first_appearance, outcomes_of, refused_as_doubtful, refused_as_malformed,
 }
 import ../test_helpers/sample_studies { after_pasting, study_of }
-import ./studies { empty_study }
 import ./timescale { epochs, periods, stages }
-
-test "a row can be separated by commas, tabs or semicolons, with or without a header" {
-  text = each(
-    `M 1, Aus bus, 100.5, 90, "Quarry, north"`,
-    "M 1\tAus bus\t100.5\t90\tQuarry, north\r\n\t\t\t\r\n",
-    "M 1, Aus bus, 100.5, 90, Quarry, north",
-    "M 1;Aus bus;100,5;90;Quarry, north",
-    "Site\tYoungest (Ma)\tOldest (Ma)\tSpecies\tSpecimen\nQuarry, north\t90\t100.5\tAus bus\tM 1",
-    "occurrence_no,accepted_name,max_ma,min_ma,formation\nM 1,Aus bus,100.5,90,\"Quarry, north\"",
-  )
-  expect outcomes_of(text) == ["M 1|Aus bus|100.5–90|Quarry, north"]
-}
 
 test "a line with no label gets one that's free" {
   text = "Aus bus, 100, 90, Quarry\nFind 1, Aus sp., 80, 70"
@@ -192,63 +179,6 @@ test "a row is read whole, or else refused, wherever it has a comma" {
   // Only a comma in the last cell can be told from those that part the cells.
   is_clear = point == "." and (box.is_empty() or not locality.has(','))
   expect read == if is_clear { ["{oldest}–{youngest} {locality}"] } else { [] }
-}
-
-test "a ditto mark doesn't make the next line a part of a locality" {
-  expect outcomes_of("A, Aus bus, 9, 8, Cliff\nB, Aus bus, 7, 6, \"\nC, Aus bus, 99, 88, \"") == [
-    "A|Aus bus|9–8|Cliff",
-    "2: A quote mark makes one cell of this line and the next. Take it out, or write out what it stands for.",
-  ]
-}
-
-test "wherever quote marks fall, each line is read or the curator is told" (
-  one: (u8, u8, u8),
-  other: (u8, u8, u8),
-) {
-  separator = each(",", ", ", "\t", ";")
-  var rows = List.filled_by(4, at => ["L{at}", "Aus bus", "9{at}", "8{at}", "Cliff"].list())
-  for (row, column, how) in [one, other] {
-    edit cell = rows[row % 4][column % 5]
-    cell = if how % 3 == 0 { "\"" } else if how % 3 == 1 { "\"{cell}" } else { "{cell}\"" }
-  }
-
-  if each(false, true) {
-    rows.insert(0, ["Find", "Taxon", "Max", "Min", each("Site", "Box")])
-  }
-
-  pasted = read_pasted(rows.map(row => row.join(separator)).join("\n"), empty_study)
-  expect finds_in(pasted).size == 4 or pasted.lines.any(line => line.outcome is :refused(_))
-}
-
-expect study_of("A,Aus bus,9,8,\"\n\",Aus bus,99,88,Cliff").finds == []
-
-expect outcomes_of("A\tAus bus\t9\t8\t\"Bed 3,\nnorth face\"\nB\tAus bus\t7\t6")
-  == ["A|Aus bus|9–8|Bed 3, north face", "B|Aus bus|7–6|"]
-
-test "a locality's own punctuation isn't taken for what parts the cells" {
-  expect outcomes_of("Aus bus\t9\t8\tQuarry, Town, County, State, Country")
-    == ["Find 1|Aus bus|9–8|Quarry, Town, County, State, Country"]
-  text = "A, Aus bus, 9, 8\nB, Aus bus, 9, 8, Quarry; north\nC, Aus bus, 9, 8, Cliff, east; top"
-  expect study_of(text).finds.size == 3
-}
-
-test "a list is read whichever of its rows have labels and localities" (rows: List<(Bool, u8)>) {
-  separator = each(", ", ",", "\t", ";")
-  localities = ["", "Cliff", "Cliff; top", "Cliff, east; top", "A, B, C, D, E, F", "a|b|c|d|e|f"]
-  var lines = List<Text>()
-  for at, (has_label, pick) in rows {
-    cells: List<Text> = [
-      if has_label { "L{at}" } else { "" },
-      "Aus bus",
-      "9",
-      "8",
-      localities[pick % localities.size],
-    ]
-    lines.push(cells.filter(it => not it.is_empty()).join(separator))
-  }
-
-  expect study_of(lines.join("\n")).finds.map(it => "{it.taxon.name} {it.age.text()}")
-    == List.filled(rows.size, "Aus bus 9–8")
 }
 
 test "a line with no label isn't taken for a find that the same list corrects" {
