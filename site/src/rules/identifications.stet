@@ -2,7 +2,7 @@
 import unicode
 import ./branches { is_placeholder }
 import ./finds { Rank, Taxon }
-import ./marks { certain_part, doubted_name, ends_in_doubt, has_hedge, plain_words }
+import ./marks { certain_part, doubted_name, ends_in_doubt, has_hedge }
 import ./mistakes { Mistake }
 import ./spacing { tidy_spaces }
 
@@ -101,23 +101,6 @@ pub fn doubts_a_group(text: Str, known: Known) -> Bool {
 pub fn is_species(written: Str, known: Known) -> Bool {
   taxon = taxon_written(written, known) catch Mistake(_) { return false }
   taxon.rank == :species
-}
-
-// Puts together a name whose genus and species are written apart.
-pub fn whole_name(genus: Str, species: Str) -> Text {
-  // A question mark alone says that the species isn't known, and doesn't doubt the genus.
-  if species == "?" and not genus.is_empty() and not has_hedge(genus) { return "{genus} sp.?" }
-  if repeats_genus(genus, species) { species } else { "{genus} {species}".trim() }
-}
-
-fn repeats_genus(genus: Str, species: Str) -> Bool {
-  key = unicode.name_key(species)
-  rest = key.strip_prefix(unicode.name_key(genus)) else return false
-  if rest.get(0) is some(next) and next is not (' ' | '?' | '(' | '[' | '{') { return false }
-
-  // In Bison bison, only the small letter tells the species' own word from the genus.
-  is_small = genus.get(0) is some('A'..='Z') and species.get(0) is some('a'..='z')
-  not (is_small and plain_words(certain_part(species).name).size <= 1)
 }
 
 // A new name of two words or more is a species', unless it's only a genus and a subgenus.

@@ -217,13 +217,3 @@ test has_epithet {
   "Aus (Marsh 1877)"           => false
   "Aus \u{308}bus"             => false
 }
-
-test whole_name {
-  "Aus", "aus bus"   => "aus bus"
-  "AUS", "Aus bus"   => "Aus bus"
-  "Aus", "Aus"       => "Aus"
-  "aus", "aus"       => "aus"
-  "Aus", "aus"       => "Aus aus"
-  "Aus", "Australis" => "Aus Australis"
-  "Aus?", "Aus bus"  => "Aus? Aus bus"
-}

@@ -2,11 +2,9 @@
 import unicode
 import ./entries { Entry }
 import ./finds { Find }
-import ./identifications {
-  Known, doubtful, identify, is_known_or_plain, is_species, is_subgenus, whole_name,
-}
-import ./marks { casts_doubt_on, doubted_name, has_doubt, has_hedge, plain_words }
+import ./identifications { Known, is_known_or_plain }
 import ./mistakes { Mistake }
+import ./name_columns { NameColumn, NameColumns }
 import ./rows { Row, rows_in }
 import ./separators { separator_of }
 import ./spacing { tidy_spaces }
@@ -114,18 +112,12 @@ type Layout = by_position | under(Columns) | under_unknown_header
 // Where each part of an entry is in a row.
 data Columns {
   label: Int?,
-  name: NameColumn,
-  // The other columns that identify a find. They're read only for the hedges that they may have.
-  other_names: List<NameColumn>,
-  // The name that a find was first given, which an accepted name brings up to date.
-  identified_name: Int?,
+  names: NameColumns,
   oldest: Int,
   youngest: Int,
   locality: Int?,
   count: Size,
 }
-
-type NameColumn = whole(Int) | split(genus: Int, species: Int) | qualifier(Int)
 
 fn entry_in(row: Row, layout: Layout, known: Known) -> Entry {
   row.check_quotes()
@@ -173,9 +165,11 @@ fn columns_named(names: [Text]) -> Columns? {
   identifying = name_columns(names)
   Columns {
     label: label_column(names),
-    name: try identifying.first(),
-    other_names: identifying[1..] + hedging_columns(names),
-    identified_name: column(names, ["identified name"]),
+    names: NameColumns {
+      best: try identifying.first(),
+      others: identifying[1..] + hedging_columns(names),
+      identified_name: column(names, ["identified name"]),
+    },
     oldest: try column(names, oldest_headings),
     youngest: try column(names, youngest_headings),
     locality: column(names, ["locality", "site", "formation", "place", "notes", "note"]),
@@ -246,70 +240,12 @@ fn Columns.entry(self, row: Row, known: Known) -> Entry {
     }
   }
 
-  identification = @identification(row, known)
-  @check_group(identification, row, known)
   Entry {
     label: row.cell(@label),
-    identification,
+    identification: @names.read(row, known),
     oldest: row.cell(@oldest),
     youngest: row.cell(@youngest),
     locality: if is_too_long { locality_from(row, @count - 1) } else { row.cell(@locality) },
-  }
-}
-
-fn Columns.identification(self, row: Row, known: Known) -> Text {
-  // No column hides another's hedge. If any has one, so has what's read, or it isn't a species.
-  claim if succeeds and (any it in [@name] + @other_names { has_hedge(it.text(row)) }) {
-    has_hedge(result) or not is_species(result, known)
-  }
-
-  identified = tidy_spaces(row.cell(@identified_name))
-  if has_doubt(identified) { return identified }
-
-  name = @name.text(row)
-  if @name.lacks_genus(row) and not is_species(name, known) {
-    fail Mistake { message: "The genus is missing." }
-  }
-
-  if @other_names.is_empty() or not is_species(name, known) { return name }
-
-  // One column mustn't give a species a find that another has only in a group.
-  if is_only_a_group(identified, known) { return identified }
-  @other_names.map(other => other.text(row)).first_where(text => has_hedge(text)) else name
-}
-
-// Refuses a find of a group that any of its columns puts in doubt.
-fn Columns.check_group(self, identification: Str, row: Row, known: Known) {
-  if @other_names.is_empty() { return }
-  taxon = identify(identification, known)
-  if taxon.rank == :species { return }
-  for other in [@name] + @other_names {
-    text = other.text(row)
-
-    // A doubt by itself may be about the group, unless the identification shows where it goes. In a
-    // column of names, it only says that one isn't known.
-    is_bare_doubt =
-      other is :qualifier(_) and doubted_name(text) == "" and not has_doubt(identification)
-    if is_bare_doubt or casts_doubt_on(text, taxon.name) { fail doubtful(text) }
-  }
-}
-
-// Here a mark of a new name isn't a hedge, wherever it stands.
-fn is_only_a_group(identified: Str, known: Known) -> Bool {
-  plain = plain_words(identified).join(" ")
-  if plain.is_empty() or (is_species(plain, known) and not is_subgenus(identified)) { return false }
-  not is_species(identified, known)
-}
-
-fn NameColumn.lacks_genus(self, row: Row) -> Bool {
-  self is :split(genus, _) and tidy_spaces(row.cell(genus)).is_empty()
-}
-
-fn NameColumn.text(self, row: Row) -> Text {
-  match self {
-    :whole(at) | :qualifier(at) => tidy_spaces(row.cell(at))
-    :split(genus, species) =>
-      whole_name(tidy_spaces(row.cell(genus)), tidy_spaces(row.cell(species)))
   }
 }
 
