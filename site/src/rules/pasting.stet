@@ -2,31 +2,12 @@
 import unicode
 import ./entries { Entry }
 import ./finds { Find }
+import ./headers { sections_in }
 import ./identifications { Known, is_known_or_plain }
 import ./mistakes { Mistake }
-import ./name_columns { NameColumn, NameColumns }
-import ./rows { Row, rows_in }
+import ./rows { rows_in }
 import ./separators { separator_of }
-import ./spacing { tidy_spaces }
 import ./studies { Study }
-import ./times { age_in, names_a_time, time_in }
-
-const name_headings: List<Text> = [
-  "identified as", "identification", "accepted name", "taxon", "species", "name", "identified name",
-  "genus",
-]
-
-const oldest_headings: List<Text> = ["oldest", "oldest age", "max ma", "max age", "max"]
-const youngest_headings: List<Text> = ["youngest", "youngest age", "min ma", "min age", "min"]
-const needed_headings = name_headings + oldest_headings + youngest_headings
-
-const label_headings: List<Text> = [
-  "find", "label", "specimen", "catalog", "catalogue", "id", "occurrence no",
-]
-
-// One of each, as in "Specimen No.", also heads the labels.
-const numbered_things: List<Text> = ["find", "specimen", "catalog", "catalogue", "occurrence"]
-const number_words: List<Text> = ["no", "number", "id", "#"]
 
 pub type Outcome =
   | added(Find)
@@ -77,176 +58,28 @@ pub fn read_pasted(text: Str, study: Study) -> Pasted {
   // A saved find is lost only to a later one with its label, so none goes without being named.
   claim every line in result.lines { line.outcome.is_true_of(study.finds) }
 
-  var intake = Intake(study), layout = Layout.by_position, lines = List<Line>()
-  var has_header_without_labels = false
+  sections = sections_in(rows_in(text, separator_of(text)))
+  var intake = Intake(study), lines = List<Line>()
   spec known = intake.known
   spec held = intake.held
-  for row in rows_in(text, separator_of(text)) {
+  for section in sections {
     invariant every line in lines { line.outcome.is_unlabeled() or line.outcome.fits(held) }
     invariant every _, taxon in intake.known { is_known_or_plain(taxon, known) }
 
-    if row.is_blank() { continue }
-    names = row.cells.map(heading_in)
-    var rest = copy row
-    if columns_named(names) is some(columns) {
-      if columns.label is none { has_header_without_labels = true }
-      layout = :under(columns)
-      rest = row.lines_taken_in() else continue
-    } else if is_like_a_header(names, layout) {
-      layout = :under_unknown_header
-    }
+    for row in section.rows {
+      invariant every line in lines { line.outcome.is_unlabeled() or line.outcome.fits(held) }
+      invariant every _, taxon in intake.known { is_known_or_plain(taxon, known) }
 
-    outcome = intake.admit(entry_in(rest, layout, intake.known)) catch e {
-      Outcome.refused(e.message)
-    }
+      outcome = intake.admit(section.layout.entry(row, intake.known)) catch e {
+        Outcome.refused(e.message)
+      }
 
-    lines.push(Line { number: rest.number, line_count: rest.line_count, outcome })
+      lines.push(Line { number: row.number, line_count: row.line_count, outcome })
+    }
   }
 
   intake.label_the_rest(edit lines)
-  Pasted { lines, has_header_without_labels }
-}
-
-type Layout = by_position | under(Columns) | under_unknown_header
-
-// Where each part of an entry is in a row.
-data Columns {
-  label: Int?,
-  names: NameColumns,
-  oldest: Int,
-  youngest: Int,
-  locality: Int?,
-  count: Size,
-}
-
-fn entry_in(row: Row, layout: Layout, known: Known) -> Entry {
-  row.check_quotes()
-  match layout {
-    :by_position => entry_by_position(row)
-    :under(columns) => columns.entry(row, known)
-    :under_unknown_header => fail Mistake {
-      message: "The header isn’t understood. It needs columns called Taxon, Oldest and Youngest, with ages in millions of years.",
-    }
-  }
-}
-
-fn entry_by_position(row: Row) -> Entry {
-  // The label is optional, so the place of the first age says if there is one.
-  has_label = row.cells.size > 3 and time_in(row.cells[1]) is none
-  first = if has_label { 1 } else { 0 }
-
-  // After an age that's a number, a name such as Ludlow is more likely a place.
-  if names_a_time(row.cell(first + 2)) and names_a_time(row.cell(first + 3)) {
-    fail Mistake { message: "There are more than two ages. A header would tell which is which." }
-  }
-
-  Entry {
-    label: if has_label { row.cells[0] } else { "" },
-    identification: row.cell(first),
-    oldest: row.cell(first + 1),
-    youngest: row.cell(first + 2),
-    locality: locality_from(row, first + 3),
-  }
-}
-
-// A locality at the end of a row may have commas. If it starts with a number, one of the commas was
-// an age's, as in "372,2".
-fn locality_from(row: Row, start: Int) -> Text {
-  if row.cells_from(start).first_where(it => not it.is_blank()) is some(first)
-      and (first.trim().to_float() is not none or age_in(first) is not none) {
-    fail Mistake { message: "There are more than two ages. Write decimals with a point." }
-  }
-
-  row.joined_from(start)
-}
-
-// Returns none unless the row is a header. The Paleobiology Database's names are among these.
-fn columns_named(names: [Text]) -> Columns? {
-  identifying = name_columns(names)
-  Columns {
-    label: label_column(names),
-    names: NameColumns {
-      best: try identifying.first(),
-      others: identifying[1..] + hedging_columns(names),
-      identified_name: column(names, ["identified name"]),
-    },
-    oldest: try column(names, oldest_headings),
-    youngest: try column(names, youngest_headings),
-    locality: column(names, ["locality", "site", "formation", "place", "notes", "note"]),
-    count: names.size,
-  }
-}
-
-// It has a heading and no age. Under a header, "species" and "genus" may just be a find's rank.
-fn is_like_a_header(names: [Text], layout: Layout) -> Bool {
-  has_heading = names.any(name => {
-    is_rank = layout is :under(_) and name is "species" | "genus"
-    not is_rank and needed_headings.has(name)
-  })
-
-  has_heading
-    and names.count(name => not name.is_empty()) >= 3
-    and names.all(name => time_in(name) is none)
-}
-
-fn heading_in(cell: Text) -> Text {
-  tidy_spaces(cell.lower_ascii().replace("_", " ").replace("(ma)", ""))
-}
-
-fn label_column(names: [Text]) -> Int? {
-  if column(names, label_headings) is some(at) { return at }
-  names.find_where(name => {
-    joined = name.replace(" ", "").replace(".", "")
-    numbered_things.any(
-      thing => joined.strip_prefix(thing) is some(rest) and number_words.has(rest)
-    )
-  })
-}
-
-// The columns that identify a find, with the best first.
-fn name_columns(names: [Text]) -> List<NameColumn> {
-  wholes = name_headings.filter_map(heading => column(names, [heading]))
-  (some(genus), some(species)) = (column(names, ["genus"]), column(names, ["species"]))
-    else return wholes.map(at => NameColumn.whole(at))
-  wholes.filter(at => at != genus and at != species).map(at => NameColumn.whole(at))
-    + [:split(genus, species)]
-}
-
-// The columns that can only add a hedge: one that repeats a heading, and one that's kept for marks.
-// The Paleobiology Database's are called "species_reso" and so on.
-fn hedging_columns(names: [Text]) -> List<NameColumn> {
-  var columns = List<NameColumn>()
-  for at, name in names {
-    if name_headings.has(name) and names[..at].has(name) { columns.push(:whole(at)) }
-    if name.ends_with("qualifier") or name.ends_with(" reso") { columns.push(:qualifier(at)) }
-  }
-
-  columns
-}
-
-fn column(names: [Text], choices: [Text]) -> Int? {
-  for choice in choices {
-    if names.find_where(name => name == choice) is some(at) { return at }
-  }
-
-  none
-}
-
-fn Columns.entry(self, row: Row, known: Known) -> Entry {
-  is_too_long = row.cells_from(@count).any(cell => not cell.is_blank())
-  if is_too_long and @locality != @count - 1 {
-    fail Mistake {
-      message: "There are more cells than the header has. Write decimals with a point, and put quotes round a cell that has a comma.",
-    }
-  }
-
-  Entry {
-    label: row.cell(@label),
-    identification: @names.read(row, known),
-    oldest: row.cell(@oldest),
-    youngest: row.cell(@youngest),
-    locality: if is_too_long { locality_from(row, @count - 1) } else { row.cell(@locality) },
-  }
+  Pasted { lines, has_header_without_labels: sections.any(it => it.has_header_without_labels()) }
 }
 
 // What's known while a list is read, which grows with each line.
