@@ -3,7 +3,7 @@
 import ./rules/branches { Tree }
 import ./rules/finds { Find }
 import ./rules/newick { read_newick }
-import ./rules/pasting { finds_in, read_pasted }
+import ./rules/pasting { read_pasted }
 import ./rules/studies { Study, empty_study }
 
 const tetrapod_finds = """
@@ -110,7 +110,7 @@ fn example(title: Str, finds: Str, newicks: [(Str, Str)]) -> Study {
   })
 
   var study = Study { ..empty_study, title, trees }
-  study.add_finds(finds_in(read_pasted(finds, study)))
+  study.add_finds(read_pasted(finds, study).finds_to_save())
   study
 }
 

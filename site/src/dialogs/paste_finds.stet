@@ -5,8 +5,10 @@ import extra/data_table
 import widgets/dialog
 import widgets/toasts
 import ../examples
-import ../rules/pasting { Line, finds_in, read_pasted }
-import ../rules/studies { Study, empty_study }
+import ../rules/intake { Line }
+import ../rules/paste_button { button_text }
+import ../rules/pasting { read_pasted }
+import ../rules/studies { empty_study }
 import ../state
 
 const max_problems_listed = 5
@@ -28,7 +30,7 @@ var replaces_example: Bool? = none
 live is_example = examples.has_only_example_finds(state.study)
 live starts_afresh = @is_example and (@replaces_example else (not state.holds_work))
 live pasted = read_pasted(@text, if @starts_afresh { empty_study } else { state.study })
-live finds = finds_in(@pasted)
+live finds = @pasted.finds_to_save()
 
 live problems = @pasted.lines.filter_map(line => {
   :refused(why) = line.outcome else return none
@@ -124,7 +126,7 @@ pub view PasteFinds() {
           "Choose a CSV file"
         </uploads.FileButton>
         <button type="button" on.click={@is_open = false}>"Cancel"</button>
-        <button class="primary" disabled={@finds.is_empty()}>{@pasted.offer()}</button>
+        <button class="primary" disabled={@finds.is_empty()}>{button_text(@pasted.lines)}</button>
       </footer>
     </form>
   </dialog.Dialog>

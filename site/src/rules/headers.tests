@@ -1,7 +1,7 @@
 import random
 import ../test_helpers/descriptions { outcomes_of }
 import ../test_helpers/sample_studies { after_pasting, study_of }
-import ./pasting { finds_in, read_pasted }
+import ./pasting { read_pasted }
 import ./studies { empty_study }
 
 // Which rows are headers.
@@ -107,7 +107,7 @@ test "labels come from the best plain heading, or the leftmost numbered one, or 
   best = plain.filter_map(it => texts.find(it)).first()
   meant = if best is none { headings.find_where(it => it is :numbered(_, _)) } else { best }
   pasted = read_pasted(list_under(texts, "100,96"), empty_study)
-  expect finds_in(pasted).map(it => it.label)
+  expect pasted.finds_to_save().map(it => it.label)
     == [if meant is some(at) { "Column {at}" } else { "Find 1" }]
   expect pasted.has_header_without_labels == (meant is none)
 }

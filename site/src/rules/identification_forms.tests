@@ -6,7 +6,7 @@ import ../test_helpers/samples { find, group_taxon, knowing, species_taxon }
 import ./entries { Entry }
 import ./finds { Taxon }
 import ./identifications { identify }
-import ./pasting { finds_in, read_pasted }
+import ./pasting { read_pasted }
 import ./studies { Study, empty_study }
 
 // What's meant is none if the find can't be placed in any taxon, and has to be refused.
@@ -105,7 +105,7 @@ fn studies(genus: Str, epithet: Str) -> List<Study> {
 
 fn is_read_as(list: Str, study: Study, meant: Taxon?) -> Bool {
   pasted = read_pasted(list, study)
-  pasted.lines.size == 1 and finds_in(pasted).first()?.taxon == meant
+  pasted.lines.size == 1 and pasted.finds_to_save().first()?.taxon == meant
 }
 
 test "a find is of the taxon that's meant, however it's written and laid out" {

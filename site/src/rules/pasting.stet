@@ -1,57 +1,20 @@
 // Reads a list of finds that's pasted from a spreadsheet or a CSV file.
-import unicode
-import ./entries { Entry }
 import ./finds { Find }
 import ./headers { sections_in }
-import ./identifications { Known, is_known_or_plain }
-import ./mistakes { Mistake }
+import ./identifications { is_known_or_plain }
+import ./intake { Intake, Line, Outcome }
 import ./rows { rows_in }
 import ./separators { separator_of }
 import ./studies { Study }
 
-pub type Outcome =
-  | added(Find)
-  | replacing(find: Find, saved: Find)
-  | unchanged(Find)
-  | refused(Text)
-
-// What a pasted line would do to the study. A quote mark may have joined later lines to it, and
-// `line_count` includes those that aren't blank.
-pub data Line { key number: Int, line_count: Int, outcome: Outcome }
-
 // What a whole list would do.
 pub data Pasted { lines: List<Line>, has_header_without_labels: Bool }
-
-// The find that the line was read as, unless it was refused.
-pub spec fn Outcome.find(self) -> Find? {
-  match self {
-    :added(find) | :replacing(find, _) | :unchanged(find) => find
-    :refused(_) => none
-  }
-}
-
-// A new find has no saved find's label, and one that replaces another names the one with its label.
-pub spec fn Outcome.is_true_of(self, saved: [Find]) -> Bool {
-  match self {
-    :added(find) => every it in saved { unicode.name_key(it.label) != unicode.name_key(find.label) }
-    :replacing(find, it) =>
-      saved.has(it) and unicode.name_key(it.label) == unicode.name_key(find.label)
-    :unchanged(_) | :refused(_) => true
-  }
-}
-
-fn Line.find(self) -> Find? {
-  match @outcome {
-    :added(find) | :replacing(find, _) => find
-    :unchanged(_) | :refused(_) => none
-  }
-}
 
 pub fn read_pasted(text: Str, study: Study) -> Pasted {
   // Whatever is pasted, in whatever order, no line changes the rank that a later one is read with.
   claim if study.known_taxa() returns known {
     every line in result.lines {
-      if line.outcome.find() is some(find) { is_known_or_plain(find.taxon, known) }
+      if line.outcome.find_read() is some(find) { is_known_or_plain(find.taxon, known) }
     }
   }
 
@@ -60,15 +23,12 @@ pub fn read_pasted(text: Str, study: Study) -> Pasted {
 
   sections = sections_in(rows_in(text, separator_of(text)))
   var intake = Intake(study), lines = List<Line>()
-  spec known = intake.known
-  spec held = intake.held
+  spec start = intake
   for section in sections {
-    invariant every line in lines { line.outcome.is_unlabeled() or line.outcome.fits(held) }
-    invariant every _, taxon in intake.known { is_known_or_plain(taxon, known) }
+    invariant keeps_to(start, intake, lines)
 
     for row in section.rows {
-      invariant every line in lines { line.outcome.is_unlabeled() or line.outcome.fits(held) }
-      invariant every _, taxon in intake.known { is_known_or_plain(taxon, known) }
+      invariant keeps_to(start, intake, lines)
 
       outcome = intake.admit(section.layout.entry(row, intake.known)) catch e {
         Outcome.refused(e.message)
@@ -79,123 +39,20 @@ pub fn read_pasted(text: Str, study: Study) -> Pasted {
   }
 
   intake.label_the_rest(edit lines)
+  prove every line in lines { line.outcome.fits(start.held) }
   Pasted { lines, has_header_without_labels: sections.any(it => it.has_header_without_labels()) }
 }
 
-// What's known while a list is read, which grows with each line.
-type Intake {
-  known: Known,
-  // The study's finds, by the key of their labels.
-  held: Map<Text, Find>,
-  pasted_labels: Set<Text> = Set(),
-}
-
-fn Intake.new(study: Study) -> Intake {
-  claim every find in study.finds { result.held.has(unicode.name_key(find.label)) }
-  claim every key, find in result.held {
-    study.finds.has(find) and key == unicode.name_key(find.label)
-  }
-
-  held = Map.of(study.finds, find => (unicode.name_key(find.label), find))
-  Intake { known: study.known_taxa(), held }
-}
-
-spec fn Outcome.is_unlabeled(self) -> Bool { self is :added(find) and find.label.is_empty() }
-
-// As `is_true_of`, with the saved finds filed by label.
-spec fn Outcome.fits(self, held: Map<Text, Find>) -> Bool {
-  match self {
-    :added(find) => not held.has(unicode.name_key(find.label))
-    :replacing(find, saved) => held.get(unicode.name_key(find.label)) == saved
-    :unchanged(_) | :refused(_) => true
-  }
-}
-
-fn Intake.admit(edit self, entry: Entry) -> Outcome {
-  claim if succeeds {
-    result.find() is some(find) and entry.gives(find, old @known)
-  }
-
-  claim every _, taxon in @known { is_known_or_plain(taxon, old @known) }
-
-  claim identical(@held, old @held)
-  claim if succeeds { result.is_unlabeled() or result.fits(@held) }
-
-  find = entry.read(@known)
-  label = unicode.name_key(find.label)
-  if not find.label.is_empty() and not @pasted_labels.add(label) {
-    fail Mistake { message: "An earlier line has the label “{find.label}” too." }
-  }
-
-  @known[unicode.name_key(find.taxon.name)] = find.taxon
-  if find.label.is_empty() { return :added(find) }
-  held = @held.get(label) else return :added(find)
-  if find == (Find { ..held, is_set_aside: false }) {
-    :unchanged(find)
-  } else {
-    :replacing(find, held)
-  }
-}
-
-// A line with no label is a saved find that's just like it, or else gets a label. This comes last,
-// so that neither the find nor the label is one that a later line has.
-fn Intake.label_the_rest(self, edit lines: List<Line>) {
-  claim lines.size == old lines.size
-  claim every at, line in old lines {
-    lines[at].outcome.find()?.taxon == line.outcome.find()?.taxon
-      and lines[at].outcome.find()?.age == line.outcome.find()?.age
-  }
-
-  claim every at, line in old lines {
-    if line.outcome.is_unlabeled() or line.outcome.fits(@held) { lines[at].outcome.fits(@held) }
-  }
-
-  var unmatched = @unclaimed_finds(), number = 1
-  for edit line in lines {
-    :added(find) = edit line.outcome else continue
-    if not find.label.is_empty() { continue }
-    if edit unmatched.get(find) is some(count) and count > 0 {
-      count -= 1
-      line.outcome = :unchanged(copy find)
-      continue
-    }
-
-    while @is_taken("Find {number}") { number += 1 }
-    find.label = "Find {number}"
-    number += 1
-  }
-}
-
-fn Intake.is_taken(self, label: Str) -> Bool {
-  key = unicode.name_key(label)
-  @held.has(key) or @pasted_labels.has(key)
-}
-
-// How many of the study's finds could be the one that a line with no label means.
-fn Intake.unclaimed_finds(self) -> Map<Find, Int> {
-  var counts = Map<Find, Int>()
-  for label, find in @held {
-    if @pasted_labels.has(label) { continue }
-    counts.get_or_insert(Find { ..find, label: "", is_set_aside: false }, 0) += 1
-  }
-
-  counts
+// No line so far has changed a taxon's rank, or mistaken which labels the study has.
+spec fn keeps_to(start: Intake, now: Intake, lines: [Line]) -> Bool {
+  (every _, taxon in now.known { is_known_or_plain(taxon, start.known) })
+    and (every line in lines {
+      if line.outcome.find_read() is some(find) { is_known_or_plain(find.taxon, start.known) }
+    })
+    and (every line in lines { line.outcome.is_unlabeled() or line.outcome.fits(start.held) })
 }
 
 // The finds that are new, or that replace saved ones.
-pub fn finds_in(pasted: Pasted) -> List<Find> { pasted.lines.filter_map(line => line.find()) }
-
-// The words on the button that takes the list into the study.
-pub fn Pasted.offer(self) -> Text {
-  added = @lines.count(line => line.outcome is :added(_))
-  replaced = @lines.count(line => line.outcome is :replacing(_, _))
-  skipped = @lines.sum(line => if line.outcome is :refused(_) { line.line_count } else { 0 })
-  var text = match (added, replaced) {
-    (_, 0) => "Add {added.with_noun("find", "finds")}"
-    (0, _) => "Replace {replaced.with_noun("find", "finds")}"
-    else => "Add {added.with_noun("find", "finds")}, replace {replaced}"
-  }
-
-  if skipped > 0 { text.add(", skip {skipped.with_noun("line", "lines")}") }
-  text
+pub fn Pasted.finds_to_save(self) -> List<Find> {
+  @lines.filter_map(line => line.outcome.find_to_save())
 }

@@ -1,5 +1,6 @@
 import ../test_helpers/descriptions { outcomes_of }
 import ../test_helpers/sample_studies { study_of }
+import ./paste_button { button_text }
 import ./pasting { read_pasted }
 import ./spacing { tidy_spaces }
 import ./studies { empty_study }
@@ -70,7 +71,7 @@ test "a ditto mark doesn't give a find the next line's cells, even if it takes i
 
 test "the lines that a quote mark in a header takes in are counted as skipped" {
   list = "Find,Taxon,Max,Min,\"Site\nA,Aus one,9,8\nB,Aus one,9,8,Cliff\"\nC,Aus one,9,8"
-  expect read_pasted(list, empty_study).offer() == "Add 1 find, skip 2 lines"
+  expect button_text(read_pasted(list, empty_study).lines) == "Add 1 find, skip 2 lines"
 }
 
 type Quote = alone | opening | closing | around | around_a_word | doubled
@@ -110,6 +111,6 @@ test "wherever quote marks fall, each line that isn't blank is added or is count
   text = lines.join(each("\n", "\r\n", "\r"))
   added = study_of(text).finds.size
   skipping = if added == 6 { "" } else { ", skip {(6 - added).with_noun("line", "lines")}" }
-  expect read_pasted(text, empty_study).offer()
+  expect button_text(read_pasted(text, empty_study).lines)
     == "Add {added.with_noun("find", "finds")}{skipping}"
 }

@@ -1,5 +1,6 @@
 import ../test_helpers/descriptions { outcomes_of }
 import ../test_helpers/sample_studies { study_of }
+import ./paste_button { button_text }
 import ./pasting { read_pasted }
 import ./studies { empty_study }
 
@@ -44,5 +45,5 @@ test "a list is read whichever of its rows have labels and localities" (rows: Li
 test "blank lines at the top of a list don't hide what parts its cells" {
   blank = each("\n", ";;;;\n", ";;;;\r")
   list = "{blank.repeat(25)}A;Aus one;9;8;Cliff, north, top, east, bed 3, layer 2"
-  expect read_pasted(list, empty_study).offer() == "Add 1 find"
+  expect button_text(read_pasted(list, empty_study).lines) == "Add 1 find"
 }

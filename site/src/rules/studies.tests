@@ -3,7 +3,7 @@ import ../test_helpers/samples { find, group, species }
 import ./branches { max_levels }
 import ./entries { Entry }
 import ./newick { read_newick }
-import ./pasting { finds_in, read_pasted }
+import ./pasting { read_pasted }
 
 // The first tree has a and b unplaced, and the second is G(a b).
 fn two_trees() -> Study {
@@ -178,7 +178,7 @@ test "a study can be saved and read back whatever is pasted and typed" (steps: L
 test "a thin space doesn't let a find into a group that has no name" {
   var study = two_trees()
   study.move_branch("a", :beside("G"))
-  expect finds_in(read_pasted("Node 1\u{2009} sp., 9, 8", study)) == []
+  expect read_pasted("Node 1\u{2009} sp., 9, 8", study).finds_to_save() == []
 }
 
 test "a saved copy's unnamed group doesn't clash with one that's made in another tree" {

@@ -1,6 +1,6 @@
 // Builds studies from trees and lists, by the same calls as the page makes.
 import ../rules/branches { Tree }
-import ../rules/pasting { finds_in, read_pasted }
+import ../rules/pasting { read_pasted }
 import ../rules/studies { Study, empty_study }
 import ./samples { branches_in }
 
@@ -15,7 +15,7 @@ pub fn study_of(list: Str, tree: Str = "") -> Study {
 }
 
 pub fn after_pasting(list: Str, take study: Study) -> Study {
-  study.add_finds(finds_in(read_pasted(list, study)))
+  study.add_finds(read_pasted(list, study).finds_to_save())
   study
 }
 

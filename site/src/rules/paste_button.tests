@@ -3,8 +3,8 @@ import ../test_helpers/sample_studies { after_pasting, study_of }
 import ./pasting { read_pasted }
 
 // How many finds are added and how many are replaced, as a curator would read them from the button.
-fn promised(offer: Str) -> (Int, Int) {
-  counts = Map.of(offer.lower_ascii().split(',').list(), part => {
+fn promised(text: Str) -> (Int, Int) {
+  counts = Map.of(text.lower_ascii().split(',').list(), part => {
     words = part.words().list()
     (Text(words[0]), words[1].to_int() else panic("a number follows each verb"))
   })
@@ -33,7 +33,7 @@ test "the button counts the finds that the study gains, and the saved ones that 
   pasted = read_pasted(list_of(specimens), before)
   after = after_pasting(list_of(specimens), before)
   lost = before.finds.filter(find => not after.finds.has(find))
-  (added, replaced) = promised(pasted.offer())
+  (added, replaced) = promised(button_text(pasted.lines))
   expect (added, replaced) == (after.finds.size - before.finds.size, lost.size)
 
   // The preview shows each of them.
@@ -47,12 +47,12 @@ test "the button counts the finds that the study gains, and the saved ones that 
 
 test "the button leaves out a count of none, unless it would do nothing" {
   study = study_of("A,Aus one,9,8\nB,Aus one,9,8")
-  (list, offer) = each(
+  (list, text) = each(
     ("", "Add 0 finds"),
     ("A,Aus one,9,8\nbad", "Add 0 finds, skip 1 line"),
     ("A,Aus one,7,6\nB,Aus one,7,6", "Replace 2 finds"),
     ("A,Aus one,7,6\nbad\nworse", "Replace 1 find, skip 2 lines"),
     ("A,Aus one,7,6\nC,Aus one,9,8\nAus one,5,4\nbad", "Add 2 finds, replace 1, skip 1 line"),
   )
-  expect read_pasted(list, study).offer() == offer
+  expect button_text(read_pasted(list, study).lines) == text
 }
