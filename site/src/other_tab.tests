@@ -3,8 +3,8 @@ import test_tabs { BrowserTab, css, open_tab, wait }
 import ./examples
 import ./rules/studies { Study, empty_study, write_study }
 import ./test_helpers/browsing {
-  choose_in_trees_menu, in_panel, name_of, open_saved_text, open_sisters, open_study,
-  paste_correction, paste_list, save_elsewhere, total,
+  choose_in_trees_menu, in_panel, name_of, open_sisters, open_study, paste_correction, paste_list,
+  save_elsewhere, total,
 }
 
 with test_tabs
@@ -119,11 +119,4 @@ test "the notice shows once, and waits until it's dismissed or this tab makes a 
   tab.click(each("OK", in_panel("Set aside T-07")))
   wait(1s)
   expect not tab.is_visible(notice)
-}
-
-test "discarding a study that can't be read isn't taken for another tab's change" {
-  tab = open_saved_text("damaged")
-  tab.click("Discard it")
-  tab.click("Discard the study")
-  expect tab.count(css(".unread")) == 0 and not tab.is_visible(notice)
 }

@@ -1,10 +1,18 @@
 // Tells the curator of a saved study that can't be read, and lets them take its text away.
 import browser
+import storage
 import ./dialogs/study_dialog
+import ./other_tab
 import ./state
 
+// The text stays under the study's own key until the next save, when the slot moves it to this one.
+const unread_key = "study.unread"
+
+// A slot expects JSON unless it's told otherwise, and this text may be anything.
+live unread = storage.slot(unread_key, "", from_text: text => Text(text), to_text: text => text)
+
 pub view Unread() {
-  if not state.has_unread { return }
+  if not state.is_unreadable and @unread.value.is_empty() { return }
   <div class="unread alert warning" role="alert">
     <p>
       "A study that this browser saved can’t be read, so it isn’t on show. Its text has been kept."
@@ -17,7 +25,13 @@ pub view Unread() {
 }
 
 fn download() {
-  Files.download(File([state.unread_text()], "Unread study.json"))
+  text = if state.is_unreadable {
+    Storage.get(:local, state.study_key) else ""
+  } else {
+    @unread.value
+  }
+
+  Files.download(File([text], "Unread study.json"))
 }
 
 action discard() {
@@ -28,5 +42,10 @@ action discard() {
     detail: "This can’t be undone. Download it first if someone might mend it.",
     accept: "Discard the study",
   )
-  if is_sure { state.discard_unread() }
+  if not is_sure { return }
+  _ = Storage.set(:local, if state.is_unreadable { state.study_key } else { unread_key }, none)
+
+  // The study's slot hears of that as if another tab had done it.
+  state.read_again()
+  other_tab.dismiss_notice()
 }

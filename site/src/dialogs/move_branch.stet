@@ -1,6 +1,7 @@
 // The dialog that offers each place for a branch, with the total that it would give.
 import unicode
 import widgets/combobox
+import ../moving
 import ../names { TaxonName }
 import ../rules/branches { Branch, Place, taxa_in }
 import ../rules/finds { Taxon }
@@ -54,7 +55,7 @@ pub view MoveBranch(branch: Branch, on.close) {
       options={@offers[..min(@offers.size, max_offers)]}
       on.input={@search = value}
       on.pick={
-        state.move_branch(branch.taxon.name, value.place())
+        moving.move_branch(branch.taxon.name, value.place())
         on.close()
       }
     >

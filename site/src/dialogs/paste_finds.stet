@@ -5,6 +5,7 @@ import extra/data_table
 import widgets/dialog
 import widgets/toasts
 import ../examples
+import ../other_tab
 import ../rules/intake { Line }
 import ../rules/paste_button { button_text }
 import ../rules/pasting { read_pasted }
@@ -72,7 +73,7 @@ pub view PasteFinds() {
   // A tick gives up the work that was there, and not what another tab has done since.
   task withdraw_tick {
     loop {
-      await state.next_outside_change()
+      await other_tab.wait_for_change()
       if @replaces_example == true { @replaces_example = none }
     }
   }

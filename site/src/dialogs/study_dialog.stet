@@ -1,11 +1,11 @@
 // Dialogs that close without acting when another tab changes the study, since what they show may
 // no longer be what they would change.
 import widgets/dialog
-import ../state
+import ../other_tab
 
 pub view StudyDialog(on.close, children: view(), ...dialog) {
   task close_when_stale {
-    await state.next_outside_change()
+    await other_tab.wait_for_change()
     on.close()
   }
 
@@ -17,7 +17,7 @@ pub fn confirm(title: Str, detail: Str = "", accept: Str? = none) -> Bool {
   await race(
     () => await dialog.confirm(title, detail: detail, accept: accept, is_destructive: true),
     () => {
-      await state.next_outside_change()
+      await other_tab.wait_for_change()
       false
     },
   )

@@ -5,6 +5,7 @@ import extra/tree_view/movable
 import extra/viewers/trees
 import ../dialogs/naming
 import ../dialogs/paste_finds
+import ../moving
 import ../names { TaxonName }
 import ../rules/branches { Branch, Place, levels }
 import ../rules/finds { Find, Taxon }
@@ -90,7 +91,7 @@ pub view Figure() {
         label="Family tree"
         class="outline"
         into_leaves
-        on.move={state.move_branch(value.id, place_of(value))}
+        on.move={moving.move_branch(value.id, place_of(value))}
       >
         view text(row) {
           taxon = @taxa.get(row.id) else return
