@@ -62,8 +62,10 @@ pub fn Intake.new(study: Study) -> Intake {
 
 pub spec fn Outcome.is_unlabeled(self) -> Bool { self is :added(find) and find.label.is_empty() }
 
-// As `is_true_of`, with the saved finds filed by label.
+// As `is_true_of`, with the saved finds filed by label. It's opaque because the proof of
+// `read_pasted` takes a long search if the prover looks inside it first.
 pub spec fn Outcome.fits(self, held: Map<Text, Find>) -> Bool {
+  opaque
   match self {
     :added(find) => not held.has(unicode.name_key(find.label))
     :replacing(find, saved) => held.get(unicode.name_key(find.label)) == saved

@@ -39,7 +39,6 @@ pub fn read_pasted(text: Str, study: Study) -> Pasted {
   }
 
   intake.label_the_rest(edit lines)
-  prove every line in lines { line.outcome.fits(start.held) }
   Pasted { lines, has_header_without_labels: sections.any(it => it.has_header_without_labels()) }
 }
 
